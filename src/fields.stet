@@ -1,0 +1,39 @@
+// Reads the `key=value` words of a command, and checks each value's range as it comes in.
+import ./reply { Refusal }
+
+// The fields that haven't been read yet.
+pub type Fields { unread: Map<Text, Text> }
+
+pub fn Fields.parse(words: [Str]) -> Fields {
+  var unread = Map<Text, Text>()
+  for word in words {
+    (key, rest) = word.cut('=')
+    value = rest else fail bad(word, "written as key=value")
+    if unread.has(key) { fail bad(key, "given only once") }
+    unread[key] = value
+  }
+
+  Fields { unread }
+}
+
+pub fn bad(key: Str, expected: Str) -> Refusal {
+  Refusal { code: :bad_field, detail: "{key} must be {expected}" }
+}
+
+pub fn Fields.has(self, key: Str) -> Bool { @unread.has(key) }
+
+pub fn Fields.word(edit self, key: Str) -> Text {
+  @unread.swap_remove(key) else fail Refusal { code: :missing_field, detail: "{key} is required" }
+}
+
+pub fn Fields.number(edit self, key: Str, low: F64, high: F64) -> F64 {
+  if @word(key).to_float() is some(number) and low <= number <= high { return number }
+  fail bad(key, "a number from {low} to {high}")
+}
+
+// Refuses any field that's left, so that a misspelled skyline isn't taken for a clear one.
+pub fn Fields.finish(self) {
+  if @unread.keys().first() is some(key) {
+    fail Refusal { code: :unknown_field, detail: "{key} isn't a field of this command" }
+  }
+}

@@ -1,0 +1,77 @@
+// These tests run the real main on a simulated network and clock, so a wait takes no time and a
+// race can be repeated.
+import server/scenarios { checkpoint, send_sigterm, wait, write_bytes }
+
+with scenarios
+
+const home = "station home latitude=52 longitude=-1 height=100 skyline=0:5,90:20,180:8,270:2\n"
+
+fn with_server(scenario: fn()) {
+  scenarios.run(main, settings: ["--listen", "127.0.0.1:8090"], scenario)
+}
+
+// Sends text on the named connection, which stays open, and returns what arrives within a second,
+// up to the first pause of 100 ms.
+fn send(connection: Str, text: Str) -> Text {
+  write_bytes(connection, text, 1s).bytes().utf8_lossy()
+}
+
+fn receive(connection: Str) -> Text { send(connection, "") }
+
+test "a refused command leaves the connection open" {
+  with_server(() => {
+    expect send("a", "station home latitude=91 longitude=0\n")
+      == "error home bad_field latitude must be a number from -90 to 90\n"
+    expect send("a", "\r\n" + home) == "ok home\n"
+  })
+}
+
+test "a line may arrive in pieces" {
+  with_server(() => {
+    expect send("a", home[..20]) == ""
+    expect send("a", home[20..]) == "ok home\n"
+  })
+}
+
+test "a line that isn't a command, or is too long, ends the connection" {
+  with_server(() => {
+    (line, goodbye) = each(
+      ("hello\n" + home, "bye not_a_command\n"),
+      ("station ".repeat(1100), "bye line_too_long\n"),
+      ("station ".repeat(1100) + "\n", "bye line_too_long\n"),
+      ("POST / HTTP/1.1\r\n\r\n" + home, ""),
+    )
+    reply = write_bytes("a", line, 5s)
+    expect reply.bytes().utf8_lossy() == goodbye
+    expect reply.is_closed()
+  })
+}
+
+test "a connection may have 256 stations, and can still replace one" {
+  with_server(() => {
+    lines = List.filled_by(256, i => "station s{i} latitude=0 longitude=0\n")
+    expect send("a", lines.join("")).count("ok ") == 256
+    expect send("a", home) == "error home too_many a connection may have 256 stations\n"
+    expect send("a", lines[7]) == "ok s7\n"
+    expect send("b", home) == "ok home\n"
+  })
+}
+
+test "a silent client is disconnected after a minute" {
+  with_server(() => {
+    expect send("a", home) == "ok home\n"
+    wait(61s)
+    expect receive("a") == "bye idle\n"
+  })
+}
+
+test "a shutdown doesn't wait for an idle client" {
+  with_server(() => {
+    expect send("a", home) == "ok home\n"
+    since = checkpoint()
+    send_sigterm()
+    expect since.exit_codes() == [0]
+    expect checkpoint().at - since.at < 1000
+    expect receive("a") == "bye shutting_down\n"
+  })
+}

@@ -1,0 +1,73 @@
+// Parses a client's line, which is a verb, a name of the client's choosing, and then fields.
+import ./fields { Fields, bad }
+import ./reply { Refusal }
+import ./skyline { Azimuth, Elevation, Point, Skyline }
+import ./station { Station }
+
+const max_name_size = 64
+const not_in_names = ascii_set("=,")
+
+type Verb = station
+
+pub type Command = station(Station)
+
+pub type Request = command(name: Text, command: Command) | refused(name: Text, refusal: Refusal)
+
+// Returns none if the line isn't in this protocol at all.
+pub fn parse(line: [u8]) -> Request? {
+  // Replies repeat the client's words, so those mustn't hold control characters.
+  if not line.all(byte => byte is ' '..='~' | '\t') { return none }
+  words = (try line.utf8()).words().list()
+  verb = try Verb.from_name(try words.first())
+  if words.size < 2 or not is_name(words[1]) {
+    detail = "the second word must be a name of up to {max_name_size} characters, without = or ,"
+    return :refused("-", Refusal { code: :bad_name, detail })
+  }
+
+  command = parse_command(verb, words[2..]) catch refusal { return :refused(words[1], refusal) }
+  :command(words[1], command)
+}
+
+fn is_name(word: Str) -> Bool {
+  word.size <= max_name_size and word.find_in(not_in_names) is none
+}
+
+fn parse_command(verb: Verb, words: [Str]) -> Command {
+  var given = Fields.parse(words)
+  command: Command = match verb {
+    :station => :station(read_station(edit given))
+  }
+
+  given.finish()
+  command
+}
+
+fn read_station(edit given: Fields) -> Station {
+  latitude = given.number("latitude", -90.0, 90.0)
+  longitude = given.number("longitude", -180.0, 180.0)
+  height = if given.has("height") { given.number("height", -1000.0, 100_000.0) } else { 0.0 }
+  outline = if given.has("skyline") { read_skyline(edit given) } else { Skyline.flat(0.0) }
+  Station(latitude, longitude, height, outline)
+}
+
+fn read_skyline(edit given: Fields) -> Skyline {
+  parse_skyline(given.word("skyline")) else fail bad(
+    "skyline",
+    "an elevation, or up to {skyline.max_points} pairs such as 0:5,90:20 with different azimuths",
+  )
+}
+
+// Reads one elevation, as in "10", or points, as in "0:5,90:20,180:8".
+fn parse_skyline(text: Str) -> Skyline? {
+  if text.to_float() is some(elevation) { return Skyline.flat(try Elevation.of(elevation)) }
+  var points = List<Point>()
+  for pair in text.split(',') {
+    (azimuth, elevation) = pair.cut(':')
+    points.push(Point {
+      azimuth: try Azimuth.of(try azimuth.to_float()),
+      elevation: try Elevation.of(try (try elevation).to_float()),
+    })
+  }
+
+  Skyline.through(points)
+}

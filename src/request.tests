@@ -1,0 +1,35 @@
+// Returns the code and the first word of the detail, or "accepted".
+fn verdict(line: Str) -> Text {
+  match parse(line) else return "not a command" {
+    :command(_, _) => "accepted"
+    :refused(_, refusal) => "{refusal.code.name} {refusal.detail.cut(' ').0}"
+  }
+}
+
+expect verdict(each("GET / HTTP/1.1", "stations a", "station a\x1b", "station é"))
+  == "not a command"
+
+expect verdict(each("station", "station latitude=1", "station a,b")) == "bad_name the"
+expect verdict("station {"n".repeat(64)} latitude=-90 longitude=180") == "accepted"
+expect verdict("station {"n".repeat(65)} latitude=-90 longitude=180") == "bad_name the"
+
+expect verdict("station a latitude=1") == "missing_field longitude"
+expect verdict("station a latitude=1 longitude=2 skylin=5") == "unknown_field skylin"
+expect verdict("station a latitude=1 longitude=2 latitude=1") == "bad_field latitude"
+expect verdict("station a latitude=1 longitude=2 high") == "bad_field high"
+
+test "a station's numbers are checked" {
+  latitude = each("90.1", "-91", "nan", "inf", "1e999", "", "5N")
+  expect verdict("station a latitude={latitude} longitude=0") == "bad_field latitude"
+}
+
+test "a skyline is one elevation or a list of points" {
+  start = "station a latitude=0 longitude=0 skyline="
+  expect verdict(start + each("-2", "90", "10:5", "359.5:1,0:30")) == "accepted"
+  expect verdict(start + each("", "91", "360:5", "0:91", "0:5,", "0:5,0:6", "5,6"))
+    == "bad_field skyline"
+}
+
+test "no line makes the parser panic" (verb: Verb, rest: List<u8>) {
+  _ = parse(concat(["{verb.name} a ", rest]))
+}

@@ -1,0 +1,34 @@
+// What the server knows about one connection, and the rules for changing it. Nothing here waits.
+import ./reply { Refusal, Reply }
+import ./request { Command, Request }
+import ./station { Station }
+
+const max_names = 256  // of each kind
+
+pub type Session { stations: Map<Text, Station> = Map() }
+
+pub fn Session.new() -> Session { Session {} }
+
+pub fn Session.handle(edit self, take request: Request) -> Reply {
+  match take request {
+    :command(name, command) => @run(name, command) catch refusal { :refused(name, refusal) }
+    :refused(name, refusal) => :refused(name, refusal)
+  }
+}
+
+fn Session.run(edit self, name: Str, take command: Command) -> Reply {
+  match take command {
+    :station(station) => {
+      put_within_quota(edit @stations, name, station, "stations")
+      :defined(name)
+    }
+  }
+}
+
+fn put_within_quota<T>(edit named: Map<Text, T>, name: Str, take value: T, kind: Str) {
+  if named.size >= max_names and not named.has(name) {
+    fail Refusal { code: :too_many, detail: "a connection may have {max_names} {kind}" }
+  }
+
+  named[name] = value
+}
