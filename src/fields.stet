@@ -1,4 +1,5 @@
 // Reads the `key=value` words of a command, and checks each value's range as it comes in.
+import time
 import ./reply { Refusal }
 
 // The fields that haven't been read yet.
@@ -29,6 +30,10 @@ pub fn Fields.word(edit self, key: Str) -> Text {
 pub fn Fields.number(edit self, key: Str, low: F64, high: F64) -> F64 {
   if @word(key).to_float() is some(number) and low <= number <= high { return number }
   fail bad(key, "a number from {low} to {high}")
+}
+
+pub fn Fields.moment(edit self, key: Str) -> Moment {
+  time.parse(@word(key)) else fail bad(key, "a time such as 2027-01-09T18:30:00Z")
 }
 
 // Refuses any field that's left, so that a misspelled skyline isn't taken for a clear one.

@@ -4,6 +4,9 @@ import server/scenarios { checkpoint, send_sigterm, wait, write_bytes }
 
 with scenarios
 
+const iss = "satellite iss epoch=2027-01-09T00:00:00Z inclination=51.64 node=200 "
+  + "eccentricity=0.0005 perigee=90 anomaly=270 revs_per_day=15.5\n"
+
 const home = "station home latitude=52 longitude=-1 height=100 skyline=0:5,90:20,180:8,270:2\n"
 
 fn with_server(scenario: fn()) {
@@ -22,7 +25,7 @@ test "a refused command leaves the connection open" {
   with_server(() => {
     expect send("a", "station home latitude=91 longitude=0\n")
       == "error home bad_field latitude must be a number from -90 to 90\n"
-    expect send("a", "\r\n" + home) == "ok home\n"
+    expect send("a", "\r\n" + home + iss) == "ok home\nok iss\n"
   })
 }
 

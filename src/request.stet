@@ -1,5 +1,6 @@
 // Parses a client's line, which is a verb, a name of the client's choosing, and then fields.
 import ./fields { Fields, bad }
+import ./orbit { Elements, Orbit }
 import ./reply { Refusal }
 import ./skyline { Azimuth, Elevation, Point, Skyline }
 import ./station { Station }
@@ -7,9 +8,9 @@ import ./station { Station }
 const max_name_size = 64
 const not_in_names = ascii_set("=,")
 
-type Verb = station
+type Verb = satellite | station
 
-pub type Command = station(Station)
+pub type Command = satellite(Orbit) | station(Station)
 
 pub type Request = command(name: Text, command: Command) | refused(name: Text, refusal: Refusal)
 
@@ -35,11 +36,29 @@ fn is_name(word: Str) -> Bool {
 fn parse_command(verb: Verb, words: [Str]) -> Command {
   var given = Fields.parse(words)
   command: Command = match verb {
+    :satellite => :satellite(read_orbit(edit given))
     :station => :station(read_station(edit given))
   }
 
   given.finish()
   command
+}
+
+fn read_orbit(edit given: Fields) -> Orbit {
+  elements = Elements {
+    epoch: given.moment("epoch"),
+    inclination: given.number("inclination", 0.0, 180.0),
+    node: given.number("node", 0.0, 360.0),
+    eccentricity: given.number("eccentricity", 0.0, 1.0),
+    perigee: given.number("perigee", 0.0, 360.0),
+    anomaly: given.number("anomaly", 0.0, 360.0),
+    revs_per_day: given.number("revs_per_day", 0.0, 18.0),
+  }
+
+  Orbit.of(elements) else fail Refusal {
+    code: :impossible_orbit,
+    detail: "it would hit the Earth, or go over {orbit.max_radius} km from it",
+  }
 }
 
 fn read_station(edit given: Fields) -> Station {

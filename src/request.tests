@@ -30,6 +30,14 @@ test "a skyline is one elevation or a list of points" {
     == "bad_field skyline"
 }
 
+test "a satellite has to stay in orbit" {
+  start = "satellite a epoch=2027-01-09T03:04:05.678Z inclination=0 node=0 perigee=0 anomaly=0"
+  expect verdict("{start} eccentricity=0.7 revs_per_day=2") == "accepted"
+
+  (eccentricity, revs) = each(("0.7", "15"), ("0", "17.5"), ("1", "1"), ("0", "0"), ("0", "0.001"))
+  expect verdict("{start} eccentricity={eccentricity} revs_per_day={revs}") == "impossible_orbit it"
+}
+
 test "no line makes the parser panic" (verb: Verb, rest: List<u8>) {
   _ = parse(concat(["{verb.name} a ", rest]))
 }

@@ -1,11 +1,12 @@
 // What the server knows about one connection, and the rules for changing it. Nothing here waits.
+import ./orbit { Orbit }
 import ./reply { Refusal, Reply }
 import ./request { Command, Request }
 import ./station { Station }
 
 const max_names = 256  // of each kind
 
-pub type Session { stations: Map<Text, Station> = Map() }
+pub type Session { satellites: Map<Text, Orbit> = Map(), stations: Map<Text, Station> = Map() }
 
 pub fn Session.new() -> Session { Session {} }
 
@@ -18,6 +19,10 @@ pub fn Session.handle(edit self, take request: Request) -> Reply {
 
 fn Session.run(edit self, name: Str, take command: Command) -> Reply {
   match take command {
+    :satellite(orbit) => {
+      put_within_quota(edit @satellites, name, orbit, "satellites")
+      :defined(name)
+    }
     :station(station) => {
       put_within_quota(edit @stations, name, station, "stations")
       :defined(name)

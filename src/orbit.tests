@@ -1,0 +1,59 @@
+import time
+
+fn moment(text: Str) -> Moment { time.parse(text) else panic("not a time") }
+
+// Returns how far the model is from a published position, which is in a frame that doesn't turn.
+fn miss(elements: Elements, minutes: F64, published: Vec3<F64>) -> F64 {
+  orbit = Orbit.of(elements) else panic("refused")
+  at = orbit.epoch + 60.0 * minutes
+  (x, y) = rotate(published.x, published.y, -earth.angle_at(at))
+  (orbit.position(at) - vec3(x, y, published.z)).length()
+}
+
+test "sidereal time matches example 3-5 in Vallado's Fundamentals of Astrodynamics" {
+  angle = earth.angle_at(F64(moment("1992-08-20T12:14:00Z").seconds()))
+  expect angle.to_degrees().is_near(152.578788, 1e-5)
+}
+
+// A satellite covers 25 km in about three seconds.
+test "Vanguard 1 stays within 25 km of SGP4's positions for three days" {
+  vanguard = Elements {
+    epoch: moment("2000-06-27T18:50:19.733568Z"),
+    inclination: 34.2682,
+    node: 348.7242,
+    eccentricity: 0.1859667,
+    perigee: 331.7664,
+    anomaly: 19.3264,
+    revs_per_day: 10.82419157,
+  }
+
+  // These are from the test cases of "Revisiting Spacetrack Report #3".
+  expect miss(vanguard, 0.0, vec3(7022.465, -1400.083, 0.040)) < 25.0
+  expect miss(vanguard, 360.0, vec3(-7154.031, -3783.177, -3536.194)) < 25.0
+  expect miss(vanguard, 720.0, vec3(-7134.593, 6531.686, 3260.272)) < 25.0
+  expect miss(vanguard, 1440.0, vec3(-938.559, -6268.187, -4294.029)) < 25.0
+  expect miss(vanguard, 4320.0, vec3(-9060.474, 4658.710, 813.687)) < 25.0
+}
+
+test "a low orbit starts within 25 km of Spacetrack Report No. 3's test case" {
+  low = Elements {
+    epoch: moment("1980-10-01T23:41:24.11376Z"),
+    inclination: 72.8435,
+    node: 115.9689,
+    eccentricity: 0.0086731,
+    perigee: 52.6988,
+    anomaly: 110.5714,
+    revs_per_day: 16.05824518,
+  }
+
+  expect miss(low, 0.0, vec3(2328.970, -5995.221, 1719.971)) < 25.0
+  expect miss(low, 360.0, vec3(2456.107, -6071.939, 1222.897)) < 25.0
+}
+
+test "Kepler's equation is solved for every eccentricity that an orbit may have" {
+  e = each(0.0, 1e-9, 0.01, 0.5, 0.9, 0.99, 0.9916)
+  for mean in List.filled_by(2001, i => tau * F64(i) / 2000.0) + [1e-300, 1e-9, 1e-4, tau - 1e-9] {
+    eccentric = solve_kepler(mean, e)
+    expect (eccentric - e * eccentric.sin() - mean).abs() < 1e-13
+  }
+}
