@@ -1,6 +1,7 @@
 // Reads the `key=value` words of a command, and checks each value's range as it comes in.
 import time
 import ./reply { Refusal }
+import ./utc { Second }
 
 // The fields that haven't been read yet.
 pub type Fields { unread: Map<Text, Text> }
@@ -34,6 +35,12 @@ pub fn Fields.number(edit self, key: Str, low: F64, high: F64) -> F64 {
 
 pub fn Fields.moment(edit self, key: Str) -> Moment {
   time.parse(@word(key)) else fail bad(key, "a time such as 2027-01-09T18:30:00Z")
+}
+
+// If the field is left out, returns the second that `now` is in.
+pub fn Fields.second(edit self, key: Str, now: Moment) -> Second {
+  utc.from_moment(if @has(key) { @moment(key) } else { now.round_down(1s) })
+    else fail bad(key, "a whole second, from 1970 on")
 }
 
 // Refuses any field that's left, so that a misspelled skyline isn't taken for a clear one.

@@ -1,5 +1,6 @@
 // These tests run the real main on a simulated network and clock, so a wait takes no time and a
 // race can be repeated.
+import time
 import server/scenarios { checkpoint, send_sigterm, wait, write_bytes }
 
 with scenarios
@@ -20,6 +21,46 @@ fn send(connection: Str, text: Str) -> Text {
 }
 
 fn receive(connection: Str) -> Text { send(connection, "") }
+
+fn field(line: Str, key: Str) -> Text {
+  line.words().filter_map(word => word.strip_prefix("{key}=")).first()
+    else panic("no {key}: {line}")
+}
+
+fn second_in(line: Str, key: Str) -> Int {
+  time.parse(field(line, key))?.seconds() else panic("not a time")
+}
+
+// The expected angles and times in this file came from a separate program, which worked in a frame
+// that doesn't turn and tried every second.
+const point = "point aim satellite=iss station=home at=2027-01-09T09:31:48Z hz=145800000\n"
+
+const pointing = "pointing aim at=2027-01-09T09:31:48Z azimuth=212.82 elevation=10.68 "
+  + "range_km=1457.9 shift_hz=2923 visible=yes\n"
+
+test "a pointing call gives the direction and the shift" {
+  with_server(() => {
+    expect send("a", iss + home + point) == "ok iss\nok home\n" + pointing
+  })
+}
+
+test "a pointing call without a time is about the current second" {
+  with_server(() => {
+    _ = send("a", iss + home)
+    before = Clock.now().seconds()
+    answer = send("a", "point aim satellite=iss station=home hz=145800000\n")
+    expect before <= second_in(answer, "at") <= Clock.now().seconds()
+  })
+}
+
+test "one client's satellites and stations aren't another's" {
+  with_server(() => {
+    _ = send("a", iss + home)
+    expect send("b", point)
+      == "error aim unknown_satellite iss hasn't been described on this connection\n"
+    expect send("b", iss + point).starts_with("ok iss\nerror aim unknown_station home ")
+  })
+}
 
 test "a refused command leaves the connection open" {
   with_server(() => {

@@ -4,18 +4,23 @@ import ./orbit { Elements, Orbit }
 import ./reply { Refusal }
 import ./skyline { Azimuth, Elevation, Point, Skyline }
 import ./station { Station }
+import ./utc { Second }
 
 const max_name_size = 64
+const max_hertz = 3e12  // where radio ends
 const not_in_names = ascii_set("=,")
 
-type Verb = satellite | station
+type Verb = satellite | station | point
 
-pub type Command = satellite(Orbit) | station(Station)
+pub type Command =
+  | satellite(Orbit)
+  | station(Station)
+  | point(satellite: Text, station: Text, at: Second, hertz: F64)
 
 pub type Request = command(name: Text, command: Command) | refused(name: Text, refusal: Refusal)
 
 // Returns none if the line isn't in this protocol at all.
-pub fn parse(line: [u8]) -> Request? {
+pub fn parse(line: [u8], now: Moment) -> Request? {
   // Replies repeat the client's words, so those mustn't hold control characters.
   if not line.all(byte => byte is ' '..='~' | '\t') { return none }
   words = (try line.utf8()).words().list()
@@ -25,7 +30,10 @@ pub fn parse(line: [u8]) -> Request? {
     return :refused("-", Refusal { code: :bad_name, detail })
   }
 
-  command = parse_command(verb, words[2..]) catch refusal { return :refused(words[1], refusal) }
+  command = parse_command(verb, words[2..], now) catch refusal {
+    return :refused(words[1], refusal)
+  }
+
   :command(words[1], command)
 }
 
@@ -33,11 +41,17 @@ fn is_name(word: Str) -> Bool {
   word.size <= max_name_size and word.find_in(not_in_names) is none
 }
 
-fn parse_command(verb: Verb, words: [Str]) -> Command {
+fn parse_command(verb: Verb, words: [Str], now: Moment) -> Command {
   var given = Fields.parse(words)
   command: Command = match verb {
     :satellite => :satellite(read_orbit(edit given))
     :station => :station(read_station(edit given))
+    :point => :point(
+      given.word("satellite"),
+      given.word("station"),
+      given.second("at", now),
+      given.number("hz", 0.0, max_hertz),
+    )
   }
 
   given.finish()

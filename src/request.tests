@@ -1,6 +1,6 @@
 // Returns the code and the first word of the detail, or "accepted".
 fn verdict(line: Str) -> Text {
-  match parse(line) else return "not a command" {
+  match parse(line, Moment.epoch()) else return "not a command" {
     :command(_, _) => "accepted"
     :refused(_, refusal) => "{refusal.code.name} {refusal.detail.cut(' ').0}"
   }
@@ -38,6 +38,14 @@ test "a satellite has to stay in orbit" {
   expect verdict("{start} eccentricity={eccentricity} revs_per_day={revs}") == "impossible_orbit it"
 }
 
+test "a call's time is a whole second" {
+  start = "point a satellite=s station=h hz=145.8e6 at="
+  expect verdict(start + each("1970-01-01T00:00:00Z", "2027-01-09T02:00:00.000+01:00"))
+    == "accepted"
+  expect verdict(start + each("1969-12-31T23:59:59Z", "2027-01-09T02:00:00.5Z", "2027-01-09", "5"))
+    == "bad_field at"
+}
+
 test "no line makes the parser panic" (verb: Verb, rest: List<u8>) {
-  _ = parse(concat(["{verb.name} a ", rest]))
+  _ = parse(concat(["{verb.name} a ", rest]), Moment.epoch())
 }

@@ -3,6 +3,7 @@ import ./orbit { Orbit }
 import ./reply { Refusal, Reply }
 import ./request { Command, Request }
 import ./station { Station }
+import ./view { View }
 
 const max_names = 256  // of each kind
 
@@ -27,7 +28,20 @@ fn Session.run(edit self, name: Str, take command: Command) -> Reply {
       put_within_quota(edit @stations, name, station, "stations")
       :defined(name)
     }
+    :point(satellite, station, at, hertz) => {
+      :pointing(name, @view_of(satellite, station).pointing(at, hertz))
+    }
   }
+}
+
+fn Session.view_of(self, satellite_name: Str, station_name: Str) -> View {
+  orbit = @satellites.get(satellite_name) else fail undefined(:unknown_satellite, satellite_name)
+  station = @stations.get(station_name) else fail undefined(:unknown_station, station_name)
+  View { orbit, station }
+}
+
+fn undefined(code: reply.Code, name: Str) -> Refusal {
+  Refusal { code, detail: "{name} hasn't been described on this connection" }
 }
 
 fn put_within_quota<T>(edit named: Map<Text, T>, name: Str, take value: T, kind: Str) {

@@ -21,3 +21,21 @@ pub fn Station.new(latitude: F64, longitude: F64, meters: F64, take skyline: Sky
   position = earth.surface_point(up) + up.scale(meters / 1000.0)
   Station { position, east, north: up.cross(east), up, skyline }
 }
+
+// In degrees. The azimuth is clockwise from true north.
+pub data Direction { azimuth: F64, elevation: F64 }
+
+pub fn Station.direction_to(self, target: Vec3<F64>) -> Direction {
+  offset = target - @position
+  (east, north, up) = (offset.dot(@east), offset.dot(@north), offset.dot(@up))
+  Direction {
+    azimuth: east.atan2(north).to_degrees().floor_mod(360.0),
+    elevation: up.atan2((east * east + north * north).sqrt()).to_degrees(),
+  }
+}
+
+pub fn Station.distance_to(self, target: Vec3<F64>) -> F64 { (target - @position).length() }
+
+pub fn Station.is_above_skyline(self, direction: Direction) -> Bool {
+  direction.elevation > @skyline.elevation_at(direction.azimuth)
+}

@@ -22,7 +22,7 @@ pub fn handle_connection(edit connection: listener.Connection) {
     if line.trim().is_empty() { continue }
 
     // The client may be speaking some other protocol, so nothing more of its input is trusted.
-    parsed = request.parse(line) else return connection.send("bye not_a_command\n")
+    parsed = request.parse(line, Clock.now()) else return connection.send("bye not_a_command\n")
     connection.send(client.handle(parsed).line())
   }
 }
