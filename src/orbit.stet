@@ -84,6 +84,14 @@ pub fn Orbit.position(self, unix_time: F64) -> Vec3<F64> {
   vec3(fixed_x, fixed_y, y * @sin_inclination)
 }
 
+// Returns a speed in km/s that the satellite never exceeds in the Earth's frame. It adds the speed
+// at perigee to the speed at which the turning ellipse sweeps its apogee along.
+pub fn Orbit.speed_limit(self) -> F64 {
+  at_perigee = @anomaly.rate * @minor / (1.0 - @eccentricity)
+  sweep = (@perigee.rate.abs() + @node.rate.abs()) * @major * (1.0 + @eccentricity)
+  at_perigee + sweep
+}
+
 fn rotate(x: F64, y: F64, angle: F64) -> (F64, F64) {
   (cos, sin) = (angle.cos(), angle.sin())
   (x * cos - y * sin, x * sin + y * cos)

@@ -26,6 +26,10 @@ pub fn Skyline.through(points: [Point]) -> Skyline? {
   Skyline { points: sorted }
 }
 
+pub fn Skyline.lowest(self) -> F64 {
+  @points.map(point => point.elevation).min() else panic("a skyline has a point")
+}
+
 pub fn Skyline.elevation_at(self, azimuth: F64) -> F64 {
   passed = @points.partition_point(point => point.azimuth <= azimuth)
   left = @points[(passed - 1).floor_mod(@points.size)]

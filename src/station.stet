@@ -10,6 +10,7 @@ pub type Station {
   north: Vec3<F64>,
   up: Vec3<F64>,
   skyline: Skyline,
+  lowest_sine: F64,  // of the skyline's lowest elevation
 }
 
 // Takes what a GPS receiver shows: degrees north, degrees east and meters above the ellipsoid.
@@ -19,7 +20,8 @@ pub fn Station.new(latitude: F64, longitude: F64, meters: F64, take skyline: Sky
   up = vec3(phi.cos() * lambda.cos(), phi.cos() * lambda.sin(), phi.sin())
   east = vec3(-lambda.sin(), lambda.cos(), 0.0)
   position = earth.surface_point(up) + up.scale(meters / 1000.0)
-  Station { position, east, north: up.cross(east), up, skyline }
+  lowest_sine = skyline.lowest().to_radians().sin()
+  Station { position, east, north: up.cross(east), up, skyline, lowest_sine }
 }
 
 // In degrees. The azimuth is clockwise from true north.
@@ -38,4 +40,13 @@ pub fn Station.distance_to(self, target: Vec3<F64>) -> F64 { (target - @position
 
 pub fn Station.is_above_skyline(self, direction: Direction) -> Bool {
   direction.elevation > @skyline.elevation_at(direction.azimuth)
+}
+
+// Returns true only if everything within `reach` km of `target` is below the lowest part of the
+// skyline. `depth` is positive for what's below that, and each kilometer that the target moves
+// changes its height and its distance by at most a kilometer each.
+pub fn Station.is_far_below_skyline(self, target: Vec3<F64>, reach: F64) -> Bool {
+  offset = target - @position
+  depth = @lowest_sine * offset.length() - offset.dot(@up)
+  depth > reach * (1.0 + @lowest_sine.abs())
 }

@@ -5,7 +5,32 @@ import ./utc { Second }
 
 const speed_of_light = 299_792.458  // in km/s
 
+// Time is divided into blocks of this many seconds, and a search skips most of them in one step.
+pub const block_size = 64
+
 pub data View { orbit: Orbit, station: Station }
+
+// What it means for the station to see the satellite, in every claim. The blocks are part of it so
+// that the proofs don't rest on `is_blank` being right. view.tests checks that it is.
+pub spec fn View.sees(self, second: Int) -> Bool {
+  not @is_blank(second.floor_div(block_size)) and @clear_elevation(second) is not none
+}
+
+// Returns the satellite's elevation if it's above the skyline.
+pub fn View.clear_elevation(self, second: Int) -> F64? {
+  direction = @station.direction_to(@orbit.position(F64(second)))
+  if @station.is_above_skyline(direction) { direction.elevation } else { none }
+}
+
+// Returns true if the satellite is too far below the skyline to reach it during this block. The
+// blocks begin at fixed times, so it makes no difference where a search started.
+pub fn View.is_blank(self, block: Int) -> Bool {
+  half = F64(block_size) / 2.0
+  middle = F64(block) * F64(block_size) + half
+
+  // The spare second's travel is far more than any rounding error.
+  @station.is_far_below_skyline(@orbit.position(middle), @orbit.speed_limit() * (half + 1.0))
+}
 
 pub data Pointing {
   at: Second,

@@ -1,4 +1,4 @@
-import ./samples { epoch, orbit_of, station_at }
+import ./samples { Setting, epoch, orbit_of, station_at }
 
 // At the epoch, this circular orbit over the equator is 200 degrees east of the equinox, and
 // Greenwich is 108.3086 degrees east of it.
@@ -40,4 +40,28 @@ test "a satellite is visible only above the skyline in its own direction" {
   station = station_at(45.0, below_satellite, [(0.0, 60.0), (180.0, south)])
   view = View { orbit: orbit_of(0.0, 0.0, 1.0027), station }
   expect view.pointing(epoch, 435e6).is_visible == is_visible
+}
+
+test "a satellite never goes faster than its speed limit" (setting: Setting) {
+  orbit = setting.view().orbit
+  for second in setting.start..setting.start + 100_000 by 500 {
+    moved = orbit.position(F64(second + 32)) - orbit.position(F64(second))
+    expect moved.length() < 32.1 * orbit.speed_limit()
+  }
+}
+
+test "a satellite is never above the skyline in a block that's skipped" (setting: Setting) {
+  view = setting.view()
+  for block in setting.start / block_size..setting.start / block_size + 300 {
+    if not view.is_blank(block) { continue }
+    for second in block * block_size..(block + 1) * block_size {
+      expect view.clear_elevation(second) is none
+    }
+  }
+}
+
+test "most of a low satellite's blocks are skipped" {
+  view = View { orbit: samples.iss(), station: station_at(52.0, -1.0) }
+  expect List.filled_by(1000, i => epoch / block_size + i).count(block => view.is_blank(block))
+    > 900
 }
