@@ -1,0 +1,91 @@
+import ./samples { Setting, epoch, iss, orbit_of, station_at }
+
+// The plain version, which asks where to point in every second.
+fn passes_by_pointing(view: View, from: Second, until: Second) -> List<Pass> {
+  pointings = List.filled_by(until - from + 1, i => view.pointing(from - 1 + i, 1.0))
+  runs = pointings.chunks_by(pointing => pointing.is_visible).list()
+  var passes = List<Pass>()
+  for i, run in runs {
+    // The first and last runs may go on outside the range.
+    if i == 0 or i == runs.size - 1 or not run[0].is_visible { continue }
+    peak = run.min_by(pointing => -pointing.direction.elevation) else panic("an empty run")
+    passes.push(Pass {
+      rise: run[0].at,
+      peak: peak.at,
+      set: run[run.size - 1].at,
+      elevation: peak.direction.elevation,
+    })
+  }
+
+  passes
+}
+
+// With `restarts`, each piece of the work that ends outside a pass is followed by a new search.
+fn passes_by_search(
+  view: View,
+  from: Second,
+  until: Second,
+  effort: Size,
+  restarts: Bool,
+) -> List<Pass> {
+  var search = Search(view, from), passes = List<Pass>()
+  while search.next < until {
+    search.advance(effort)
+    if search.take_pass() is some(pass) and pass.set + 1 < until { passes.push(pass) }
+    if restarts and search.resume_point() == search.next { search = Search(view, search.next) }
+  }
+
+  passes
+}
+
+fn first_pass(view: View, from: Second) -> Pass {
+  var search = Search(view, from)
+  search.advance(1_000_000)
+  search.take_pass() else panic("no pass")
+}
+
+fn iss_from_home() -> View { View { orbit: iss(), station: station_at(52.0, -1.0) } }
+
+test "a search finds what trying every second finds" (
+  setting: Setting,
+  effort: u8,
+  restarts: Bool,
+) {
+  (view, from, until) = (setting.view(), setting.start + 1, setting.start + 15_000)
+  expect passes_by_search(view, from, until, Int(effort) + 1, restarts)
+    == passes_by_pointing(view, from, until)
+}
+
+test "a mast splits a pass, and a gap in the trees makes a short one" {
+  mast = [(0.0, 0.0), (179.0, 0.0), (180.0, 90.0), (181.0, 0.0)]
+  gap = [(0.0, 90.0), (179.0, 90.0), (180.0, 0.0), (181.0, 90.0)]
+  view = View { orbit: iss(), station: station_at(52.0, -1.0, each(mast, gap)) }
+  passes = passes_by_search(view, epoch, epoch + 300_000, 1000, false)
+  expect passes == passes_by_pointing(view, epoch, epoch + 300_000)
+  expect passes.any(pass => pass.set - pass.rise < 3)
+    or (passes.size > 20 and passes.any(one => passes.any(other => 1 < other.rise - one.set < 10)))
+}
+
+test "a pass counts if it rises in the first second, and not if it's under way" {
+  view = iss_from_home()
+  pass = first_pass(view, epoch)
+  expect first_pass(view, pass.rise) == pass
+  expect first_pass(view, each(pass.rise + 1, pass.peak, pass.set))
+    == first_pass(view, pass.set + 1)
+  expect first_pass(view, pass.set + 1).rise > pass.set + 1
+}
+
+test "a search may start in the first second of 1970" {
+  expect first_pass(iss_from_home(), 0).rise < 86_400
+}
+
+test "a search stops at the end of the year 9999" {
+  view = View { orbit: orbit_of(0.0, 0.0, 15.0), station: station_at(each(0.0, 80.0), 0.0) }
+  var search = Search(view, each(last_second - 20_000, last_second))
+  for _ in 0..5 {
+    search.advance(100_000)
+    _ = search.take_pass()
+  }
+
+  expect search.is_out_of_time()
+}
