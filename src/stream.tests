@@ -1,0 +1,31 @@
+import ./samples { epoch, iss, station_at }
+import ./view { View }
+
+fn iss_stream(credit: Credit) -> Stream {
+  Stream(Search(View { orbit: iss(), station: station_at(52.0, -1.0) }, epoch), credit)
+}
+
+// Works for as long as the stream wants, and returns how many passes it reported.
+fn drain(edit stream: Stream) -> Int {
+  var count = 0
+  while stream.wants_work() {
+    var advanced = stream.search
+    advanced.advance(500)
+    if stream.report(advanced) is some(:found(_)) { count += 1 }
+  }
+
+  count
+}
+
+test "a stream reports one pass for each credit" {
+  var stream = iss_stream(2)
+  expect drain(edit stream) == 2
+  expect stream.grant(0) and drain(edit stream) == 0
+  expect stream.grant(1) and stream.grant(2) and drain(edit stream) == 3
+}
+
+test "credit over the limit is refused" {
+  var stream = iss_stream(max_credit - 1)
+  expect not stream.grant(2)
+  expect stream.grant(1)
+}
