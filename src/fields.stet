@@ -33,6 +33,11 @@ pub fn Fields.number(edit self, key: Str, low: F64, high: F64) -> F64 {
   fail bad(key, "a number from {low} to {high}")
 }
 
+pub fn Fields.count(edit self, key: Str, high: Int) -> Int {
+  if @word(key).to_int() is some(count) and 0 <= count <= high { return count }
+  fail bad(key, "a whole number from 0 to {high}")
+}
+
 pub fn Fields.moment(edit self, key: Str) -> Moment {
   time.parse(@word(key)) else fail bad(key, "a time such as 2027-01-09T18:30:00Z")
 }

@@ -1,5 +1,6 @@
 // These tests run the real main on a simulated network and clock, so a wait takes no time and a
 // race can be repeated.
+import tasks
 import time
 import server/scenarios { checkpoint, send_sigterm, wait, write_bytes }
 
@@ -62,6 +63,94 @@ test "one client's satellites and stations aren't another's" {
   })
 }
 
+fn passes(name: Str, credit: Int, from: Str = "2027-01-09T00:00:00Z") -> Text {
+  "passes {name} satellite=iss station=home from={from} credit={credit}\n"
+}
+
+fn lines_of(kind: Str, text: Str) -> List<Text> {
+  text.lines().filter(line => line.starts_with("{kind} ")).map(line => copy line)
+}
+
+test "passes arrive as credit is granted" {
+  with_server(() => {
+    _ = send("a", iss + home)
+    expect send("a", passes("p", 0)) == "open p resume=2027-01-09T00:00:00Z\n"
+    expect send("a", "credit p add=2\n").lines() == [
+      "pass p rise=2027-01-09T09:30:48Z peak=2027-01-09T09:34:41Z set=2027-01-09T09:36:28Z "
+        + "elevation=30.18 resume=2027-01-09T09:36:29Z",
+      "pass p rise=2027-01-09T11:06:27Z peak=2027-01-09T11:11:11Z set=2027-01-09T11:13:27Z "
+        + "elevation=77.36 resume=2027-01-09T11:13:28Z",
+    ]
+
+    wait(9m)
+    expect receive("a") == ""
+    expect send("a", "credit p add=1\n").lines().map(line => field(line, "rise"))
+      == ["2027-01-09T12:43:01Z"]
+    expect send("a", "cancel p\n") == "end p canceled\n"
+    expect send("a", "credit p add=1\ncancel p\n")
+      == "error p unknown_stream p isn't open\n".repeat(2)
+  })
+}
+
+test "a stream that's resumed on a new connection carries on where it stopped" {
+  with_server(() => {
+    whole = lines_of("pass", send("a", iss + home + passes("p", 6)))
+    var pieces = List<Text>(), resume = "2027-01-09T00:00:00Z"
+    for count in [1, 3, 2] {
+      pieces += lines_of("pass", send("b", iss + home + passes("p", count, resume)))
+      resume = field(pieces[pieces.size - 1], "resume")
+      scenarios.close("b")
+    }
+
+    expect whole.size == 6 and pieces == whole
+  })
+}
+
+test "a pointing call goes ahead of the searches that were asked for before it" {
+  with_server(() => {
+    _ = send("a", iss + home)
+    answer = simulate(only: [], () => send("a", passes("p", 2) + passes("q", 2) + point))
+    expect answer.lines()[2] + "\n" == pointing
+    expect lines_of("pass", answer).map(line => line[..6])
+      == ["pass p", "pass q", "pass p", "pass q"]
+  })
+}
+
+test "clients that search, point and cancel at once each get their own answers" {
+  with_server(() => {
+    answers = simulate(only: [], () => tasks.map_index(3, i => {
+      send("client-{i}", iss + home + passes("p", 9) + "cancel p\n" + passes("p", i + 1) + point)
+    }))
+
+    for i, answer in answers {
+      expect answer.contains(pointing)
+      expect lines_of("pass", answer) == lines_of("pass", answers[2])[..i + 1]
+    }
+  })
+}
+
+test "a stream keeps the satellite that it was opened with, and its name" {
+  with_server(() => {
+    _ = send("a", iss + home + passes("p", 0) + iss.replace("node=200", "node=20"))
+    expect send("a", passes("p", 5)) == "error p name_in_use p is already open\n"
+    expect field(send("a", "credit p add=1\n"), "rise") == "2027-01-09T09:30:48Z"
+  })
+}
+
+test "a stream ends when the calendar does" {
+  with_server(() => {
+    answer = send("a", iss + home + passes("p", 99, "9999-12-31T00:00:00Z"))
+    expect lines_of("pass", answer).size > 0 and answer.ends_with("end p out_of_time\n")
+  })
+}
+
+test "half a command doesn't hold back a stream" {
+  with_server(() => {
+    expect lines_of("pass", send("a", iss + home + passes("p", 3) + point[..20])).size == 3
+    expect send("a", point[20..]) == pointing
+  })
+}
+
 test "a refused command leaves the connection open" {
   with_server(() => {
     expect send("a", "station home latitude=91 longitude=0\n")
@@ -72,6 +161,7 @@ test "a refused command leaves the connection open" {
 
 test "a line may arrive in pieces" {
   with_server(() => {
+    if each(false, true) { _ = send("a", iss + home + passes("p", 1)) }
     expect send("a", home[..20]) == ""
     expect send("a", home[20..]) == "ok home\n"
   })
@@ -85,6 +175,7 @@ test "a line that isn't a command, or is too long, ends the connection" {
       ("station ".repeat(1100) + "\n", "bye line_too_long\n"),
       ("POST / HTTP/1.1\r\n\r\n" + home, ""),
     )
+    if each(false, true) and goodbye != "" { _ = send("a", iss + home + passes("p", 1)) }
     reply = write_bytes("a", line, 5s)
     expect reply.bytes().utf8_lossy() == goodbye
     expect reply.is_closed()
@@ -112,6 +203,7 @@ test "a silent client is disconnected after a minute" {
 test "a shutdown doesn't wait for an idle client" {
   with_server(() => {
     expect send("a", home) == "ok home\n"
+    if each(false, true) { _ = send("a", iss + passes("p", 1)) }
     since = checkpoint()
     send_sigterm()
     expect since.exit_codes() == [0]

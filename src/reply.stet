@@ -1,5 +1,6 @@
 // Everything that the server says, and how each line is spelled.
-import ./utc
+import ./search { Pass }
+import ./utc { Second }
 import ./view { Pointing }
 
 pub type Code =
@@ -11,19 +12,29 @@ pub type Code =
   | too_many
   | unknown_satellite
   | unknown_station
+  | unknown_stream
+  | name_in_use
 
 // Why a command was refused. The code is for programs, and the detail is for people.
 pub data Refusal { code: Code, detail: Text }
 
+pub type Ending = canceled | out_of_time
+
 pub type Reply =
   | defined(name: Text)
   | pointing(name: Text, pointing: Pointing)
+  | opened(name: Text, from: Second)
+  | pass(name: Text, pass: Pass)
+  | ended(name: Text, ending: Ending)
   | refused(name: Text, refusal: Refusal)
 
 pub fn Reply.line(self) -> Text {
   match self {
     :defined(name) => "ok {name}\n"
     :pointing(name, pointing) => "pointing {name} {pointing_fields(pointing)}\n"
+    :opened(name, from) => "open {name} resume={utc.format(from)}\n"
+    :pass(name, pass) => "pass {name} {pass_fields(pass)}\n"
+    :ended(name, ending) => "end {name} {ending.name}\n"
     :refused(name, refusal) => "error {name} {refusal.code.name} {refusal.detail}\n"
   }
 }
@@ -38,6 +49,16 @@ fn pointing_fields(pointing: Pointing) -> Text {
     "range_km={decimal(pointing.range, 1)}",
     "shift_hz={decimal(pointing.shift, 0)}",
     "visible={yes_or_no(pointing.is_visible)}",
+  ].join(" ")
+}
+
+fn pass_fields(pass: Pass) -> Text {
+  [
+    "rise={utc.format(pass.rise)}",
+    "peak={utc.format(pass.peak)}",
+    "set={utc.format(pass.set)}",
+    "elevation={decimal(pass.elevation, 2)}",
+    "resume={utc.format(pass.set + 1)}",
   ].join(" ")
 }
 

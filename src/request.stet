@@ -4,18 +4,22 @@ import ./orbit { Elements, Orbit }
 import ./reply { Refusal }
 import ./skyline { Azimuth, Elevation, Point, Skyline }
 import ./station { Station }
+import ./stream { Credit, max_credit }
 import ./utc { Second }
 
 const max_name_size = 64
 const max_hertz = 3e12  // where radio ends
 const not_in_names = ascii_set("=,")
 
-type Verb = satellite | station | point
+type Verb = satellite | station | point | passes | credit | cancel
 
 pub type Command =
   | satellite(Orbit)
   | station(Station)
   | point(satellite: Text, station: Text, at: Second, hertz: F64)
+  | passes(satellite: Text, station: Text, from: Second, credit: Credit)
+  | credit(Credit)
+  | cancel
 
 pub type Request = command(name: Text, command: Command) | refused(name: Text, refusal: Refusal)
 
@@ -52,6 +56,14 @@ fn parse_command(verb: Verb, words: [Str], now: Moment) -> Command {
       given.second("at", now),
       given.number("hz", 0.0, max_hertz),
     )
+    :passes => :passes(
+      given.word("satellite"),
+      given.word("station"),
+      given.second("from", now),
+      given.count("credit", max_credit),
+    )
+    :credit => :credit(given.count("add", max_credit))
+    :cancel => :cancel
   }
 
   given.finish()

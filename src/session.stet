@@ -2,23 +2,40 @@
 import ./orbit { Orbit }
 import ./reply { Refusal, Reply }
 import ./request { Command, Request }
+import ./search { Search }
 import ./station { Station }
+import ./stream { Stream }
 import ./view { View }
 
 const max_names = 256  // of each kind
 
-pub type Session { satellites: Map<Text, Orbit> = Map(), stations: Map<Text, Station> = Map() }
+// Whose search is being advanced. A turn is abandoned if its stream is canceled meanwhile, so that
+// its result can't go to a new stream of the same name.
+type Turn = free | taken(name: Text) | abandoned
+
+pub type Session {
+  satellites: Map<Text, Orbit> = Map(),
+  stations: Map<Text, Station> = Map(),
+  streams: Map<Text, Stream> = Map(),
+  line: Deque<Text> = Deque(),  // the streams' names, in the order of their next turns
+  turn: Turn = :free,
+}
 
 pub fn Session.new() -> Session { Session {} }
 
-pub fn Session.handle(edit self, take request: Request) -> Reply {
+pub fn Session.has_streams(self) -> Bool { not @streams.is_empty() }
+
+// Carries out a request at once, and returns its reply. A grant of credit has none.
+pub fn Session.handle(edit self, take request: Request) -> Reply? {
+  claim Search.advance never called
+
   match take request {
     :command(name, command) => @run(name, command) catch refusal { :refused(name, refusal) }
     :refused(name, refusal) => :refused(name, refusal)
   }
 }
 
-fn Session.run(edit self, name: Str, take command: Command) -> Reply {
+fn Session.run(edit self, name: Str, take command: Command) -> Reply? {
   match take command {
     :satellite(orbit) => {
       put_within_quota(edit @satellites, name, orbit, "satellites")
@@ -31,7 +48,72 @@ fn Session.run(edit self, name: Str, take command: Command) -> Reply {
     :point(satellite, station, at, hertz) => {
       :pointing(name, @view_of(satellite, station).pointing(at, hertz))
     }
+    :passes(satellite, station, from, credit) => {
+      @open(name, Stream(Search(@view_of(satellite, station), from), credit))
+      :opened(name, from)
+    }
+    :credit(more) => {
+      edit opened = @streams.get(name) else fail not_open(name)
+      if not opened.grant(more) {
+        fail Refusal { code: :too_many, detail: "a stream may have {stream.max_credit} credits" }
+      }
+
+      none
+    }
+    :cancel => {
+      if not @streams.has(name) { fail not_open(name) }
+      @close(name)
+      :ended(name, :canceled)
+    }
   }
+}
+
+fn Session.open(edit self, name: Str, take opened: Stream) {
+  if @streams.has(name) {
+    fail Refusal { code: :name_in_use, detail: "{name} is already open" }
+  }
+
+  put_within_quota(edit @streams, name, opened, "streams")
+  @line.push_back(name)
+}
+
+fn Session.close(edit self, name: Str) {
+  @streams.swap_remove(name)
+  @line.retain(other => other != name)
+  if @turn is :taken(holder) and holder == name { @turn = :abandoned }
+}
+
+// Returns a copy of the search that should be advanced next, or none if one already is or no
+// stream wants work. Hand it back to `finish_turn`.
+pub fn Session.start_turn(edit self) -> Search? {
+  if @turn is not :free { return none }
+  for _ in 0..@line.size {
+    name = @line.pop_front() else panic("the line keeps its size")
+    @line.push_back(name)
+    waiting = @streams.get(name) else panic("only open streams are in line")
+    if waiting.wants_work() {
+      @turn = :taken(name)
+      return waiting.search
+    }
+  }
+
+  none
+}
+
+pub fn Session.finish_turn(edit self, take advanced: Search) -> Reply? {
+  :taken(name) = replace(edit @turn, :free) else return none
+  edit holder = @streams.get(name) else panic("closing a stream abandons its turn")
+  match try holder.report(advanced) {
+    :found(pass) => :pass(name, pass)
+    :out_of_time => {
+      @close(name)
+      :ended(name, :out_of_time)
+    }
+  }
+}
+
+fn not_open(name: Str) -> Refusal {
+  Refusal { code: :unknown_stream, detail: "{name} isn't open" }
 }
 
 fn Session.view_of(self, satellite_name: Str, station_name: Str) -> View {

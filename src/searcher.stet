@@ -1,0 +1,46 @@
+// Does a connection's searching on helper threads, one short turn at a time. The thread that reads
+// and answers commands never searches, which is how pointing calls get ahead of every search.
+import cores
+import tasks
+import ./search { Search }
+
+// A turn takes about a millisecond, so searches share the threads finely, and little work is
+// wasted by a cancel.
+const effort_per_turn = 5000
+
+// Each connection has its own, through which its two tasks pass one search back and forth.
+pub shared port Handoff = Desk { submit, take_submitted, finish, is_finished, take_finished }
+
+// `changed` is woken when a search is submitted or finished.
+pub type Desk { changed: tasks.Notify, submitted: Search? = none, finished: Search? = none }
+
+pub fn Desk.new(changed: tasks.Notify) -> Desk { Desk { changed } }
+
+pub fn Desk.submit(edit self, take search: Search) {
+  @submitted = search
+  @changed.wake_all()
+}
+
+pub fn Desk.take_submitted(edit self) -> Search? { @submitted.take() }
+
+pub fn Desk.finish(edit self, take search: Search) {
+  @finished = search
+  @changed.wake_all()
+}
+
+pub fn Desk.is_finished(self) -> Bool { @finished is not none }
+
+pub fn Desk.take_finished(edit self) -> Search? { @finished.take() }
+
+// Gives each submitted search a turn, until the connection ends.
+pub fn run(changed: tasks.Notify) {
+  while changed.wait_for_item(() => Handoff.take_submitted()) is :ok(search) {
+    Handoff.finish(cores.compute(() => after_turn(search)) else return)
+  }
+}
+
+pub fn after_turn(search: Search) -> Search {
+  var advanced = search
+  advanced.advance(effort_per_turn)
+  advanced
+}
