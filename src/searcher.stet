@@ -1,12 +1,20 @@
 // Does a connection's searching on helper threads, one short turn at a time. The thread that reads
 // and answers commands never searches, which is how pointing calls get ahead of every search.
 import cores
+import semaphore { Semaphore }
 import tasks
 import ./search { Search }
 
 // A turn takes about a millisecond, so searches share the threads finely, and little work is
 // wasted by a cancel.
 const effort_per_turn = 5000
+
+// All connections wait in one line for the right to run a turn.
+pub shared port Turns = Semaphore
+
+// Leaves a core free for answering commands. If there's only one core, the turns have to run on it,
+// and the limit keeps a pointing call from waiting for every connection's turn.
+pub fn new_turns() -> Semaphore { Semaphore.new(max(cores.count() - 1, 1)) }
 
 // Each connection has its own, through which its two tasks pass one search back and forth.
 pub shared port Handoff = Desk { submit, take_submitted, finish, is_finished, take_finished }
@@ -35,7 +43,11 @@ pub fn Desk.take_finished(edit self) -> Search? { @finished.take() }
 // Gives each submitted search a turn, until the connection ends.
 pub fn run(changed: tasks.Notify) {
   while changed.wait_for_item(() => Handoff.take_submitted()) is :ok(search) {
-    Handoff.finish(cores.compute(() => after_turn(search)) else return)
+    advanced = semaphore.with_permit(Turns, () => cores.compute(() => after_turn(search))) catch _ {
+      return  // It fails, or returns none, only if this task is canceled.
+    }
+
+    Handoff.finish(advanced else return)
   }
 }
 
