@@ -2,7 +2,7 @@
 // race can be repeated.
 import tasks
 import time
-import server/scenarios { checkpoint, send_sigterm, wait, write_bytes }
+import server/scenarios { checkpoint, send_sigterm, wait, write_bytes, write_bytes_until }
 
 with scenarios
 
@@ -134,6 +134,48 @@ test "a stream keeps the satellite that it was opened with, and its name" {
     _ = send("a", iss + home + passes("p", 0) + iss.replace("node=200", "node=20"))
     expect send("a", passes("p", 5)) == "error p name_in_use p is already open\n"
     expect field(send("a", "credit p add=1\n"), "rise") == "2027-01-09T09:30:48Z"
+  })
+}
+
+// The ISS never rises here.
+const pole = "station pole latitude=90 longitude=0\n"
+const hopeless = "passes h satellite=iss station=pole from=2027-01-09T00:00:00Z credit=1\n"
+
+// Like `send`, but reads on through pauses.
+fn send_and_listen(connection: Str, text: Str, duration: Duration) -> Text {
+  write_bytes_until(connection, text, duration, _ => false).bytes().utf8_lossy()
+}
+
+test "a satellite that never rises gives a few notices a second, until it's canceled" {
+  with_server(() => {
+    _ = send("a", iss + pole)
+    notices = send_and_listen("a", hopeless, 900ms).lines()[1..]
+    expect notices.size == 4
+    expect notices[0]
+      == "progress h searched=2027-03-24T01:46:40Z visible=no resume=2027-03-24T01:46:40Z"
+    for i in 1..4 {
+      expect second_in(notices[i - 1], "resume") < second_in(notices[i], "resume")
+    }
+
+    expect send_and_listen("a", "cancel h\n", 5s) == "end h canceled\n"
+  })
+}
+
+test "a satellite that never sets gives notices that say so" {
+  with_server(() => {
+    fixed = "satellite iss epoch=2027-01-09T00:00:00Z inclination=0 node=108 eccentricity=0 "
+      + "perigee=0 anomaly=0 revs_per_day=1.0027\n"
+    answer = send("a", fixed + home + passes("p", 1))
+    expect lines_of("progress", answer).map(line => field(line, "visible")) == ["yes"]
+  })
+}
+
+test "a hopeless stream holds up neither another stream nor a pointing call" {
+  with_server(() => {
+    expect lines_of("progress", send("a", iss + home + pole + hopeless)).size == 1
+    answer = send("a", passes("p", 30) + point)
+    expect answer.lines()[1] + "\n" == pointing
+    expect lines_of("pass", answer).size == 30
   })
 }
 

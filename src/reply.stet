@@ -1,5 +1,5 @@
 // Everything that the server says, and how each line is spelled.
-import ./search { Pass }
+import ./search { Pass, Progress }
 import ./utc { Second }
 import ./view { Pointing }
 
@@ -25,6 +25,7 @@ pub type Reply =
   | pointing(name: Text, pointing: Pointing)
   | opened(name: Text, from: Second)
   | pass(name: Text, pass: Pass)
+  | progress(name: Text, progress: Progress)
   | ended(name: Text, ending: Ending)
   | refused(name: Text, refusal: Refusal)
 
@@ -34,6 +35,7 @@ pub fn Reply.line(self) -> Text {
     :pointing(name, pointing) => "pointing {name} {pointing_fields(pointing)}\n"
     :opened(name, from) => "open {name} resume={utc.format(from)}\n"
     :pass(name, pass) => "pass {name} {pass_fields(pass)}\n"
+    :progress(name, progress) => "progress {name} {progress_fields(progress)}\n"
     :ended(name, ending) => "end {name} {ending.name}\n"
     :refused(name, refusal) => "error {name} {refusal.code.name} {refusal.detail}\n"
   }
@@ -59,6 +61,14 @@ fn pass_fields(pass: Pass) -> Text {
     "set={utc.format(pass.set)}",
     "elevation={decimal(pass.elevation, 2)}",
     "resume={utc.format(pass.set + 1)}",
+  ].join(" ")
+}
+
+fn progress_fields(progress: Progress) -> Text {
+  [
+    "searched={utc.format(progress.searched)}",
+    "visible={yes_or_no(progress.is_visible)}",
+    "resume={utc.format(progress.resume)}",
   ].join(" ")
 }
 

@@ -67,6 +67,16 @@ pub fn Search.resume_point(self) -> Position {
   }
 }
 
+// Every second before `searched` has been looked at, and `is_visible` is about the last of them.
+pub data Progress { searched: Second, is_visible: Bool, resume: Second }
+
+pub fn Search.progress(self) -> Progress {
+  require not @is_out_of_time()
+  claim result.resume == @resume_point() and result.is_visible == @view.sees(result.searched - 1)
+
+  Progress { searched: @next, is_visible: @phase is not :hidden, resume: @resume_point() }
+}
+
 pub fn Search.is_out_of_time(self) -> Bool { @next > last_second }
 
 fn Search.is_done(self) -> Bool { @phase is :found(_) or @is_out_of_time() }

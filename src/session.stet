@@ -85,13 +85,13 @@ fn Session.close(edit self, name: Str) {
 
 // Returns a copy of the search that should be advanced next, or none if one already is or no
 // stream wants work. Hand it back to `finish_turn`.
-pub fn Session.start_turn(edit self) -> Search? {
+pub fn Session.start_turn(edit self, now: MonotonicTime) -> Search? {
   if @turn is not :free { return none }
   for _ in 0..@line.size {
     name = @line.pop_front() else panic("the line keeps its size")
     @line.push_back(name)
     waiting = @streams.get(name) else panic("only open streams are in line")
-    if waiting.wants_work() {
+    if waiting.time_to_turn(now) == 0s {
       @turn = :taken(name)
       return waiting.search
     }
@@ -100,11 +100,18 @@ pub fn Session.start_turn(edit self) -> Search? {
   none
 }
 
-pub fn Session.finish_turn(edit self, take advanced: Search) -> Reply? {
+// Returns how long it is until `start_turn` has something to do, if nothing else happens.
+pub fn Session.time_to_turn(self, now: MonotonicTime) -> Duration {
+  if @turn is not :free { return forever }
+  @streams.map((_, waiting) => waiting.time_to_turn(now)).min() else forever
+}
+
+pub fn Session.finish_turn(edit self, take advanced: Search, now: MonotonicTime) -> Reply? {
   :taken(name) = replace(edit @turn, :free) else return none
   edit holder = @streams.get(name) else panic("closing a stream abandons its turn")
-  match try holder.report(advanced) {
+  match try holder.report(advanced, now) {
     :found(pass) => :pass(name, pass)
+    :progress(progress) => :progress(name, progress)
     :out_of_time => {
       @close(name)
       :ended(name, :out_of_time)

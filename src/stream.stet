@@ -1,16 +1,29 @@
 // One open-ended call: how far its search has got, and how much more the client wants.
-import ./search { Pass, Search }
+import ./search { Pass, Progress, Search }
 
 pub const max_credit = 1_000_000_000
+
+// After this many turns without a pass, a stream sends a progress notice and rests. The rest keeps
+// a hopeless search from flooding its client or occupying a core.
+const turns_per_notice = 20
+const rest_after_notice = 250ms
 
 pub type Credit = Int where 0 <= it <= max_credit
 
 // What a stream has to tell its client.
-pub type Report = found(Pass) | out_of_time
+pub type Report = found(Pass) | progress(Progress) | out_of_time
 
 spec data History { granted: Int, sent: List<Pass> }
 
-pub type Stream { pub readonly search: Search, credit: Credit, history: ProofOnly<History> }
+pub type Stream {
+  pub readonly search: Search,
+  credit: Credit,
+  silent_turns: Size = 0,
+  rests_until: MonotonicTime? = none,
+  history: ProofOnly<History>,
+}
+  claim @silent_turns < turns_per_notice
+
   // The client is never sent more than it has asked for, and none of its credit is lost.
   claim @history.sent.size + @credit == @history.granted
 
@@ -39,12 +52,15 @@ pub fn Stream.grant(edit self, more: Credit) -> Bool {
   true
 }
 
-// A stream without credit costs no work.
-pub fn Stream.wants_work(self) -> Bool { @credit > 0 }
+// Returns how long it is until the stream wants a turn. One without credit costs no work.
+pub fn Stream.time_to_turn(self, now: MonotonicTime) -> Duration {
+  if @credit == 0 { return forever }
+  if @rests_until is some(end) and now < end { end - now } else { 0s }
+}
 
 // Takes back a copy of this stream's search, which has been advanced.
-pub fn Stream.report(edit self, take advanced: Search) -> Report? {
-  require @wants_work(), advanced.from == @search.from
+pub fn Stream.report(edit self, take advanced: Search, now: MonotonicTime) -> Report? {
+  require @credit > 0, advanced.from == @search.from
   claim @history.granted == old @history.granted
   claim if result is some(:found(pass)) {
     search.is_first_pass(@search.view, old @search.from, pass)
@@ -54,12 +70,31 @@ pub fn Stream.report(edit self, take advanced: Search) -> Report? {
     @search.from == old @search.from and identical(@history.sent, old @history.sent)
   }
 
+  // A stream can't stay silent, since the count of silent turns has a limit.
+  claim if result is none { @silent_turns == old @silent_turns + 1 }
+
+  // Resuming from a notice neither repeats a pass nor skips one.
+  claim if result is some(:progress(progress)) {
+    @search.from <= progress.resume and every second in @search.from..progress.resume {
+      not search.rises_at(@search.view, second)
+    }
+  }
+
   @search = advanced
   if @search.take_pass() is some(pass) {
     @credit -= 1
+    @silent_turns = 0
     @history = proof_only(History { ..@history, sent: @history.sent + [pass] })
     return :found(pass)
   }
 
-  if @search.is_out_of_time() { :out_of_time } else { none }
+  if @search.is_out_of_time() { return :out_of_time }
+  if @silent_turns + 1 < turns_per_notice {
+    @silent_turns += 1
+    return none
+  }
+
+  @silent_turns = 0
+  @rests_until = now + rest_after_notice
+  :progress(@search.progress())
 }

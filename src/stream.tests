@@ -7,11 +7,12 @@ fn iss_stream(credit: Credit) -> Stream {
 
 // Works for as long as the stream wants, and returns how many passes it reported.
 fn drain(edit stream: Stream) -> Int {
+  now = Clock.monotonic()
   var count = 0
-  while stream.wants_work() {
+  while stream.time_to_turn(now) == 0s {
     var advanced = stream.search
     advanced.advance(500)
-    if stream.report(advanced) is some(:found(_)) { count += 1 }
+    if stream.report(advanced, now) is some(:found(_)) { count += 1 }
   }
 
   count
@@ -28,4 +29,18 @@ test "credit over the limit is refused" {
   var stream = iss_stream(max_credit - 1)
   expect not stream.grant(2)
   expect stream.grant(1)
+}
+
+test "a notice in the middle of a pass resumes from its rise" {
+  // The first pass rises at 09:29, and a turn this short covers about a minute.
+  var stream = Stream(Search(iss_stream(0).search.view, epoch + 9 * 3600 + 15 * 60), 1)
+  var reports = List<Report>()
+  while stream.credit > 0 {
+    var advanced = stream.search
+    advanced.advance(1)
+    if stream.report(advanced, Clock.monotonic()) is some(report) { reports.push(report) }
+  }
+
+  [:progress(progress), :found(pass)] = reports else panic("{reports}")
+  expect progress.is_visible and progress.resume == pass.rise < progress.searched
 }

@@ -39,10 +39,15 @@ fn serve(edit connection: listener.Connection, changed: tasks.Notify) {
   loop {
     connection.mark_idle()  // A shutdown doesn't wait for a connection that is between requests.
     if client.has_streams() {
-      if client.start_turn() is some(search) { Handoff.submit(search) }
+      now = Clock.monotonic()
+      if client.start_turn(now) is some(search) { Handoff.submit(search) }
 
       // There's no idle timeout here, since a client may wait hours before it wants another pass.
-      _ = connection.wait_for_more_input_or(changed, forever, () => Handoff.is_finished())
+      _ = connection.wait_for_more_input_or(
+        changed,
+        client.time_to_turn(now),
+        () => Handoff.is_finished(),
+      )
     } else {
       answer_line(edit connection, edit client)
     }
@@ -50,7 +55,9 @@ fn serve(edit connection: listener.Connection, changed: tasks.Notify) {
     // The commands that have arrived go ahead of the turn's result.
     while has_line(connection.buffered()) { answer_line(edit connection, edit client) }
     if listener.is_draining() { fail listener.EndReason.draining }
-    if Handoff.take_finished() is some(search) { send(edit connection, client.finish_turn(search)) }
+    if Handoff.take_finished() is some(search) {
+      send(edit connection, client.finish_turn(search, Clock.monotonic()))
+    }
   }
 }
 
