@@ -137,6 +137,23 @@ test "a stream keeps the satellite that it was opened with, and its name" {
   })
 }
 
+test "a shared window is where two stations' passes overlap, and can be resumed" {
+  with_server(() => {
+    club = "station club latitude=41.9 longitude=12.5 skyline=10\n"
+    at_home = send("a", iss + home + passes("p", 1)).lines()[3]
+    at_club =
+      send("a", club + passes("q", 1, "2027-01-09T09:00:00Z").replace("home", "club")).lines()[2]
+
+    call = "windows w satellite=iss stations=home,club"
+    windows = lines_of("window", send("a", "{call} from=2027-01-09T00:00:00Z credit=3\n"))
+    expect field(windows[0], "start") == field(at_club, "rise")
+    expect field(windows[0], "end") == field(at_home, "set")
+
+    resumed = send("a", "cancel w\n{call} from={field(windows[0], "resume")} credit=2\n")
+    expect windows.size == 3 and lines_of("window", resumed) == windows[1..]
+  })
+}
+
 // The ISS never rises here.
 const pole = "station pole latitude=90 longitude=0\n"
 const hopeless = "passes h satellite=iss station=pole from=2027-01-09T00:00:00Z credit=1\n"

@@ -25,6 +25,7 @@ pub type Reply =
   | pointing(name: Text, pointing: Pointing)
   | opened(name: Text, from: Second)
   | pass(name: Text, pass: Pass)
+  | window(name: Text, window: Pass)
   | progress(name: Text, progress: Progress)
   | ended(name: Text, ending: Ending)
   | refused(name: Text, refusal: Refusal)
@@ -34,7 +35,8 @@ pub fn Reply.line(self) -> Text {
     :defined(name) => "ok {name}\n"
     :pointing(name, pointing) => "pointing {name} {pointing_fields(pointing)}\n"
     :opened(name, from) => "open {name} resume={utc.format(from)}\n"
-    :pass(name, pass) => "pass {name} {pass_fields(pass)}\n"
+    :pass(name, pass) => "pass {name} {pass_fields(pass, "rise", "set")}\n"
+    :window(name, window) => "window {name} {pass_fields(window, "start", "end")}\n"
     :progress(name, progress) => "progress {name} {progress_fields(progress)}\n"
     :ended(name, ending) => "end {name} {ending.name}\n"
     :refused(name, refusal) => "error {name} {refusal.code.name} {refusal.detail}\n"
@@ -54,11 +56,11 @@ fn pointing_fields(pointing: Pointing) -> Text {
   ].join(" ")
 }
 
-fn pass_fields(pass: Pass) -> Text {
+fn pass_fields(pass: Pass, rise_key: Str, set_key: Str) -> Text {
   [
-    "rise={utc.format(pass.rise)}",
+    "{rise_key}={utc.format(pass.rise)}",
     "peak={utc.format(pass.peak)}",
-    "set={utc.format(pass.set)}",
+    "{set_key}={utc.format(pass.set)}",
     "elevation={decimal(pass.elevation, 2)}",
     "resume={utc.format(pass.set + 1)}",
   ].join(" ")

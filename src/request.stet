@@ -11,13 +11,14 @@ const max_name_size = 64
 const max_hertz = 3e12  // where radio ends
 const not_in_names = ascii_set("=,")
 
-type Verb = satellite | station | point | passes | credit | cancel
+type Verb = satellite | station | point | passes | windows | credit | cancel
 
 pub type Command =
   | satellite(Orbit)
   | station(Station)
   | point(satellite: Text, station: Text, at: Second, hertz: F64)
   | passes(satellite: Text, station: Text, from: Second, credit: Credit)
+  | windows(satellite: Text, stations: (Text, Text), from: Second, credit: Credit)
   | credit(Credit)
   | cancel
 
@@ -62,12 +63,24 @@ fn parse_command(verb: Verb, words: [Str], now: Moment) -> Command {
       given.second("from", now),
       given.count("credit", max_credit),
     )
+    :windows => :windows(
+      given.word("satellite"),
+      read_station_pair(edit given),
+      given.second("from", now),
+      given.count("credit", max_credit),
+    )
     :credit => :credit(given.count("add", max_credit))
     :cancel => :cancel
   }
 
   given.finish()
   command
+}
+
+fn read_station_pair(edit given: Fields) -> (Text, Text) {
+  names = given.word("stations")
+  [first, other] = names.split(',').list() else fail bad("stations", "two names, as in home,club")
+  (first, other)
 }
 
 fn read_orbit(edit given: Fields) -> Orbit {

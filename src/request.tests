@@ -46,6 +46,14 @@ test "a call's time is a whole second" {
     == "bad_field at"
 }
 
+test "a window needs two stations, and a stream a whole number of credits" {
+  start = "windows w satellite=s stations="
+  expect verdict("{start}a,b credit={each(0, 1_000_000_000)}") == "accepted"
+  expect verdict("{start}{each("a", "a,b,c")} credit=1") == "bad_field stations"
+  expect verdict("{start}a,b credit={each("-1", "1.5", "1000000001", "9".repeat(30))}")
+    == "bad_field credit"
+}
+
 test "no line makes the parser panic" (verb: Verb, rest: List<u8>) {
   _ = parse(concat(["{verb.name} a ", rest]), Moment.epoch())
 }

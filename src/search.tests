@@ -22,24 +22,24 @@ fn passes_by_pointing(view: View, from: Second, until: Second) -> List<Pass> {
 
 // With `restarts`, each piece of the work that ends outside a pass is followed by a new search.
 fn passes_by_search(
-  view: View,
+  target: Target,
   from: Second,
   until: Second,
   effort: Size,
   restarts: Bool,
 ) -> List<Pass> {
-  var search = Search(view, from), passes = List<Pass>()
+  var search = Search(target, from), passes = List<Pass>()
   while search.next < until {
     search.advance(effort)
     if search.take_pass() is some(pass) and pass.set + 1 < until { passes.push(pass) }
-    if restarts and search.resume_point() == search.next { search = Search(view, search.next) }
+    if restarts and search.resume_point() == search.next { search = Search(target, search.next) }
   }
 
   passes
 }
 
 fn first_pass(view: View, from: Second) -> Pass {
-  var search = Search(view, from)
+  var search = Search(:one(view), from)
   search.advance(1_000_000)
   search.take_pass() else panic("no pass")
 }
@@ -52,7 +52,7 @@ test "a search finds what trying every second finds" (
   restarts: Bool,
 ) {
   (view, from, until) = (setting.view(), setting.start + 1, setting.start + 15_000)
-  expect passes_by_search(view, from, until, Int(effort) + 1, restarts)
+  expect passes_by_search(:one(view), from, until, Int(effort) + 1, restarts)
     == passes_by_pointing(view, from, until)
 }
 
@@ -60,7 +60,7 @@ test "a mast splits a pass, and a gap in the trees makes a short one" {
   mast = [(0.0, 0.0), (179.0, 0.0), (180.0, 90.0), (181.0, 0.0)]
   gap = [(0.0, 90.0), (179.0, 90.0), (180.0, 0.0), (181.0, 90.0)]
   view = View { orbit: iss(), station: station_at(52.0, -1.0, each(mast, gap)) }
-  passes = passes_by_search(view, epoch, epoch + 300_000, 1000, false)
+  passes = passes_by_search(:one(view), epoch, epoch + 300_000, 1000, false)
   expect passes == passes_by_pointing(view, epoch, epoch + 300_000)
   expect passes.any(pass => pass.set - pass.rise < 3)
     or (passes.size > 20 and passes.any(one => passes.any(other => 1 < other.rise - one.set < 10)))
@@ -81,11 +81,36 @@ test "a search may start in the first second of 1970" {
 
 test "a search stops at the end of the year 9999" {
   view = View { orbit: orbit_of(0.0, 0.0, 15.0), station: station_at(each(0.0, 80.0), 0.0) }
-  var search = Search(view, each(last_second - 20_000, last_second))
+  var search = Search(:one(view), each(last_second - 20_000, last_second))
   for _ in 0..5 {
     search.advance(100_000)
     _ = search.take_pass()
   }
 
   expect search.is_out_of_time()
+}
+
+// The overlaps of two stations' passes, as pairs of a first and a last second.
+fn overlaps(passes: [Pass], others: [Pass]) -> List<(Int, Int)> {
+  passes
+    .flat_map(pass => others.map(other => (max(pass.rise, other.rise), min(pass.set, other.set))))
+    .filter(((start, end)) => start <= end)
+}
+
+test "the shared windows are the overlaps of the two stations' passes" {
+  trees = [(10.0, 30.0), (60.0, 2.0), (170.0, 15.0), (175.0, 50.0), (180.0, 0.0)]
+  (latitude, longitude, is_in_reach) =
+    each((52.0, -1.0, true), (41.0, 12.0, true), (-35.0, 150.0, false))
+  first = iss_from_home()
+  other = View { orbit: iss(), station: station_at(latitude, longitude, trees) }
+  until = epoch + 3 * 86_400
+  windows = passes_by_search(:both(first, other), epoch, until, 1000, each(false, true))
+
+  expect windows.map(window => (Int(window.rise), Int(window.set)))
+    == overlaps(passes_by_pointing(first, epoch, until), passes_by_pointing(other, epoch, until))
+  expect (windows.size > 5) == is_in_reach
+  for window in windows {
+    elevations = [first, other].map(view => view.pointing(window.peak, 1.0).direction.elevation)
+    expect elevations.min() == window.elevation
+  }
 }

@@ -5,6 +5,7 @@ import ./request { Command, Request }
 import ./search { Search }
 import ./station { Station }
 import ./stream { Stream }
+import ./target { Target }
 import ./view { View }
 
 const max_names = 256  // of each kind
@@ -49,7 +50,12 @@ fn Session.run(edit self, name: Str, take command: Command) -> Reply? {
       :pointing(name, @view_of(satellite, station).pointing(at, hertz))
     }
     :passes(satellite, station, from, credit) => {
-      @open(name, Stream(Search(@view_of(satellite, station), from), credit))
+      @open(name, Stream(Search(:one(@view_of(satellite, station)), from), credit))
+      :opened(name, from)
+    }
+    :windows(satellite, (first, other), from, credit) => {
+      both = Target.both(@view_of(satellite, first), @view_of(satellite, other))
+      @open(name, Stream(Search(both, from), credit))
       :opened(name, from)
     }
     :credit(more) => {
@@ -110,7 +116,10 @@ pub fn Session.finish_turn(edit self, take advanced: Search, now: MonotonicTime)
   :taken(name) = replace(edit @turn, :free) else return none
   edit holder = @streams.get(name) else panic("closing a stream abandons its turn")
   match try holder.report(advanced, now) {
-    :found(pass) => :pass(name, pass)
+    :found(pass) => match holder.search.target {
+      :one(_) => :pass(name, pass)
+      :both(_, _) => :window(name, pass)
+    }
     :progress(progress) => :progress(name, progress)
     :out_of_time => {
       @close(name)

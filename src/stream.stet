@@ -63,7 +63,7 @@ pub fn Stream.report(edit self, take advanced: Search, now: MonotonicTime) -> Re
   require @credit > 0, advanced.from == @search.from
   claim @history.granted == old @history.granted
   claim if result is some(:found(pass)) {
-    search.is_first_pass(@search.view, old @search.from, pass)
+    search.is_first_pass(@search.target, old @search.from, pass)
       and @search.from == pass.set + 1
       and identical(@history.sent, old @history.sent + [pass])
   } else {
@@ -76,7 +76,7 @@ pub fn Stream.report(edit self, take advanced: Search, now: MonotonicTime) -> Re
   // Resuming from a notice neither repeats a pass nor skips one.
   claim if result is some(:progress(progress)) {
     @search.from <= progress.resume and every second in @search.from..progress.resume {
-      not search.rises_at(@search.view, second)
+      not search.rises_at(@search.target, second)
     }
   }
 

@@ -2,7 +2,7 @@ import ./samples { epoch, iss, station_at }
 import ./view { View }
 
 fn iss_stream(credit: Credit) -> Stream {
-  Stream(Search(View { orbit: iss(), station: station_at(52.0, -1.0) }, epoch), credit)
+  Stream(Search(:one(View { orbit: iss(), station: station_at(52.0, -1.0) }), epoch), credit)
 }
 
 // Works for as long as the stream wants, and returns how many passes it reported.
@@ -33,7 +33,7 @@ test "credit over the limit is refused" {
 
 test "a notice in the middle of a pass resumes from its rise" {
   // The first pass rises at 09:29, and a turn this short covers about a minute.
-  var stream = Stream(Search(iss_stream(0).search.view, epoch + 9 * 3600 + 15 * 60), 1)
+  var stream = Stream(Search(iss_stream(0).search.target, epoch + 9 * 3600 + 15 * 60), 1)
   var reports = List<Report>()
   while stream.credit > 0 {
     var advanced = stream.search
