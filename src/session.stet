@@ -21,6 +21,7 @@ pub type Session {
   line: Deque<Text> = Deque(),  // the streams' names, in the order of their next turns
   turn: Turn = :free,
 }
+  claim if @turn is :taken(name) { @streams.has(name) }
 
 pub fn Session.new() -> Session { Session {} }
 
@@ -29,6 +30,11 @@ pub fn Session.has_streams(self) -> Bool { not @streams.is_empty() }
 // Carries out a request at once, and returns its reply. A grant of credit has none.
 pub fn Session.handle(edit self, take request: Request) -> Reply? {
   claim Search.advance never called
+
+  // Whatever a stream is doing, a cancel closes it there and then.
+  claim if old request is :command(name, :cancel) and (old @streams).has(name) {
+    result is some(:ended(ended, :canceled)) and ended == name and not @streams.has(name)
+  }
 
   match take request {
     :command(name, command) => @run(name, command) catch refusal { :refused(name, refusal) }
@@ -113,6 +119,12 @@ pub fn Session.time_to_turn(self, now: MonotonicTime) -> Duration {
 }
 
 pub fn Session.finish_turn(edit self, take advanced: Search, now: MonotonicTime) -> Reply? {
+  // Nothing is said of a stream that's closed.
+  claim if result
+      is some(:pass(name, _) | :window(name, _) | :progress(name, _) | :ended(name, _)) {
+    (old @streams).has(name)
+  }
+
   :taken(name) = replace(edit @turn, :free) else return none
   edit holder = @streams.get(name) else panic("closing a stream abandons its turn")
   match try holder.report(advanced, now) {
