@@ -27,6 +27,8 @@ pub fn Session.new() -> Session { Session {} }
 
 pub fn Session.has_streams(self) -> Bool { not @streams.is_empty() }
 
+pub fn Session.has_credit(self) -> Bool { @streams.any((_, opened) => opened.credit > 0) }
+
 // Carries out a request at once, and returns its reply. A grant of credit has none.
 pub fn Session.handle(edit self, take request: Request) -> Reply? {
   claim Search.advance never called

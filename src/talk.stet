@@ -36,28 +36,59 @@ pub fn handle_connection(edit connection: listener.Connection) {
 // result. So a client that stops reading also stops its searches.
 fn serve(edit connection: listener.Connection, changed: tasks.Notify) {
   var client = Session()
+  answer_commands(edit connection, edit client, changed) catch listener.EndReason.closed {
+    use_up_credit(edit connection, edit client, changed)
+  }
+}
+
+fn answer_commands(
+  edit connection: listener.Connection,
+  edit client: Session,
+  changed: tasks.Notify,
+) {
   loop {
     connection.mark_idle()  // A shutdown doesn't wait for a connection that is between requests.
     if client.has_streams() {
-      now = Clock.monotonic()
-      if client.start_turn(now) is some(search) { Handoff.submit(search) }
-
       // There's no idle timeout here, since a client may wait hours before it wants another pass.
-      _ = connection.wait_for_more_input_or(
-        changed,
-        client.time_to_turn(now),
-        () => Handoff.is_finished(),
-      )
+      timeout = start_turn(edit client)
+      _ = connection.wait_for_more_input_or(changed, timeout, () => Handoff.is_finished())
     } else {
       answer_line(edit connection, edit client)
     }
 
     // The commands that have arrived go ahead of the turn's result.
     while has_line(connection.buffered()) { answer_line(edit connection, edit client) }
-    if listener.is_draining() { fail listener.EndReason.draining }
-    if Handoff.take_finished() is some(search) {
-      send(edit connection, client.finish_turn(search, Clock.monotonic()))
-    }
+    finish_turn(edit connection, edit client)
+  }
+}
+
+// A client that has closed its sending side, as one in a shell pipeline does, may still be reading.
+// If it isn't, a write soon fails, since a stream with credit is never silent for long.
+fn use_up_credit(
+  edit connection: listener.Connection,
+  edit client: Session,
+  changed: tasks.Notify,
+) {
+  while client.has_credit() and not tasks.is_canceled() {
+    connection.flush()
+    _ = changed.wait_until(start_turn(edit client), () => Handoff.is_finished())
+    finish_turn(edit connection, edit client)
+  }
+}
+
+// Starts a turn if one is due, and returns how long to wait before trying again.
+fn start_turn(edit client: Session) -> Duration {
+  now = Clock.monotonic()
+  if client.start_turn(now) is some(search) { Handoff.submit(search) }
+  client.time_to_turn(now)
+}
+
+// Sends the turn's result, if it's ready. Streams are open-ended, so a shutdown doesn't wait for
+// them.
+fn finish_turn(edit connection: listener.Connection, edit client: Session) {
+  if listener.is_draining() { fail listener.EndReason.draining }
+  if Handoff.take_finished() is some(search) {
+    send(edit connection, client.finish_turn(search, Clock.monotonic()))
   }
 }
 
