@@ -3,6 +3,7 @@
 # It takes the program's path from PROGRAM, and a free port from PORT.
 import os
 import socket
+import statistics
 import subprocess
 import time
 
@@ -13,6 +14,7 @@ DESCRIPTIONS = [
     "station home latitude=52 longitude=-1",
     "station pole latitude=90 longitude=0",  # The ISS never rises here.
 ]
+POINT = "point aim satellite=iss station=home hz=145800000"
 
 
 def passes(name, station, credit):
@@ -59,6 +61,15 @@ def wait_until_idle(server):
     raise AssertionError("the server is still working")
 
 
+def median_time(count, action):
+    times = []
+    for _ in range(count):
+        start = time.monotonic()
+        action()
+        times.append(time.monotonic() - start)
+    return statistics.median(times)
+
+
 def a_client_that_has_finished_sending_gets_what_it_has_credit_for(_server):
     client = Client()
     client.send(passes("p", "home", 50), passes("q", "home", 0))
@@ -75,12 +86,69 @@ def a_client_that_leaves_takes_its_searches_with_it(server):
     wait_until_idle(server)
 
 
-def run(check):
+def a_client_that_stops_reading_stops_its_search_and_loses_nothing(server):
+    # A fence makes many short passes, which fill the system's buffers sooner.
+    fence = ",".join(f"{azimuth}:{90 * (azimuth % 2)}" for azimuth in range(360))
+    slow, steady = Client(), Client()
+    for client in slow, steady:
+        client.send(f"station fence latitude=52 longitude=-1 skyline={fence}")
+
+    slow.send(passes("p", "fence", 1_000_000_000))
+    wait_until_idle(server)
+
+    slow.send("cancel p")
+    steady.send(passes("p", "fence", 1_000_000_000))
+    while (words := slow.read())[0] != "end":
+        assert words == steady.read()
+
+    slow.send(POINT)
+    assert slow.read()[0] == "pointing"
+
+
+def pointing_goes_ahead_of_everyones_searches(_server):
+    crowd = [Client() for _ in range(300)]
+    for client in crowd:
+        client.send(*(passes(f"h{i}", "pole", 1) for i in range(8)))
+
+    # Pointing is timed against a search, and not against the clock, since machines differ.
+    client = crowd[0]
+    pointing_time = median_time(21, lambda: (client.send(POINT), client.read_until("pointing")))
+    other = Client()
+    other.send(passes("p", "home", 0))
+    pass_time = median_time(5, lambda: (other.send("credit p add=1"), other.read_until("pass")))
+    assert pointing_time * 5 < pass_time, (pointing_time, pass_time)
+
+    client.send("cancel h0")
+    assert client.read_until("end") == ["end", "h0", "canceled"]
+    return crowd  # The server has to shut down while they're all searching.
+
+
+def the_largest_session_fits(_server):
+    client = Client()
+    skyline = ",".join(f"{azimuth}.000001:-10.{azimuth:06}" for azimuth in range(360))
+    names = [f"{i:064}" for i in range(256)]
+    station = f"latitude=52 longitude=-1 height=100 skyline={skyline}"
+    for name in names[2:]:
+        client.send(f"station {name} {station}".ljust(8192), DESCRIPTIONS[0].replace("iss", name))
+        assert [client.read(), client.read()] == [["ok", name]] * 2
+
+    last = names[-1]
+    for name in names:
+        client.send(f"windows {name} satellite={last} stations={last},{names[2]} credit=2")
+    windows = [client.read_until("window")[1] for _ in names * 2]
+    assert sorted(windows) == sorted(names * 2)
+
+    client.send(passes("extra", "home", 1))
+    assert client.read()[:3] == ["error", "extra", "too_many"]
+
+
+def run(check, cores=None):
     command = [os.environ["PROGRAM"], "--listen", f"127.0.0.1:{PORT}"]
-    with subprocess.Popen(command, stdout=subprocess.PIPE) as server:
+    environment = os.environ | ({"STET_CORES": str(cores)} if cores else {})
+    with subprocess.Popen(command, stdout=subprocess.PIPE, env=environment) as server:
         try:
             assert server.stdout.readline().startswith(b"listening"), "the server didn't start"
-            check(server)
+            _still_connected = check(server)
             server.terminate()
             assert server.wait(10) == 0, "the server didn't stop cleanly"
         finally:
@@ -89,3 +157,7 @@ def run(check):
 
 run(a_client_that_has_finished_sending_gets_what_it_has_credit_for)
 run(a_client_that_leaves_takes_its_searches_with_it)
+run(a_client_that_stops_reading_stops_its_search_and_loses_nothing)
+run(pointing_goes_ahead_of_everyones_searches)
+run(pointing_goes_ahead_of_everyones_searches, cores=1)
+run(the_largest_session_fits)
