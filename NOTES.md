@@ -22,3 +22,26 @@
 5. My pointing call doesn't wait for a search, whether mine or anyone else's.
 6. A satellite that never rises gives me progress notices, and I can cancel any stream. Once it's
    canceled, I hear no more of it.
+
+## Other rules
+- Satellites, stations and streams belong to their connection, and end with it. Each of the three
+  kinds has its own names.
+- Describing a name again replaces it for later calls. An open stream keeps what it was opened with.
+- A connection may have 256 satellites, 256 stations and 256 streams, and a stream a billion unspent
+  credits. A line may have 8,192 bytes, and a skyline 360 points. A name has up to 64 characters,
+  and no `=` or `,`. An error about a bad name has `-` in its place.
+- An orbit has to clear the Earth and stay within 1.5 million km of it. A station's height is from
+  -1,000 to 100,000 m, and a frequency is at most 3 THz.
+- `from` and `at` are whole seconds from 1970 to 9999. A stream that gets to the end of 9999 ends
+  with `end NAME out_of_time`, and doesn't report a pass that hasn't set by then.
+- A satellite that's exactly on the skyline is hidden. Elevations are geometric, with no refraction.
+  If two seconds tie for the peak, it's the earlier.
+- A stream without credit doesn't search, so it sends no progress notices.
+- Connections take equal turns at searching, and a connection's streams share its turns.
+- A connection with no open stream is closed after a minute of silence, and a blank line keeps it
+  open. One with a stream may be silent for any time, but is closed if it leaves output unread for a
+  minute.
+- A client that closes its sending side still gets what it has credit for. A last line without a
+  line ending is ignored.
+- A shutdown answers the commands that have arrived, and doesn't wait for streams.
+- The server allows 8 MB for each connection when it works out how many fit in memory.

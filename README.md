@@ -1,2 +1,92 @@
 # Satellite Pass Streams
-A TCP server that tells amateur radio volunteers when a satellite will be above their trees.
+A TCP server that tells amateur radio volunteers when a satellite will be above their trees, when
+two stations can both see it, and where to point the antenna. It saves nothing and has no sign-in.
+
+    stet build
+    tmp/main --listen 127.0.0.1:7373
+
+Connect with any program that sends lines, such as `nc 127.0.0.1 7373`. Here `>` marks what you
+send, and `<` what comes back.
+
+    > satellite iss epoch=2027-01-09T00:00:00Z inclination=51.64 node=200 eccentricity=0.0005 perigee=90 anomaly=270 revs_per_day=15.5
+    < ok iss
+    > station home latitude=52 longitude=-1 height=100 skyline=0:5,90:20,180:8,270:2
+    < ok home
+    > passes p satellite=iss station=home from=2027-01-09T00:00:00Z credit=1
+    < open p resume=2027-01-09T00:00:00Z
+    < pass p rise=2027-01-09T09:30:48Z peak=2027-01-09T09:34:41Z set=2027-01-09T09:36:28Z elevation=30.18 resume=2027-01-09T09:36:29Z
+    > point aim satellite=iss station=home at=2027-01-09T09:31:48Z hz=145800000
+    < pointing aim at=2027-01-09T09:31:48Z azimuth=212.82 elevation=10.68 range_km=1457.9 shift_hz=2923 visible=yes
+    > credit p add=1
+    < pass p rise=2027-01-09T11:06:27Z peak=2027-01-09T11:11:11Z set=2027-01-09T11:13:27Z elevation=77.36 resume=2027-01-09T11:13:28Z
+    > station club latitude=41.9 longitude=12.5 skyline=10
+    < ok club
+    > windows w satellite=iss stations=home,club from=2027-01-09T00:00:00Z credit=1
+    < open w resume=2027-01-09T00:00:00Z
+    < window w start=2027-01-09T09:33:05Z peak=2027-01-09T09:35:51Z end=2027-01-09T09:36:28Z elevation=23.37 resume=2027-01-09T09:36:29Z
+    > cancel p
+    < end p canceled
+
+## Commands
+A command is a line of ASCII with a verb, a name that you choose, and `key=value` fields in any
+order. Every answer repeats the name, so many calls can share a connection. Angles are in degrees,
+and times are RFC 3339. Fields in brackets are optional, and `from` and `at` default to now.
+
+| Command | Fields | Answer |
+|-|-|-|
+| `satellite NAME` | `epoch inclination node eccentricity perigee anomaly revs_per_day` | `ok` |
+| `station NAME` | `latitude longitude [height] [skyline]` | `ok` |
+| `point NAME` | `satellite station hz [at]` | `pointing` |
+| `passes NAME` | `satellite station credit [from]` | `open`, then `pass` and `progress` lines |
+| `windows NAME` | `satellite stations credit [from]` | `open`, then `window` and `progress` lines |
+| `credit NAME` | `add` | none |
+| `cancel NAME` | | `end NAME canceled` |
+
+- **A satellite** has the mean elements of a two-line element set: `node` is the right ascension of
+  the ascending node, `perigee` the argument of perigee, and `anomaly` the mean anomaly. There's no
+  drag in the model, so use recent ones.
+- **A station's** latitude is north, its longitude east, and its height in meters. Its skyline is one
+  elevation, or `azimuth:elevation` points that straight lines join. Height and skyline default to 0.
+- **Pointing** gives the azimuth from true north. Listen on `hz + shift_hz`. For an uplink, ask with
+  its frequency and transmit on `hz - shift_hz`.
+- **A pass** runs from the first to the last second in which the satellite is above the skyline, and
+  `elevation` is that of its peak. **A window** is the same for two stations at once, and its peak is
+  when the lower of the two elevations is highest. Each uses one credit.
+- **Progress** is free, and comes up to four times a second while a stream has credit and finds
+  nothing, as in `progress p searched=TIME visible=no resume=TIME`. With `visible=yes`, the satellite
+  is up and hasn't set yet, as a geostationary one never does.
+- **To resume a stream,** describe the satellite and stations as before, and open it with `from` set
+  to the last `resume` that you received.
+- **Pointing goes ahead of all searches,** but not of lines that were already sent. So grant only as
+  much credit as you're ready to read.
+
+A refused command changes nothing, and gets `error NAME CODE explanation`. The codes are `bad_name`,
+`bad_field`, `missing_field`, `unknown_field`, `impossible_orbit`, `unknown_satellite`,
+`unknown_station`, `unknown_stream`, `name_in_use` and `too_many`. Before the server closes a
+connection it sends `bye` and one of `not_a_command`, `line_too_long`, `idle`, `full` or
+`shutting_down`. NOTES.md has the limits.
+
+## What's proved
+The proofs take as given the answer to "is it visible in this second, and how high?".
+- The satellite is visible in every second of a pass, and not in the second before or after. No
+  second of the pass is higher than its peak. A search never skips a pass.
+- A stream's passes and windows are in time order and never overlap, and there are never more of
+  them than the credit that was granted.
+- A search that starts from a resume point looks for the very pass that the first one would have
+  found next.
+- Both stations see the satellite throughout a shared window, and any pass at either station that
+  overlaps the window contains it.
+- A stream has a result or a notice at least once in 20 turns of searching. A cancel closes it at
+  once, and a turn's result is reported only for a stream that's open.
+- Carrying out a command never runs a search.
+
+## What's only tested
+- The astronomy: positions against published SGP4 values (within 25 km for the two orbits tried),
+  directions and shifts against worked examples, and that the shortcut over time below the skyline
+  never hides a visible second.
+- Reading commands and writing replies, including the resume times in them.
+- That streams take turns, and each turn's result goes back to its own stream. That the result
+  has the stream's starting point, and that the stream has credit, is also checked on every turn.
+- That pointing stays quick while others search. By hand, with 800 connections searching, a call
+  took 0.1 ms on four cores and 2 ms on one.
+- Slow readers, closed connections, the largest session and shutdown.
