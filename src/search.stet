@@ -103,6 +103,9 @@ pub fn Search.advance(edit self, effort: Size) {
     }
 
     while @next < block_end and not @is_done() {
+      invariant block * block_size <= @next <= block_end and identical(@target, old @target)
+
+      prove @next.floor_div(block_size) == block
       spent += 1
       match @target.clear_elevation(@next) {
         some(elevation) => @pass_over_visible(elevation)
@@ -116,6 +119,8 @@ pub fn Search.advance(edit self, effort: Size) {
 fn Search.pass_over_hidden(edit self, end: Position) {
   proved require not @is_done() and @next < end
   proved require every second in @next..end { not @target.sees(second) }
+  claim identical(@target, old @target) and @from == old @from
+  claim @next == if @phase is :found(_) { old @next } else { end }
 
   if @phase is :following(pass) {
     @phase = :found(pass)
@@ -129,6 +134,7 @@ fn Search.pass_over_hidden(edit self, end: Position) {
 fn Search.pass_over_visible(edit self, elevation: F64) {
   proved require not @is_done() and @target.sees(@next)
   proved require identical(@target.clear_elevation(@next), some(elevation))
+  claim identical(@target, old @target) and @from == old @from and @next == old @next + 1
 
   @phase = match @phase {
     :hidden => :following(Pass { rise: @next, peak: @next, set: @next, elevation })
