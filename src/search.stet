@@ -103,8 +103,11 @@ pub fn Search.advance(edit self, effort: Size) {
     }
 
     while @next < block_end and not @is_done() {
+      // The loop stays inside a block that isn't blank, so a second that's clear is one that's
+      // seen.
       invariant block * block_size <= @next <= block_end and identical(@target, old @target)
 
+      // This is the block that `sees` asks about.
       prove @next.floor_div(block_size) == block
       spent += 1
       match @target.clear_elevation(@next) {
