@@ -39,6 +39,9 @@ pub fn Station.direction_to(self, target: Vec3<F64>) -> Direction {
 pub fn Station.distance_to(self, target: Vec3<F64>) -> F64 { (target - @position).length() }
 
 pub fn Station.is_above_skyline(self, direction: Direction) -> Bool {
+  // A satellite that's exactly on the skyline is hidden.
+  claim if direction.elevation == @skyline.elevation_at(direction.azimuth) { not result }
+
   direction.elevation > @skyline.elevation_at(direction.azimuth)
 }
 

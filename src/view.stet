@@ -41,6 +41,12 @@ pub data Pointing {
 }
 
 pub fn View.pointing(self, at: Second, hertz: F64) -> Pointing {
+  // Pointing and searching agree on whether the satellite is above the skyline, and how high it is.
+  claim result.at == at and result.is_visible == (@clear_elevation(at) is not none)
+  claim if result.is_visible {
+    identical(@clear_elevation(at), some(result.direction.elevation))
+  }
+
   direction = @station.direction_to(@orbit.position(F64(at)))
   range_rate = @range(F64(at) + 0.5) - @range(F64(at) - 0.5)
   Pointing {

@@ -42,6 +42,15 @@ test "a satellite is visible only above the skyline in its own direction" {
   expect view.pointing(epoch, 435e6).is_visible == is_visible
 }
 
+test "a satellite that's exactly on the skyline is hidden from searches and from pointing" {
+  elevation = pointing_from(45.0, below_satellite, 1.0027).direction.elevation
+  (height, is_visible) = each((elevation, false), (elevation - 1e-12, true))
+  station = station_at(45.0, below_satellite, [(0.0, height)])
+  view = View { orbit: orbit_of(0.0, 0.0, 1.0027), station }
+  expect view.pointing(epoch, 435e6).is_visible == is_visible
+  expect (view.clear_elevation(epoch) is not none) == is_visible
+}
+
 test "a satellite never goes faster than its speed limit" (setting: Setting) {
   orbit = setting.view().orbit
   for second in setting.start..setting.start + 100_000 by 500 {
