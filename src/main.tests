@@ -154,6 +154,21 @@ test "a shared window is where two stations' passes overlap, and can be resumed"
   })
 }
 
+// These have no skylines.
+const clear_home = "station home latitude=52 longitude=-1\n"
+const clear_club = "station club latitude=41.9 longitude=12.5\n"
+
+test "a window peaks when the lower of the two elevations is highest" {
+  with_server(() => {
+    call = "windows w satellite=iss stations={each("home,club", "club,home")}"
+    answer =
+      send("a", iss + clear_home + clear_club + "{call} from=2027-01-09T00:00:00Z credit=1\n")
+    [window] = lines_of("window", answer) else panic("{answer}")
+    expect field(window, "start") == "2027-01-09T07:55:02Z"
+    expect field(window, "peak") == "2027-01-09T07:58:48Z"
+  })
+}
+
 // The ISS never rises here.
 const pole = "station pole latitude=90 longitude=0\n"
 const hopeless = "passes h satellite=iss station=pole from=2027-01-09T00:00:00Z credit=1\n"
@@ -184,6 +199,21 @@ test "a satellite that never sets gives notices that say so" {
       + "perigee=0 anomaly=0 revs_per_day=1.0027\n"
     answer = send("a", fixed + home + passes("p", 1))
     expect lines_of("progress", answer).map(line => field(line, "visible")) == ["yes"]
+  })
+}
+
+test "resuming from a notice in the middle of a long pass doesn't lose the pass" {
+  with_server(() => {
+    slow = "satellite iss epoch=2027-01-09T00:00:00Z inclination=0 node=0 eccentricity=0 "
+      + "perigee=0 anomaly=0 revs_per_day=1.1\n"
+    whole = send_and_listen("a", slow + clear_home + passes("p", 1), 2s)
+    notice = lines_of("progress", whole)[0]
+    expect notice
+      == "progress p searched=2027-01-11T00:55:28Z visible=yes resume=2027-01-09T22:12:53Z"
+
+    resumed = send_and_listen("b", slow + clear_home + passes("p", 1, field(notice, "resume")), 2s)
+    expect lines_of("pass", resumed).map(line => field(line, "rise")) == ["2027-01-09T22:12:53Z"]
+    expect lines_of("pass", resumed) == lines_of("pass", whole)
   })
 }
 

@@ -31,6 +31,24 @@ pub type Reply =
   | refused(name: Text, refusal: Refusal)
 
 pub fn Reply.line(self) -> Text {
+  // Each time in a stream's line is under its own key, and `resume` is where its search goes on.
+  claim match self {
+    :opened(name, from) => result == "open {name} resume={utc.format(from)}\n"
+    :pass(name, pass) => result
+      == "pass {name} rise={utc.format(pass.rise)} "
+        + "peak={utc.format(pass.peak)} set={utc.format(pass.set)} "
+        + "elevation={decimal(pass.elevation, 2)} resume={utc.format(pass.set + 1)}\n"
+    :window(name, window) => result
+      == "window {name} start={utc.format(window.rise)} "
+        + "peak={utc.format(window.peak)} end={utc.format(window.set)} "
+        + "elevation={decimal(window.elevation, 2)} resume={utc.format(window.set + 1)}\n"
+    :progress(name, progress) => result
+      == "progress {name} searched={utc.format(progress.searched)} "
+        + "visible={if progress.is_visible { "yes" } else { "no" }} "
+        + "resume={utc.format(progress.resume)}\n"
+    else => true
+  }
+
   match self {
     :defined(name) => "ok {name}\n"
     :pointing(name, pointing) => "pointing {name} {pointing_fields(pointing)}\n"
