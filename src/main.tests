@@ -193,6 +193,20 @@ test "a satellite that never rises gives a few notices a second, until it's canc
   })
 }
 
+test "a search for windows that finds none gives notices too, until it's canceled" {
+  with_server(() => {
+    _ = send("a", iss + clear_home + "station far latitude=-35 longitude=150\n")
+    call = "windows w satellite=iss stations=home,far from=2027-01-09T00:00:00Z credit=1\n"
+    notices = send_and_listen("a", call, 900ms).lines()[1..]
+    expect notices.size == 4 and notices.all(line => line.starts_with("progress w "))
+    for i in 1..4 {
+      expect second_in(notices[i - 1], "resume") < second_in(notices[i], "resume")
+    }
+
+    expect send_and_listen("a", "cancel w\n", 5s) == "end w canceled\n"
+  })
+}
+
 test "a satellite that never sets gives notices that say so" {
   with_server(() => {
     fixed = "satellite iss epoch=2027-01-09T00:00:00Z inclination=0 node=108 eccentricity=0 "

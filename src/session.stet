@@ -127,6 +127,11 @@ pub fn Session.finish_turn(edit self, take advanced: Search, now: MonotonicTime)
     (old @streams).has(name)
   }
 
+  // A turn that sends nothing counts toward its stream's limit on silence.
+  claim if old @turn is :taken(name) and result is none {
+    @streams.has(name) and @streams[name].silent_turns == (old @streams)[name].silent_turns + 1
+  }
+
   :taken(name) = replace(edit @turn, :free) else return none
   edit holder = @streams.get(name) else panic("closing a stream abandons its turn")
   match try holder.report(advanced, now) {

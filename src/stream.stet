@@ -18,7 +18,7 @@ spec data History { granted: Int, sent: List<Pass> }
 pub type Stream {
   pub readonly search: Search,
   pub readonly credit: Credit,
-  silent_turns: Size = 0,
+  pub readonly silent_turns: Size = 0,
   rests_until: MonotonicTime? = none,
   history: ProofOnly<History>,
 }
