@@ -158,6 +158,25 @@ test "a shared window is where two stations' passes overlap, and can be resumed"
 const clear_home = "station home latitude=52 longitude=-1\n"
 const clear_club = "station club latitude=41.9 longitude=12.5\n"
 
+test "streams with the same start each get their own satellite's passes at their own station" {
+  with_server(() => {
+    _ = send("a", iss + iss.replace("iss", "twin").replace("node=200", "node=20"))
+    _ = send("a", clear_home + clear_club)
+    calls = [
+      passes("p", 1),
+      passes("q", 1).replace("home", "club"),
+      passes("r", 1).replace("iss", "twin"),
+    ]
+    together = lines_of("pass", simulate(only: [], () => send("a", calls.join(""))))
+    _ = send("a", "cancel p\ncancel q\ncancel r\n")
+    alone = calls.flat_map(call => lines_of("pass", send("a", call)))
+
+    expect alone.size == 3 and together.sorted() == alone
+    expect field(alone[0], "rise") == "2027-01-09T07:55:02Z"
+    expect field(alone[1], "rise") == "2027-01-09T06:18:36Z"
+  })
+}
+
 test "a window peaks when the lower of the two elevations is highest" {
   with_server(() => {
     call = "windows w satellite=iss stations={each("home,club", "club,home")}"

@@ -52,6 +52,8 @@ pub fn run(changed: tasks.Notify) {
 }
 
 pub fn after_turn(search: Search) -> Search {
+  claim identical(result.target, search.target) and result.from == search.from
+
   var advanced = search
   advanced.advance(effort_per_turn)
   advanced

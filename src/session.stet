@@ -21,7 +21,7 @@ pub type Session {
   line: Deque<Text> = Deque(),  // the streams' names, in the order of their next turns
   turn: Turn = :free,
 }
-  claim if @turn is :taken(name) { @streams.has(name) }
+  claim if @turn is :taken(name) { @streams.has(name) and @streams[name].credit > 0 }
 
 pub fn Session.new() -> Session { Session {} }
 
@@ -100,6 +100,15 @@ fn Session.close(edit self, name: Str) {
 // Returns a copy of the search that should be advanced next, or none if one already is or no
 // stream wants work. Hand it back to `finish_turn`.
 pub fn Session.start_turn(edit self, now: MonotonicTime) -> Search? {
+  claim identical(@streams, old @streams)
+
+  // The search is that of the stream which will be given its result.
+  claim match result {
+    some(search) =>
+      old @turn is :free and @turn is :taken(name) and identical(search, @streams[name].search)
+    none => @turn == old @turn
+  }
+
   if @turn is not :free { return none }
   for _ in 0..@line.size {
     name = @line.pop_front() else panic("the line keeps its size")
@@ -121,15 +130,15 @@ pub fn Session.time_to_turn(self, now: MonotonicTime) -> Duration {
 }
 
 pub fn Session.finish_turn(edit self, take advanced: Search, now: MonotonicTime) -> Reply? {
-  // Nothing is said of a stream that's closed.
-  claim if result
-      is some(:pass(name, _) | :window(name, _) | :progress(name, _) | :ended(name, _)) {
-    (old @streams).has(name)
-  }
+  claim @turn is :free
 
-  // A turn that sends nothing counts toward its stream's limit on silence.
-  claim if old @turn is :taken(name) and result is none {
-    @streams.has(name) and @streams[name].silent_turns == (old @streams)[name].silent_turns + 1
+  // Only the stream whose turn it was is spoken of or changed, and it's open.
+  claim if old @turn is :taken(name) {
+    (old @streams).has(name)
+      and is_told_truly(name, (old @streams)[name], @streams.get(name), result)
+      and differ_only_at(name, @streams, old @streams)
+  } else {
+    result is none and identical(@streams, old @streams)
   }
 
   :taken(name) = replace(edit @turn, :free) else return none
@@ -145,6 +154,38 @@ pub fn Session.finish_turn(edit self, take advanced: Search, now: MonotonicTime)
       :ended(name, :out_of_time)
     }
   }
+}
+
+// What a client may be told when a turn takes its stream from `before` to `after`.
+spec fn is_told_truly(name: Text, before: Stream, after: Stream?, answer: Reply?) -> Bool {
+  kept = after else return answer is some(:ended(named, :out_of_time)) and named == name
+  (target, from) = (kept.search.target, before.search.from)
+  target == before.search.target and match answer {
+    // It's the stream's next pass, and it costs one credit.
+    some(:pass(named, pass) | :window(named, pass)) => named == name
+      and (answer is some(:window(_, _))) == (target is :both(_, _))
+      and search.is_first_pass(target, from, pass)
+      and kept.search.from == pass.set + 1
+      and kept.credit == before.credit - 1
+
+    // Resuming from a notice neither repeats a pass nor skips one.
+    some(:progress(named, progress)) => named == name
+      and from <= progress.resume
+      and (every second in from..progress.resume { not search.rises_at(target, second) })
+      and kept.search.from == from
+      and kept.credit == before.credit
+
+    // A turn that sends nothing counts toward the stream's limit on silence.
+    none => kept.silent_turns == before.silent_turns + 1
+      and kept.search.from == from
+      and kept.credit == before.credit
+
+    else => false
+  }
+}
+
+spec fn differ_only_at<T>(name: Text, one: Map<Text, T>, other: Map<Text, T>) -> Bool {
+  every key: Text { key == name or identical(one.get(key), other.get(key)) }
 }
 
 fn not_open(name: Str) -> Refusal {

@@ -1,16 +1,55 @@
-import ./samples { epoch, iss, station_at }
+import ./samples { epoch, iss, orbit_of, station_at }
 import ./searcher
 import ./utc { Second }
 
-type Name = a | b
-type Day = Int where 0 <= it <= 2
+type Name = a | b | c
+type Day = Int where 0 <= it <= 1
 type Few = Int where 0 <= it <= 3
 
+table Satellite | inclination: F64 {
+  tilted        | 51.64
+  polar         | 98.0
+}
+
+table Site | latitude: F64 | longitude: F64 {
+  home     | 52.0          | -1.0
+  club     | 41.9          | 12.5
+}
+
+// What a stream asks for. With a second site, that's windows.
+data Call { satellite: Satellite = :tilted, site: Site = :home, other: Site? = none, day: Day = 0 }
+
 // A turn is started and finished in separate steps, so that commands can come in between.
-type Step = open(Name, Day, Few) | grant(Name, Few) | cancel(Name) | start | finish
+type Step = open(Name, Call, Few) | grant(Name, Few) | cancel(Name) | start | finish
 
 // What the client may still be sent on a stream.
-data Expected { from: Second, credit: Int }
+data Expected { call: Call, from: Second, credit: Int }
+
+fn Satellite.orbit(self) -> Orbit { orbit_of(@inclination, 0.0005, 15.5) }
+
+fn Site.station(self) -> Station { station_at(@latitude, @longitude) }
+
+fn Call.from(self) -> Second { epoch + @day * 86_400 }
+
+fn Call.command(self, credit: Few) -> Command {
+  match @other {
+    some(other) => :windows(@satellite.name, (@site.name, other.name), @from(), credit)
+    none => :passes(@satellite.name, @site.name, @from(), credit)
+  }
+}
+
+fn Call.target(self) -> Target {
+  view = View { orbit: @satellite.orbit(), station: @site.station() }
+  other = @other else return :one(view)
+  :both(view, View { ..view, station: other.station() })
+}
+
+fn described() -> Session {
+  var session = Session()
+  for satellite in Satellite.all { session.satellites[satellite.name] = satellite.orbit() }
+  for site in Site.all { session.stations[site.name] = site.station() }
+  session
+}
 
 fn command(edit session: Session, name: Name, take given: Command) -> Reply? {
   session.handle(:command(name.name, given))
@@ -19,29 +58,32 @@ fn command(edit session: Session, name: Name, take given: Command) -> Reply? {
 // Checks a turn's reply against what the client asked for.
 fn check(edit model: Map<Text, Expected>, answer: Reply?) {
   reply = answer else return
-  :pass(name, pass) = reply else panic("not a pass")
+  (name, pass, is_window) = match reply {
+    :pass(named, found) => (named, found, false)
+    :window(named, found) => (named, found, true)
+    else => panic("not a pass")
+  }
+
   edit expected = model.get(name) else panic("{name} isn't open")
-  var fresh = Search(:one(View { orbit: iss(), station: station_at(52.0, -1.0) }), expected.from)
+  var fresh = Search(expected.call.target(), expected.from)
   fresh.advance(1_000_000)
   if expected.credit == 0 or fresh.take_pass() != pass { panic("{name} wasn't owed {pass}") }
-  expected = Expected { from: pass.set + 1, credit: expected.credit - 1 }
+  if is_window != (expected.call.other is not none) { panic("{name} got the wrong kind of line") }
+  expected = Expected { ..expected, from: pass.set + 1, credit: expected.credit - 1 }
 }
 
 fn play(steps: [Step]) {
   now = Clock.monotonic()
-  var session = Session(), model = Map<Text, Expected>(), running: Search? = none
-  session.satellites["iss"] = iss()
-  session.stations["home"] = station_at(52.0, -1.0)
+  var session = described(), model = Map<Text, Expected>(), running: Search? = none
 
   // At the end, there are enough turns for all the credit that's left.
   for step in steps
       + List.filled(20 * steps.size, [Step.start, Step.finish]).flat_map(pair => pair) {
     match step {
-      :open(name, day, credit) => {
-        from = epoch + day * 86_400
-        answer = command(edit session, name, :passes("iss", "home", from, credit))
-        expect (answer == :opened(name.name, from)) == not model.has(name.name)
-        _ = model.get_or_insert(name.name, Expected { from, credit })
+      :open(name, call, credit) => {
+        answer = command(edit session, name, call.command(credit))
+        expect (answer == :opened(name.name, call.from())) == not model.has(name.name)
+        _ = model.get_or_insert(name.name, Expected { call, from: call.from(), credit })
       }
       :grant(name, more) => {
         expect (command(edit session, name, :credit(more)) is none) == model.has(name.name)
@@ -68,6 +110,28 @@ test "each stream gets its own next passes, as many as it has credit for" (steps
   play(steps)
 }
 
+// Returns a call that differs from the default one in at most one way.
+fn each_call() -> Call {
+  each(
+    Call {},
+    Call { day: 1 },
+    Call { satellite: :polar },
+    Call { site: :club },
+    Call { other: :club },
+  )
+}
+
+test "two streams that are nearly alike don't get each other's passes" {
+  play([:open(:a, Call {}, 2), :open(:b, each_call(), 2)])
+}
+
 test "a canceled stream's turn doesn't go to a new stream of the same name" {
-  play([:open(:a, 0, 1), :start, :cancel(:a), :open(:a, each(0, 1), each(0, 1)), :start, :finish])
+  play([
+    :open(:a, Call {}, 1),
+    :start,
+    :cancel(:a),
+    :open(:a, each_call(), each(0, 1)),
+    :start,
+    :finish,
+  ])
 }

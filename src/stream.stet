@@ -58,9 +58,11 @@ pub fn Stream.time_to_turn(self, now: MonotonicTime) -> Duration {
   if @rests_until is some(end) and now < end { end - now } else { 0s }
 }
 
-// Takes back a copy of this stream's search, which has been advanced.
+// Takes back a copy of this stream's search, which has been advanced. The copy comes from another
+// task, where no proof can follow it, so every call checks that it's the right one.
 pub fn Stream.report(edit self, take advanced: Search, now: MonotonicTime) -> Report? {
-  require @credit > 0, advanced.from == @search.from
+  require @credit > 0, advanced.from == @search.from, advanced.target == @search.target
+  claim @search.target == old @search.target and identical(@search.target, old advanced.target)
   claim @history.granted == old @history.granted
   claim if result is some(:found(pass)) {
     search.is_first_pass(@search.target, old @search.from, pass)

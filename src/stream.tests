@@ -1,3 +1,5 @@
+import sim
+import tasks
 import ./samples { epoch, iss, station_at }
 import ./view { View }
 
@@ -43,4 +45,21 @@ test "a notice in the middle of a pass resumes from its rise" {
 
   [:progress(progress), :found(pass)] = reports else panic("{reports}")
   expect progress.is_visible and progress.resume == pass.rise < progress.searched
+}
+
+test "a stream refuses to take back another stream's search" {
+  at_club = Search(:one(View { orbit: iss(), station: station_at(41.9, 12.5) }), epoch)
+  own = iss_stream(1).search
+  (returned, is_taken) = each((own, true), (at_club, false), (Search(own.target, epoch + 1), false))
+  if not is_taken { sim.allow_panics(1) }
+  now = Clock.monotonic()
+  was_taken = tasks.isolated(() => {
+    var stream = iss_stream(1)
+    _ = stream.report(returned, now)
+    true
+  }) catch _ {
+    false
+  }
+
+  expect was_taken == is_taken
 }
