@@ -137,6 +137,25 @@ test "a stream keeps the satellite that it was opened with, and its name" {
   })
 }
 
+test "describing a name again changes later calls, and each kind has its own names" {
+  with_server(() => {
+    _ = send("a", iss.replace("node=200", "node=20") + home.replace("latitude=52", "latitude=5"))
+    expect send("a", iss + home + point) == "ok iss\nok home\n" + pointing
+
+    answer = send("a", "station iss latitude=0 longitude=0\n" + passes("home", 0) + point)
+    expect answer == "ok iss\nopen home resume=2027-01-09T00:00:00Z\n" + pointing
+  })
+}
+
+test "a stream may have a billion unspent credits" {
+  with_server(() => {
+    _ = send("a", iss + pole)
+    answer = send("a", hopeless + "credit h add=999999999\ncredit h add=1\ncancel h\n")
+    expect answer.lines()[1..]
+      == ["error h too_many a stream may have 1000000000 credits", "end h canceled"]
+  })
+}
+
 test "a shared window is where two stations' passes overlap, and can be resumed" {
   with_server(() => {
     club = "station club latitude=41.9 longitude=12.5 skyline=10\n"

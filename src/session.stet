@@ -1,4 +1,6 @@
 // What the server knows about one connection, and the rules for changing it. Nothing here waits.
+part session_terms
+
 import ./orbit { Orbit }
 import ./reply { Refusal, Reply }
 import ./request { Command, Request }
@@ -21,6 +23,7 @@ pub type Session {
   line: Deque<Text> = Deque(),  // the streams' names, in the order of their next turns
   turn: Turn = :free,
 }
+  claim @satellites.size <= max_names and @stations.size <= max_names and @streams.size <= max_names
   claim if @turn is :taken(name) { @streams.has(name) and @streams[name].credit > 0 }
 
 pub fn Session.new() -> Session { Session {} }
@@ -36,6 +39,35 @@ pub fn Session.handle(edit self, take request: Request) -> Reply? {
   // Whatever a stream is doing, a cancel closes it there and then.
   claim if old request is :command(name, :cancel) and (old @streams).has(name) {
     result is some(:ended(ended, :canceled)) and ended == name and not @streams.has(name)
+  }
+
+  // A refused command changes nothing.
+  claim if result is some(:refused(_, _)) { identical(self, old self) }
+
+  // No command touches a stream of another name, or answers with a pass.
+  claim if old request is :command(name, _) { differ_only_at(name, @streams, old @streams) }
+  claim result is not some(:pass(_, _) | :window(_, _) | :progress(_, _))
+
+  // A description stays until its name is described again.
+  claim if old request is :command(name, :satellite(_)) {
+    differ_only_at(name, @satellites, old @satellites)
+  } else {
+    identical(@satellites, old @satellites)
+  }
+
+  claim if old request is :command(name, :station(_)) {
+    differ_only_at(name, @stations, old @stations)
+  } else {
+    identical(@stations, old @stations)
+  }
+
+  // A command is refused only for cause, and otherwise does what it says.
+  claim if old request is :command(name, command) {
+    if (old self).can_run(name, command) {
+      is_carried_out(name, command, old self, self, result)
+    } else {
+      result is some(:refused(refused, _)) and refused == name
+    }
   }
 
   match take request {
@@ -154,38 +186,6 @@ pub fn Session.finish_turn(edit self, take advanced: Search, now: MonotonicTime)
       :ended(name, :out_of_time)
     }
   }
-}
-
-// What a client may be told when a turn takes its stream from `before` to `after`.
-spec fn is_told_truly(name: Text, before: Stream, after: Stream?, answer: Reply?) -> Bool {
-  kept = after else return answer is some(:ended(named, :out_of_time)) and named == name
-  (target, from) = (kept.search.target, before.search.from)
-  target == before.search.target and match answer {
-    // It's the stream's next pass, and it costs one credit.
-    some(:pass(named, pass) | :window(named, pass)) => named == name
-      and (answer is some(:window(_, _))) == (target is :both(_, _))
-      and search.is_first_pass(target, from, pass)
-      and kept.search.from == pass.set + 1
-      and kept.credit == before.credit - 1
-
-    // Resuming from a notice neither repeats a pass nor skips one.
-    some(:progress(named, progress)) => named == name
-      and from <= progress.resume
-      and (every second in from..progress.resume { not search.rises_at(target, second) })
-      and kept.search.from == from
-      and kept.credit == before.credit
-
-    // A turn that sends nothing counts toward the stream's limit on silence.
-    none => kept.silent_turns == before.silent_turns + 1
-      and kept.search.from == from
-      and kept.credit == before.credit
-
-    else => false
-  }
-}
-
-spec fn differ_only_at<T>(name: Text, one: Map<Text, T>, other: Map<Text, T>) -> Bool {
-  every key: Text { key == name or identical(one.get(key), other.get(key)) }
 }
 
 fn not_open(name: Str) -> Refusal {

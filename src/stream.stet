@@ -36,6 +36,7 @@ pub type Stream {
   claim every pass in @history.sent { pass.set < @search.from }
 
 pub fn Stream.new(take search: Search, credit: Credit) -> Stream {
+  claim identical(result.search, old search) and result.credit == credit
   claim result.history.granted == credit and result.history.sent.is_empty()
 
   Stream { search, credit, history: proof_only(History { granted: credit, sent: [] }) }

@@ -1,0 +1,103 @@
+// The terms of session.stet's claims. None of this runs.
+part of session
+
+spec fn Session.can_run(self, name: Text, command: Command) -> Bool {
+  can_open = not @streams.has(name) and @streams.size < max_names
+  match command {
+    :satellite(_) => @satellites.has(name) or @satellites.size < max_names
+    :station(_) => @stations.has(name) or @stations.size < max_names
+    :point(satellite, station, _, _) => @satellites.has(satellite) and @stations.has(station)
+    :passes(satellite, station, _, _) =>
+      can_open and @satellites.has(satellite) and @stations.has(station)
+    :windows(satellite, (first, other), _, _) =>
+      can_open and @satellites.has(satellite) and @stations.has(first) and @stations.has(other)
+    :credit(more) =>
+      @streams.get(name) is some(opened) and opened.credit + more <= stream.max_credit
+    :cancel => @streams.has(name)
+  }
+}
+
+// What a command that isn't refused does with its own name, and what it answers.
+spec fn is_carried_out(
+  name: Text,
+  command: Command,
+  before: Session,
+  after: Session,
+  answer: Reply?,
+) -> Bool {
+  match command {
+    // An open stream keeps what it was opened with.
+    :satellite(orbit) => identical(after.satellites.get(name), some(orbit))
+      and identical(after.streams, before.streams)
+    :station(station) => identical(after.stations.get(name), some(station))
+      and identical(after.streams, before.streams)
+    :point(satellite, station, at, hertz) => answer is some(:pointing(named, pointing))
+      and named == name
+      and before.satellites.get(satellite) is some(orbit)
+      and before.stations.get(station) is some(site)
+      and identical(pointing, View { orbit, station: site }.pointing(at, hertz))
+      and identical(after, before)
+    :passes(satellite, station, from, credit) => after.has_opened(name, from, credit, answer)
+      and after.streams[name].search.target is :one(view)
+      and before.describes(satellite, station, view)
+    :windows(satellite, (first, other), from, credit) => {
+      after.has_opened(name, from, credit, answer)
+        and after.streams[name].search.target is :both(first_view, other_view)
+        and before.describes(satellite, first, first_view)
+        and before.describes(satellite, other, other_view)
+    }
+    :credit(more) => answer is none
+      and before.streams.get(name) is some(was)
+      and after.streams.get(name) is some(granted)
+      and granted.credit == was.credit + more
+      and identical(granted.search, was.search)
+    :cancel =>
+      answer is some(:ended(named, :canceled)) and named == name and not after.streams.has(name)
+  }
+}
+
+spec fn Session.has_opened(self, name: Text, from: Int, credit: Int, answer: Reply?) -> Bool {
+  answer is some(:opened(named, resume))
+    and named == name
+    and resume == from
+    and @streams.get(name) is some(opened)
+    and opened.search.from == from
+    and opened.credit == credit
+}
+
+spec fn Session.describes(self, satellite: Text, station: Text, view: View) -> Bool {
+  identical(@satellites.get(satellite), some(view.orbit))
+    and identical(@stations.get(station), some(view.station))
+}
+
+// What a client may be told when a turn takes its stream from `before` to `after`.
+spec fn is_told_truly(name: Text, before: Stream, after: Stream?, answer: Reply?) -> Bool {
+  kept = after else return answer is some(:ended(named, :out_of_time)) and named == name
+  (target, from) = (kept.search.target, before.search.from)
+  target == before.search.target and match answer {
+    // It's the stream's next pass, and it costs one credit.
+    some(:pass(named, pass) | :window(named, pass)) => named == name
+      and (answer is some(:window(_, _))) == (target is :both(_, _))
+      and search.is_first_pass(target, from, pass)
+      and kept.search.from == pass.set + 1
+      and kept.credit == before.credit - 1
+
+    // Resuming from a notice neither repeats a pass nor skips one.
+    some(:progress(named, progress)) => named == name
+      and from <= progress.resume
+      and (every second in from..progress.resume { not search.rises_at(target, second) })
+      and kept.search.from == from
+      and kept.credit == before.credit
+
+    // A turn that sends nothing counts toward the stream's limit on silence.
+    none => kept.silent_turns == before.silent_turns + 1
+      and kept.search.from == from
+      and kept.credit == before.credit
+
+    else => false
+  }
+}
+
+spec fn differ_only_at<T>(name: Text, one: Map<Text, T>, other: Map<Text, T>) -> Bool {
+  every key: Text { key == name or identical(one.get(key), other.get(key)) }
+}
