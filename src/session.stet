@@ -26,6 +26,9 @@ pub type Session {
   claim @satellites.size <= max_names and @stations.size <= max_names and @streams.size <= max_names
   claim if @turn is :taken(name) { @streams.has(name) and @streams[name].credit > 0 }
 
+  // Every open stream is in line, and nothing else is.
+  claim every name: Text { @line.items().has(name) == @streams.has(name) }
+
 pub fn Session.new() -> Session { Session {} }
 
 pub fn Session.has_streams(self) -> Bool { not @streams.is_empty() }
@@ -141,8 +144,24 @@ pub fn Session.start_turn(edit self, now: MonotonicTime) -> Search? {
     none => @turn == old @turn
   }
 
+  // The turn goes to the first stream in line that wants one, and that stream goes to the back.
+  claim if old @turn is :free {
+    match @turn {
+      :taken(name) => any at in 0..old @line.size {
+        (old @line).items()[at] == name
+          and (every earlier in 0..at { not @wants_turn((old @line).items()[earlier], now) })
+          and @line.items() == (old @line).items()[at + 1..] + (old @line).items()[..at + 1]
+      }
+      else => every name: Text { not @wants_turn(name, now) }
+    }
+  }
+
   if @turn is not :free { return none }
-  for _ in 0..@line.size {
+  spec before = @line.items()
+  for passed in 0..@line.size {
+    invariant @line.items() == before[passed..] + before[..passed]
+    invariant every earlier in 0..passed { not @wants_turn(before[earlier], now) }
+
     name = @line.pop_front() else panic("the line keeps its size")
     @line.push_back(name)
     waiting = @streams.get(name) else panic("only open streams are in line")
@@ -157,6 +176,11 @@ pub fn Session.start_turn(edit self, now: MonotonicTime) -> Search? {
 
 // Returns how long it is until `start_turn` has something to do, if nothing else happens.
 pub fn Session.time_to_turn(self, now: MonotonicTime) -> Duration {
+  // A connection never sleeps past a stream's turn.
+  claim if @turn is :free {
+    every _, waiting in @streams { result <= waiting.time_to_turn(now) }
+  }
+
   if @turn is not :free { return forever }
   @streams.map((_, waiting) => waiting.time_to_turn(now)).min() else forever
 }

@@ -135,3 +135,19 @@ test "a canceled stream's turn doesn't go to a new stream of the same name" {
     :finish,
   ])
 }
+
+test "streams take turns in order, past one without credit and one that's canceled" {
+  now = Clock.monotonic()
+  var session = described(), order = ""
+  for name in ["a", "b", "c", "d", "e"] {
+    _ = session.handle(:command(name, Call {}.command(if name == "c" { 0 } else { 3 })))
+  }
+
+  _ = session.handle(:command("a", :cancel))
+  while session.start_turn(now) is some(search) {
+    if session.turn is :taken(name) { order += name }
+    _ = session.finish_turn(searcher.after_turn(search), now)
+  }
+
+  expect order == "bdebdebde"
+}

@@ -70,6 +70,10 @@ spec fn Session.describes(self, satellite: Text, station: Text, view: View) -> B
     and identical(@stations.get(station), some(view.station))
 }
 
+spec fn Session.wants_turn(self, name: Text, now: MonotonicTime) -> Bool {
+  @streams.get(name) is some(waiting) and waiting.time_to_turn(now) == 0s
+}
+
 // What a client may be told when a turn takes its stream from `before` to `after`.
 spec fn is_told_truly(name: Text, before: Stream, after: Stream?, answer: Reply?) -> Bool {
   kept = after else return answer is some(:ended(named, :out_of_time)) and named == name
