@@ -5,6 +5,7 @@ import tasks
 import server/listener
 import ./reply { Reply }
 import ./request
+import ./search
 import ./searcher { Desk, Handoff }
 import ./session { Session }
 
@@ -35,6 +36,10 @@ pub fn handle_connection(edit connection: listener.Connection) {
 // Only this task writes to the client, and it starts a turn only after it has sent the last one's
 // result. So a client that stops reading also stops its searches.
 fn serve(edit connection: listener.Connection, changed: tasks.Notify) {
+  // The task that answers commands never searches, or waits for the right to.
+  claim search.Search.advance never called
+  claim never uses searcher.Turns
+
   var client = Session()
   answer_commands(edit connection, edit client, changed) catch listener.EndReason.closed {
     use_up_credit(edit connection, edit client, changed)
