@@ -323,6 +323,14 @@ test "a line that isn't a command, or is too long, ends the connection" {
   })
 }
 
+test "a line may have 8,192 bytes, however it ends" {
+  with_server(() => {
+    if each(false, true) { _ = send("a", iss + home + passes("p", 0)) }
+    (size, answer) = each((8192, "ok home\n"), (8193, "bye line_too_long\n"))
+    expect send("a", home.trim().pad_end(size) + each("\n", "\r\n")) == answer
+  })
+}
+
 test "a connection may have 256 stations, and can still replace one" {
   with_server(() => {
     lines = List.filled_by(256, i => "station s{i} latitude=0 longitude=0\n")
@@ -335,9 +343,66 @@ test "a connection may have 256 stations, and can still replace one" {
 
 test "a silent client is disconnected after a minute" {
   with_server(() => {
-    expect send("a", home) == "ok home\n"
-    wait(61s)
+    expect send("a", home + each("", point[..20])) == "ok home\n"
+    wait(58s)
+    expect receive("a") == ""
+    wait(2s)
     expect receive("a") == "bye idle\n"
+  })
+}
+
+test "a blank line keeps a connection open" {
+  with_server(() => {
+    _ = send("a", iss + home)
+    for _ in 0..3 {
+      wait(58s)
+      expect send("a", "\n") == ""
+    }
+
+    expect send("a", point) == pointing
+  })
+}
+
+test "the minute of silence starts again when the last stream is canceled" {
+  with_server(() => {
+    _ = send("a", iss + home + passes("p", 0))
+    wait(5m)
+    expect send("a", "cancel p\n") == "end p canceled\n"
+    wait(58s)
+    expect receive("a") == ""
+    wait(3s)
+    expect receive("a") == "bye idle\n"
+  })
+}
+
+test "a client with a stream may be silent in the middle of a command" {
+  with_server(() => {
+    _ = send("a", iss + home + passes("p", 0) + point[..20])
+    wait(5m)
+    expect send("a", point[20..]) == pointing
+  })
+}
+
+test "a client that leaves its output unread for a minute is disconnected" {
+  with_server(() => {
+    _ = send("a", iss + home + passes("p", 0))
+    (pause, is_closed) = each((58s, false), (62s, true))
+    _ = write_bytes("a", "credit p add=2000\n", 0s)
+    wait(pause)
+    expect write_bytes("a", "", 1s).is_closed() == is_closed
+  })
+}
+
+test "a shutdown answers the commands that have arrived" {
+  with_server(() => {
+    _ = send("a", iss + home)
+    if each(false, true) { _ = send("a", pole + hopeless) }
+    count = each(1, 500)
+    early = write_bytes("a", point.repeat(count), 0s).bytes().utf8_lossy()
+    send_sigterm()
+    answer = early + send_and_listen("a", "", 5s)
+    expect lines_of("pointing", answer).size == count
+    expect answer.ends_with("bye shutting_down\n")
   })
 }
 

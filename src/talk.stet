@@ -10,8 +10,11 @@ import ./searcher { Desk, Handoff }
 import ./session { Session }
 
 const max_line_size = 8192  // A skyline of 360 points fits, with six decimals in each number.
+const max_silence = 1m      // of a client that has no stream
 
 pub const options: listener.Options = listener.Options {
+  // This would cut off a client with a stream too, so `answer_commands` times the silence instead.
+  read_timeout: forever,
   shutdown_timeout: 4s,
   files_per_connection: 0,
   memory_per_connection: 8 << 20,
@@ -57,8 +60,8 @@ fn answer_commands(
       // There's no idle timeout here, since a client may wait hours before it wants another pass.
       timeout = start_turn(edit client)
       _ = connection.wait_for_more_input_or(changed, timeout, () => Handoff.is_finished())
-    } else {
-      answer_line(edit connection, edit client)
+    } else if connection.wait_for_more_input_or(changed, max_silence, () => false) is :timed_out {
+      fail listener.EndReason.idle
     }
 
     // The commands that have arrived go ahead of the turn's result.
