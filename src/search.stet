@@ -11,6 +11,11 @@ pub spec fn rises_at(target: Target, second: Int) -> Bool {
   target.sees(second) and not target.sees(second - 1)
 }
 
+// No pass rises from `start` to just before `end`, unless the shortcut is wrong about its rise.
+pub spec fn none_rises(target: Target, start: Int, end: Int) -> Bool {
+  every second in start..end { not rises_at(target, second) or target.overlooks(second) }
+}
+
 // The pass is right as far as it goes, though the satellite may not have set yet.
 spec fn is_pass_so_far(target: Target, pass: Pass) -> Bool {
   pass.rise <= pass.peak <= pass.set
@@ -29,7 +34,8 @@ pub spec fn is_pass(target: Target, pass: Pass) -> Bool {
 pub spec fn is_first_pass(target: Target, from: Second, pass: Pass) -> Bool {
   is_pass(target, pass)
     and from <= pass.rise
-    and every second in from..pass.rise { not rises_at(target, second) }
+    and none_rises(target, from, pass.rise)
+    and not target.overlooks(pass.rise)
 }
 
 type Phase =
@@ -49,9 +55,10 @@ pub type Search {
   phase: Phase,
 }
   claim @from <= @resume_point() <= @next
-  claim every second in @from..@resume_point() { not rises_at(@target, second) }
+  claim none_rises(@target, @from, @resume_point())
+  claim if @phase is :following(pass) | :found(pass) { not @target.overlooks(pass.rise) }
   claim match @phase {
-    :hidden => not @target.sees(@next - 1)
+    :hidden => not @target.sees(@next - 1) or @target.overlooks(@next - 1)
     :skipping => @target.sees(@next - 1)
     :following(pass) => is_pass_so_far(@target, pass) and pass.set == @next - 1
     :found(pass) => is_pass(@target, pass) and pass.set == @next - 1 and @next <= last_second
@@ -60,8 +67,7 @@ pub type Search {
 pub fn Search.new(take target: Target, from: Second) -> Search {
   claim identical(result.target, old target) and result.from == from
 
-  is_up = not target.is_blank((from - 1).floor_div(block_size))
-    and target.clear_elevation(from - 1) is not none
+  is_up = target.clear_elevation(from - 1) is not none
   Search { target, from, next: from, phase: if is_up { :skipping } else { :hidden } }
 }
 
@@ -78,7 +84,8 @@ pub data Progress { searched: Second, is_visible: Bool, resume: Second }
 
 pub fn Search.progress(self) -> Progress {
   require not @is_out_of_time()
-  claim result.resume == @resume_point() and result.is_visible == @target.sees(result.searched - 1)
+  claim result.resume == @resume_point() and result.searched == @next
+  claim result.is_visible == @target.sees(@next - 1) or @target.overlooks(@next - 1)
 
   Progress { searched: @next, is_visible: @phase is not :hidden, resume: @resume_point() }
 }
@@ -103,11 +110,10 @@ pub fn Search.advance(edit self, effort: Size) {
     }
 
     while @next < block_end and not @is_done() {
-      // The loop stays inside a block that isn't blank, so a second that's clear is one that's
-      // seen.
+      // The loop stays inside a block that isn't blank, so it overlooks nothing.
       invariant block * block_size <= @next <= block_end and identical(@target, old @target)
 
-      // This is the block that `sees` asks about.
+      // This is the block that `overlooks` asks about.
       prove @next.floor_div(block_size) == block
       spent += 1
       match @target.clear_elevation(@next) {
@@ -121,11 +127,15 @@ pub fn Search.advance(edit self, effort: Size) {
 // Moves on to `end`, unless that ends a pass.
 fn Search.pass_over_hidden(edit self, end: Position) {
   proved require not @is_done() and @next < end
-  proved require every second in @next..end { not @target.sees(second) }
+  proved require every second in @next..end {
+    not @target.sees(second) or @target.overlooks(second)
+  }
+
   claim identical(@target, old @target) and @from == old @from
   claim @next == if @phase is :found(_) { old @next } else { end }
 
   if @phase is :following(pass) {
+    confirm_hidden(@target, @next)
     @phase = :found(pass)
   } else {
     @phase = :hidden
@@ -135,10 +145,11 @@ fn Search.pass_over_hidden(edit self, end: Position) {
 
 // Moves on by one second.
 fn Search.pass_over_visible(edit self, elevation: F64) {
-  proved require not @is_done() and @target.sees(@next)
+  proved require not @is_done() and @target.sees(@next) and not @target.overlooks(@next)
   proved require identical(@target.clear_elevation(@next), some(elevation))
   claim identical(@target, old @target) and @from == old @from and @next == old @next + 1
 
+  if @phase is :hidden { confirm_hidden(@target, @next - 1) }
   @phase = match @phase {
     :hidden => :following(Pass { rise: @next, peak: @next, set: @next, elevation })
     :following(pass) if elevation > pass.elevation => {
@@ -149,6 +160,14 @@ fn Search.pass_over_visible(edit self, elevation: F64) {
   }
 
   @next += 1
+}
+
+// The second on each side of a pass may be in a blank block. Looking at it anyway costs next to
+// nothing, and then no fault in the shortcut can make a rise late or a set early.
+fn confirm_hidden(target: Target, second: Int) {
+  claim not target.sees(second)
+
+  if target.clear_elevation(second) is not none { panic("a blank block has a visible second") }
 }
 
 // If the pass has been found, returns it and begins the search for the next.
@@ -177,6 +196,14 @@ pub proof fn resuming_changes_nothing(search: Search, resume: Second, pass: Pass
 pub proof fn only_one_pass_is_first(target: Target, from: Second, one: Pass, other: Pass) {
   require is_first_pass(target, from, one), is_first_pass(target, from, other)
   claim one.rise == other.rise and one.set == other.set
+}
+
+// The only way to lose a pass is for the shortcut to call the block that it rises in blank.
+pub proof fn no_pass_is_left_out(target: Target, from: Second, reported: Pass, other: Pass) {
+  require is_first_pass(target, from, reported), is_pass(target, other)
+  claim if from <= other.rise <= reported.set {
+    (other.rise == reported.rise and other.set == reported.set) or target.overlooks(other.rise)
+  }
 }
 
 // Both stations see the satellite throughout a shared window. So if a pass at either station has

@@ -89,7 +89,7 @@ spec fn is_told_truly(name: Text, before: Stream, after: Stream?, answer: Reply?
     // Resuming from a notice neither repeats a pass nor skips one.
     some(:progress(named, progress)) => named == name
       and from <= progress.resume
-      and (every second in from..progress.resume { not search.rises_at(target, second) })
+      and search.none_rises(target, from, progress.resume)
       and kept.search.from == from
       and kept.credit == before.credit
 

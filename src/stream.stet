@@ -78,9 +78,8 @@ pub fn Stream.report(edit self, take advanced: Search, now: MonotonicTime) -> Re
 
   // Resuming from a notice neither repeats a pass nor skips one.
   claim if result is some(:progress(progress)) {
-    @search.from <= progress.resume and every second in @search.from..progress.resume {
-      not search.rises_at(@search.target, second)
-    }
+    @search.from <= progress.resume
+      and search.none_rises(@search.target, @search.from, progress.resume)
   }
 
   @search = advanced

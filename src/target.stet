@@ -11,6 +11,13 @@ pub spec fn Target.sees(self, second: Int) -> Bool {
   }
 }
 
+pub spec fn Target.overlooks(self, second: Int) -> Bool {
+  match self {
+    :one(view) => view.overlooks(second)
+    :both(first, other) => first.overlooks(second) or other.overlooks(second)
+  }
+}
+
 pub fn Target.is_blank(self, block: Int) -> Bool {
   match self {
     :one(view) => view.is_blank(block)

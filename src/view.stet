@@ -10,10 +10,14 @@ pub const block_size = 64
 
 pub data View { orbit: Orbit, station: Station }
 
-// What it means for the station to see the satellite, in every claim. The blocks are part of it so
-// that the proofs don't rest on `is_blank` being right. view.tests checks that it is.
-pub spec fn View.sees(self, second: Int) -> Bool {
-  not @is_blank(second.floor_div(block_size)) and @clear_elevation(second) is not none
+// What it means for the station to see the satellite, in every claim. The shortcut over blank
+// blocks has no part in it.
+pub spec fn View.sees(self, second: Int) -> Bool { @clear_elevation(second) is not none }
+
+// The shortcut is wrong about this second. No claim takes for granted that this never happens, so
+// each one that depends on it says so.
+pub spec fn View.overlooks(self, second: Int) -> Bool {
+  @sees(second) and @is_blank(second.floor_div(block_size))
 }
 
 // Returns the satellite's elevation if it's above the skyline.
