@@ -3,6 +3,7 @@
 import math { pi, tau }
 import vectors { Vec3, vec3 }
 import ./earth
+import ./geometry { is_within }
 
 pub const max_radius = 1_500_000.0  // Beyond this, the Sun pulls a satellite away from the Earth.
 
@@ -90,6 +91,15 @@ pub fn Orbit.speed_limit(self) -> F64 {
   at_perigee = @anomaly.rate * @minor / (1.0 - @eccentricity)
   sweep = (@perigee.rate.abs() + @node.rate.abs()) * @major * (1.0 + @eccentricity)
   at_perigee + sweep
+}
+
+// Between these two times the satellite keeps to its speed limit, give or take 100 m of rounding,
+// and the numbers are of the sizes that the proofs allow for.
+pub spec fn Orbit.keeps_to_limits(self, start: F64, end: F64) -> Bool {
+  1.0 <= @speed_limit() <= 200.0
+    and is_within(@position(start), 2e6)
+    and is_within(@position(end), 2e6)
+    and (@position(end) - @position(start)).length() <= @speed_limit() * (end - start).abs() + 0.1
 }
 
 fn rotate(x: F64, y: F64, angle: F64) -> (F64, F64) {

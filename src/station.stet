@@ -1,6 +1,7 @@
 // A volunteer's station: where it is on the Earth, and what blocks its view.
 import vectors { Vec3, vec3 }
 import ./earth
+import ./geometry { is_direction, is_within }
 import ./skyline { Skyline }
 
 // `position` is in the Earth's frame, and the other three are the local directions in that frame.
@@ -52,4 +53,29 @@ pub fn Station.is_far_below_skyline(self, target: Vec3<F64>, reach: F64) -> Bool
   offset = target - @position
   depth = @lowest_sine * offset.length() - offset.dot(@up)
   depth > reach * (1.0 + @lowest_sine.abs())
+}
+
+// The target is at least 100 m below the cone that the skyline's lowest elevation sweeps out.
+pub spec fn Station.is_below_cone(self, target: Vec3<F64>) -> Bool {
+  (target - @position).dot(@up) < @lowest_sine * (target - @position).length() - 0.1
+}
+
+pub spec fn Station.is_in_range(self) -> Bool {
+  is_within(@position, 1e6) and is_direction(@up) and @lowest_sine.abs() <= 1.0
+}
+
+pub proof fn far_below_stays_below(
+  station: Station,
+  start: Vec3<F64>,
+  end: Vec3<F64>,
+  travel: F64,
+  reach: F64,
+) {
+  require station.is_in_range(), is_within(start, 2e6), is_within(end, 2e6)
+  require 1.0 <= travel <= 9000.0, (end - start).length() <= travel, travel + 0.6 <= reach <= 1e5
+  claim if station.is_far_below_skyline(start, reach) { station.is_below_cone(end) }
+
+  if station.is_far_below_skyline(start, reach) {
+    geometry.stays_below_cone(station.position, station.up, station.lowest_sine, start, end, travel)
+  }
 }

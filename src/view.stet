@@ -36,6 +36,40 @@ pub fn View.is_blank(self, block: Int) -> Bool {
   @station.is_far_below_skyline(@orbit.position(middle), @orbit.speed_limit() * (half + 1.0))
 }
 
+// The shortcut is right if two things are, neither of which has to do with blocks. They depend on
+// sines and arctangents, which the prover can't follow, so view.tests tests them.
+pub proof fn shortcut_overlooks_nothing(view: View, second: Int) {
+  require -1 <= second <= utc.last_second + 1
+
+  // The satellite keeps to its speed limit.
+  require every start: F64 {
+    if (F64(second) - start).abs() <= 100.0 { view.orbit.keeps_to_limits(start, F64(second)) }
+  }
+
+  // What's below the skyline's lowest elevation is hidden.
+  require view.station.is_in_range()
+  require if view.station.is_below_cone(view.orbit.position(F64(second))) { not view.sees(second) }
+  claim not view.overlooks(second)
+
+  spec middle = F64(second.floor_div(block_size)) * F64(block_size) + F64(block_size) / 2.0
+  spec speed = view.orbit.speed_limit()
+  spec start = view.orbit.position(middle)
+  spec end = view.orbit.position(F64(second))
+  spec reach = speed * (F64(block_size) / 2.0 + 1.0)
+  prove (F64(second) - middle).abs() <= 32.001
+  prove view.orbit.keeps_to_limits(middle, F64(second))
+  half_block_is_in_reach((end - start).length(), speed, (F64(second) - middle).abs())
+  station.far_below_stays_below(view.station, start, end, speed * 32.002 + 0.2, reach)
+}
+
+proof fn half_block_is_in_reach(distance: F64, speed: F64, seconds: F64) {
+  require 1.0 <= speed <= 200.0, 0.0 <= seconds <= 32.001, distance <= speed * seconds + 0.1
+
+  spec travel = speed * 32.002 + 0.2
+  claim distance <= travel and 1.0 <= travel <= 9000.0
+  claim travel + 0.6 <= speed * (F64(block_size) / 2.0 + 1.0) <= 1e5
+}
+
 pub data Pointing {
   at: Second,
   direction: Direction,
