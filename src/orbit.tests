@@ -1,4 +1,5 @@
 import time
+import ./samples { Inclination, Shape, Start }
 
 fn moment(text: Str) -> Moment { time.parse(text) else panic("not a time") }
 
@@ -56,4 +57,52 @@ test "Kepler's equation is solved for every eccentricity that an orbit may have"
     eccentric = solve_kepler(mean, e)
     expect (eccentric - e * eccentric.sin() - mean).abs() < 1e-13
   }
+}
+
+// Returns pairs of nearby times all around one revolution, and closely around its perigee.
+fn spans_after(orbit: Orbit, after: F64) -> List<(F64, F64)> {
+  to_perigee = (-orbit.anomaly.after(after - orbit.epoch)).floor_mod(tau) / orbit.anomaly.rate
+  period = tau / orbit.anomaly.rate
+  offsets =
+    List.filled_by(48, i => period * F64(i) / 48.0) + List.filled_by(17, i => 50.0 * F64(i - 8))
+  offsets.flat_map(offset => {
+    start = after + to_perigee + offset
+    [-100.0, -32.0, -1.0, 0.0, 0.25, 31.0, 100.0].map(seconds => (start, start + seconds))
+  })
+}
+
+// The next two tests and one in station.tests cover what view.shortcut_overlooks_nothing requires.
+// An orbit that runs westward over the equator comes nearest to its limit.
+test "the extreme orbits keep to their speed limits, at both ends of the calendar" {
+  shape = each(Shape.all)
+  orbit = samples.orbit_of(each(0.0, 63.4, 90.0, 180.0), shape.eccentricity, shape.revs_per_day)
+  spans = spans_after(orbit, each(0.0, F64(samples.epoch), 253_380_000_000.0))
+  claim every span in spans { orbit.keeps_to_limits(span.0, span.1) }
+}
+
+test "any orbit keeps to its speed limit" (
+  heights: [u8; 2],
+  inclination: Inclination,
+  angles: [u8; 3],
+  epoch: Start,
+  after: Start,
+) {
+  // These go from the ground to the greatest distance, in equal ratios.
+  radii = heights.map(
+    height => earth.radius * (max_radius / earth.radius).pow((F64(height) + 0.5) / 256.0)
+  )
+  major = (radii[0] + radii[1]) / 2.0
+  elements = Elements {
+    epoch: Moment.from_seconds(epoch),
+    inclination: F64(inclination),
+    node: F64(angles[0]) * 360.0 / 255.0,
+    eccentricity: (radii[0] - radii[1]).abs() / (2.0 * major),
+    perigee: F64(angles[1]) * 360.0 / 255.0,
+    anomaly: F64(angles[2]) * 360.0 / 255.0,
+    revs_per_day: (earth.gravity / major.powi(3)).sqrt() * 86_400.0 / tau,
+  }
+
+  orbit = Orbit.of(elements) else panic("refused")
+  spans = spans_after(orbit, F64(after))
+  claim every span in spans { orbit.keeps_to_limits(span.0, span.1) }
 }

@@ -56,6 +56,34 @@ test "a search finds what trying every second finds" (
     == passes_by_pointing(view, from, until)
 }
 
+// These are the passes that the shortcut comes nearest to hiding.
+test "a pass that barely clears the skyline is found" (setting: Setting) {
+  (view, from, until) = (setting.view(), setting.start + 1, setting.start + 7000)
+  (latitude, longitude) = (F64(setting.latitude), F64(setting.longitude))
+  open_sky = View { ..view, station: station_at(latitude, longitude, [(0.0, -90.0)]) }
+  elevations = List.filled_by(until - from, i => open_sky.clear_elevation(from + i) else -90.0)
+  highest = elevations.max() else panic("no seconds")
+  outline = [(0.0, max(highest - 1e-9, -90.0))]
+  grazed = View { ..view, station: station_at(latitude, longitude, outline) }
+  expect passes_by_search(:one(grazed), from, until, 1000, false)
+    == passes_by_pointing(grazed, from, until)
+}
+
+test "a pass of one second is found, wherever it falls in its block" {
+  // This is the fastest satellite over the ground. Each degree to the west delays it by some 13 s.
+  orbit = orbit_of(180.0, 0.0, 17.0)
+  var places = Set<Int>()
+  for step in 0..2 * block_size {
+    longitude = -F64(step) / 20.0
+    whole = first_pass(View { orbit, station: station_at(2.0, longitude) }, epoch)
+    view = View { orbit, station: station_at(2.0, longitude, [(0.0, whole.elevation - 1e-9)]) }
+    expect first_pass(view, epoch) == Pass { ..whole, rise: whole.peak, set: whole.peak }
+    places.add(whole.peak % block_size)
+  }
+
+  expect places.size == block_size
+}
+
 test "a mast splits a pass, and a gap in the trees makes a short one" {
   mast = [(0.0, 0.0), (179.0, 0.0), (180.0, 90.0), (181.0, 0.0)]
   gap = [(0.0, 90.0), (179.0, 90.0), (180.0, 0.0), (181.0, 90.0)]
