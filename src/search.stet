@@ -22,8 +22,10 @@ spec fn is_pass_so_far(target: Target, pass: Pass) -> Bool {
     and not target.sees(pass.rise - 1)
     and identical(target.clear_elevation(pass.peak), some(pass.elevation))
     and every second in pass.rise..pass.set + 1 {
-      target.sees(second)
-        and not (target.clear_elevation(second) is some(other) and other > pass.elevation)
+      // If two seconds tie for the peak, it's the earlier.
+      target.clear_elevation(second) is some(other)
+        and target.sees(second)
+        and not (other > pass.elevation or (second < pass.peak and other == pass.elevation))
     }
 }
 
@@ -36,6 +38,13 @@ pub spec fn is_first_pass(target: Target, from: Second, pass: Pass) -> Bool {
     and from <= pass.rise
     and none_rises(target, from, pass.rise)
     and not target.overlooks(pass.rise)
+}
+
+// The first pass from here on, if there is one, hasn't set by the end of the calendar.
+pub spec fn has_no_pass_left(target: Target, from: Second) -> Bool {
+  every pass: Pass {
+    not is_first_pass(target, from, pass) or pass.set == last_second
+  }
 }
 
 type Phase =
@@ -90,7 +99,11 @@ pub fn Search.progress(self) -> Progress {
   Progress { searched: @next, is_visible: @phase is not :hidden, resume: @resume_point() }
 }
 
-pub fn Search.is_out_of_time(self) -> Bool { @next > last_second }
+pub fn Search.is_out_of_time(self) -> Bool {
+  claim if result { has_no_pass_left(@target, @from) }
+
+  @next > last_second
+}
 
 fn Search.is_done(self) -> Bool { @phase is :found(_) or @is_out_of_time() }
 

@@ -103,6 +103,20 @@ test "a pass counts if it rises in the first second, and not if it's under way" 
   expect first_pass(view, pass.set + 1).rise > pass.set + 1
 }
 
+test "a pass that hasn't set by the end of 9999 isn't reported" {
+  // The satellite passes over each longitude in turn, so one of these stations has it overhead.
+  views = List.filled_by(36, i => View {
+    orbit: orbit_of(0.0, 0.0, 15.0),
+    station: station_at(0.0, F64(i - 18) * 10.0),
+  })
+
+  view = views.first_where(one => one.clear_elevation(last_second) is not none) else panic("hidden")
+  var search = Search(:one(view), last_second - 2000)
+  search.advance(100_000)
+  expect search.resume_point() < last_second
+  expect search.is_out_of_time() and search.take_pass() is none
+}
+
 test "a search may start in the first second of 1970" {
   expect first_pass(iss_from_home(), 0).rise < 86_400
 }

@@ -191,7 +191,8 @@ pub fn Session.finish_turn(edit self, take advanced: Search, now: MonotonicTime)
   // Only the stream whose turn it was is spoken of or changed, and it's open.
   claim if old @turn is :taken(name) {
     (old @streams).has(name)
-      and is_told_truly(name, (old @streams)[name], @streams.get(name), result)
+      and old advanced.target == (old @streams)[name].search.target
+      and is_told_truly(name, old advanced.target, (old @streams)[name], @streams.get(name), result)
       and differ_only_at(name, @streams, old @streams)
   } else {
     result is none and identical(@streams, old @streams)

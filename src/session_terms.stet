@@ -74,11 +74,22 @@ spec fn Session.wants_turn(self, name: Text, now: MonotonicTime) -> Bool {
   @streams.get(name) is some(waiting) and waiting.time_to_turn(now) == 0s
 }
 
-// What a client may be told when a turn takes its stream from `before` to `after`.
-spec fn is_told_truly(name: Text, before: Stream, after: Stream?, answer: Reply?) -> Bool {
-  kept = after else return answer is some(:ended(named, :out_of_time)) and named == name
-  (target, from) = (kept.search.target, before.search.from)
-  target == before.search.target and match answer {
+// What a client may be told when a turn that searched `target` takes its stream from `before` to
+// `after`.
+spec fn is_told_truly(
+  name: Text,
+  target: Target,
+  before: Stream,
+  after: Stream?,
+  answer: Reply?,
+) -> Bool {
+  from = before.search.from
+  kept = after
+    else return answer is some(:ended(named, :out_of_time))
+      and named == name
+      and search.has_no_pass_left(target, from)
+
+  identical(kept.search.target, target) and match answer {
     // It's the stream's next pass, and it costs one credit.
     some(:pass(named, pass) | :window(named, pass)) => named == name
       and (answer is some(:window(_, _))) == (target is :both(_, _))

@@ -82,6 +82,8 @@ pub fn Stream.report(edit self, take advanced: Search, now: MonotonicTime) -> Re
       and search.none_rises(@search.target, @search.from, progress.resume)
   }
 
+  claim if result is some(:out_of_time) { search.has_no_pass_left(@search.target, @search.from) }
+
   @search = advanced
   if @search.take_pass() is some(pass) {
     @credit -= 1

@@ -27,6 +27,16 @@ pub fn Target.is_blank(self, block: Int) -> Bool {
 
 // For two stations it's the lower elevation, since the worse path limits a contact.
 pub fn Target.clear_elevation(self, second: Int) -> F64? {
+  claim (result is not none) == @sees(second)
+  claim match self {
+    :one(view) => identical(result, view.clear_elevation(second))
+    :both(first, other) => if result is some(lower) {
+      first.clear_elevation(second) is some(a)
+        and other.clear_elevation(second) is some(b)
+        and lower == if a < b { a } else { b }
+    }
+  }
+
   match self {
     :one(view) => view.clear_elevation(second)
     :both(first, other) => min(try first.clear_elevation(second), try other.clear_elevation(second))
