@@ -34,6 +34,9 @@ pub type Orbit {
   perigee: Angle,
   node: Angle,  // in the Earth's frame, so it's a longitude
 }
+  // The ellipse that the satellite follows clears the Earth, and doesn't leave it.
+  claim @major * (1.0 - @eccentricity) > earth.radius
+  claim @major * (1.0 + @eccentricity) <= max_radius
 
 // Returns none if the satellite would hit the Earth or leave it.
 pub fn Orbit.of(elements: Elements) -> Orbit? {
@@ -47,6 +50,7 @@ pub fn Orbit.of(elements: Elements) -> Orbit? {
   roundness = (1.0 - e * e).sqrt()
   bulge = earth.j2 * (earth.radius / (kepler_major * (1.0 - e * e))).powi(2)
   major = kepler_major * (1.0 - 0.25 * bulge * roundness * (3.0 * cos * cos - 1.0))
+  if not stays_in_orbit(major, e) { return none }
   perigee_rate = 0.75 * bulge * motion * (5.0 * cos * cos - 1.0)
   node_rate = -1.5 * bulge * motion * cos
 

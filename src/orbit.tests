@@ -51,6 +51,24 @@ test "a low orbit starts within 25 km of Spacetrack Report No. 3's test case" {
   expect miss(low, 360.0, vec3(2456.107, -6071.939, 1222.897)) < 25.0
 }
 
+// The bulge pulls an orbit over the equator about 3 km nearer than Kepler's law says.
+test "an orbit that's accepted never goes underground" {
+  elements = Elements {
+    epoch: Moment.epoch(),
+    inclination: each(0.0, 20.0, 90.0, 180.0),
+    node: 0.0,
+    eccentricity: 0.0,
+    perigee: 0.0,
+    anomaly: 0.0,
+    revs_per_day: each(17.028, 17.035, 17.04, 17.05),
+  }
+
+  match Orbit.of(elements) {
+    some(orbit) => expect orbit.position(0.0).length() > earth.radius
+    none => expect elements.revs_per_day > 17.028
+  }
+}
+
 test "Kepler's equation is solved for every eccentricity that an orbit may have" {
   e = each(0.0, 1e-9, 0.01, 0.5, 0.9, 0.99, 0.9916)
   for mean in List.filled_by(2001, i => tau * F64(i) / 2000.0) + [1e-300, 1e-9, 1e-4, tau - 1e-9] {

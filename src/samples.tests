@@ -30,7 +30,7 @@ pub fn station_at(latitude: F64, longitude: F64, outline: [(F64, F64)] = [(0.0, 
 // The fastest, slowest and longest orbits that are accepted are among these.
 pub table Shape | eccentricity: F64 | revs_per_day: F64 {
   low           | 0.0005            | 15.5
-  skimming      | 0.0               | 17.04
+  skimming      | 0.0               | 17.028
   oval          | 0.186             | 10.8
   molniya       | 0.74              | 2.006
   synchronous   | 0.01              | 1.0027
