@@ -45,6 +45,16 @@ test "a pointing call gives the direction and the shift" {
   })
 }
 
+test "pointing says that the satellite is visible from its rise to its set" {
+  with_server(() => {
+    // It's above the horizon in all four of these seconds, so it's the trees that hide it.
+    (at, visible) =
+      each(("09:30:47", "no"), ("09:30:48", "yes"), ("09:36:28", "yes"), ("09:36:29", "no"))
+    answer = send("a", iss + home + point.replace("09:31:48", at))
+    expect field(answer, "visible") == visible
+  })
+}
+
 test "a pointing call without a time is about the current second" {
   with_server(() => {
     _ = send("a", iss + home)

@@ -57,3 +57,50 @@ test "a window needs two stations, and a stream a whole number of credits" {
 test "no line makes the parser panic" (verb: Verb, rest: List<u8>) {
   _ = parse(concat(["{verb.name} a ", rest]), Moment.epoch())
 }
+
+// Each number may be at either end of its range, and no further.
+test "the limits on numbers are exact" {
+  orbit = "satellite a epoch=2027-01-09T00:00:00Z eccentricity=0 revs_per_day=2"
+  (start, key, low, high) = each(
+    ("station a longitude=0", "latitude", -90.0, 90.0),
+    ("station a latitude=0", "longitude", -180.0, 180.0),
+    ("station a latitude=0 longitude=0", "height", -1000.0, 100_000.0),
+    ("station a latitude=0 longitude=0", "skyline", -90.0, 90.0),
+    ("point a satellite=s station=h", "hz", 0.0, 3e12),
+    (orbit + " node=0 perigee=0 anomaly=0", "inclination", 0.0, 180.0),
+    (orbit + " inclination=0 perigee=0 anomaly=0", "node", 0.0, 360.0),
+    (orbit + " inclination=0 node=0 anomaly=0", "perigee", 0.0, 360.0),
+    (orbit + " inclination=0 node=0 perigee=0", "anomaly", 0.0, 360.0),
+  )
+  for inside in [low, high] { expect verdict("{start} {key}={inside}") == "accepted" }
+  for outside in [low - 0.01, high + 0.01] {
+    expect verdict("{start} {key}={outside}") == "bad_field {key}"
+  }
+}
+
+// By Kepler's third law, these circles have radii of 1,499,800 and 1,500,200 km.
+test "an orbit may go out to 1.5 million km" {
+  start = "satellite a epoch=2027-01-09T00:00:00Z inclination=0 node=0 perigee=0 anomaly=0"
+  expect verdict("{start} eccentricity=0 revs_per_day=0.0047266") == "accepted"
+  expect verdict("{start} eccentricity=0 revs_per_day=0.0047247") == "impossible_orbit it"
+}
+
+test "an error about a bad name has a dash in its place" {
+  expect parse(each("station", "cancel a=b"), Moment.epoch()) is some(:refused(name, _))
+    and name == "-"
+}
+
+test "height and skyline default to 0, and a skyline may be below the horizon" {
+  (given, height, elevation) =
+    each(("", 0.0, 0.0), ("height=-20", -20.0, 0.0), ("skyline=-2", 0.0, -2.0))
+  expect parse("station a latitude=52 longitude=-1 {given}", Moment.epoch())
+    == :command("a", :station(Station(52.0, -1.0, height, Skyline.flat(elevation))))
+}
+
+test "a stream without a start begins in the current second" {
+  now = Moment.from_ms(1_799_452_800_900)
+  expect parse("passes p satellite=s station=a credit=2", now)
+    == :command("p", :passes("s", "a", 1_799_452_800, 2))
+  expect parse("windows w satellite=s stations=a,b credit=2", now)
+    == :command("w", :windows("s", ("a", "b"), 1_799_452_800, 2))
+}
