@@ -2,6 +2,7 @@
 # Runs the built server, for what a simulation can't show: real sockets, threads and time.
 # It takes the program's path from PROGRAM, and a free port from PORT.
 import os
+import signal
 import socket
 import statistics
 import subprocess
@@ -73,9 +74,38 @@ def median_time(count, action):
 def a_client_that_has_finished_sending_gets_what_it_has_credit_for(_server):
     client = Client()
     client.send(passes("p", "home", 50), passes("q", "home", 0))
+    client.socket.sendall(b"credit q add=1")  # This line never ends, so it's ignored.
     client.socket.shutdown(socket.SHUT_WR)
     assert [line.split()[0] for line in client.lines] == ["open"] * 2 + ["pass"] * 50
     client.close()
+
+
+def a_shutdown_ends_the_stream_of_a_client_that_has_finished_sending(server):
+    client = Client()
+    client.send(passes("h", "pole", 1))
+    client.socket.shutdown(socket.SHUT_WR)
+    client.read_until("progress")
+    server.terminate()
+    assert client.read_until("bye") == ["bye", "shutting_down"]
+    client.close()
+    server.wait(10)
+
+
+def a_shutdown_answers_commands_that_the_server_hasnt_read_yet(server):
+    client = Client()
+    client.send(*(passes(f"h{i}", "pole", 1) for i in range(8)))
+    client.read_until("progress")
+
+    # The commands and the signal both arrive while the server is stopped.
+    server.send_signal(signal.SIGSTOP)
+    os.waitpid(server.pid, os.WUNTRACED)
+    client.send(*[POINT] * 100)
+    server.terminate()
+    server.send_signal(signal.SIGCONT)
+    answers = [line.split()[0] for line in client.lines if not line.startswith("progress")]
+    assert answers == ["pointing"] * 100 + ["bye"], answers
+    client.close()
+    server.wait(10)
 
 
 def a_client_that_leaves_takes_its_searches_with_it(server):
@@ -156,6 +186,8 @@ def run(check, cores=None):
 
 
 run(a_client_that_has_finished_sending_gets_what_it_has_credit_for)
+run(a_shutdown_ends_the_stream_of_a_client_that_has_finished_sending)
+run(a_shutdown_answers_commands_that_the_server_hasnt_read_yet)
 run(a_client_that_leaves_takes_its_searches_with_it)
 run(a_client_that_stops_reading_stops_its_search_and_loses_nothing)
 run(pointing_goes_ahead_of_everyones_searches)
