@@ -200,6 +200,8 @@ pub fn Session.finish_turn(edit self, take advanced: Search, now: MonotonicTime)
 
   :taken(name) = replace(edit @turn, :free) else return none
   edit holder = @streams.get(name) else panic("closing a stream abandons its turn")
+
+  // allow(slow-guard): comparing two skylines costs far less than the turn did
   match try holder.report(advanced, now) {
     :found(pass) => match holder.search.target {
       :one(_) => :pass(name, pass)
