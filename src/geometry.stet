@@ -109,6 +109,8 @@ proof fn step_changes_height_little(
   claim end.dot(up) <= start.dot(up) + travel + 0.01
 
   height_is_at_most_length(step, up, travel)
+
+  // Heights add, apart from rounding.
   prove end.dot(up) <= start.dot(up) + step.dot(up) + 0.001
 }
 
