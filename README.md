@@ -67,26 +67,61 @@ connection it sends `bye` and one of `not_a_command`, `line_too_long`, `idle`, `
 `shutting_down`. NOTES.md has the limits.
 
 ## What's proved
-The proofs take as given the answer to "is it visible in this second, and how high?".
-- The satellite is visible in every second of a pass, and not in the second before or after. No
-  second of the pass is higher than its peak. A search never skips a pass.
-- A stream's passes and windows are in time order and never overlap, and there are never more of
-  them than the credit that was granted.
-- A search that starts from a resume point looks for the very pass that the first one would have
-  found next.
+The proofs take as given where the satellite is in each second, and its azimuth and elevation from a
+station. "Visible" means above the skyline in that second, and nothing else. The proofs are about
+calls that return, so they don't rule out a panic, which would end that connection.
+
+**Passes and windows**
+- The satellite is visible in every second of a pass. No second of it is higher than its peak, and
+  no earlier one is as high. One that's exactly on the skyline isn't visible, and pointing agrees
+  with searching about that.
+- No pass is left out, unless the shortcut below is wrong about the second in which it rises. With
+  that same exception, a search that starts from a resume point finds the very pass that the first
+  one would have, and a stream ends with `out_of_time` only if no pass is left that sets in time.
+- A stream's passes and windows are in time order and never overlap. Each costs one credit, and
+  there are never more of them than the credit that was granted.
 - Both stations see the satellite throughout a shared window, and any pass at either station that
-  overlaps the window contains it.
-- A stream has a result or a notice at least once in 20 turns of searching. A cancel closes it at
-  once, and a turn's result is reported only for a stream that's open.
-- Carrying out a command never runs a search.
+  overlaps the window contains it. Its elevation is the lower of the two.
+
+**The shortcut.** A search skips a block of 64 seconds if the satellite is too far below the skyline
+to reach it. That's proved never to skip a visible second, rounding included, given two facts that
+are only tested: the satellite keeps to the speed limit that's worked out for its orbit, and whatever
+is 100 m or more below the skyline's lowest elevation is hidden. The proof also needs positions,
+speeds and directions to be of ordinary sizes, which the same tests check.
+
+**Commands and streams**
+- A command that has been parsed is refused only for a name that's unknown or in use, or for a
+  limit. A refused one changes nothing. An orbit that's accepted has its perigee above the ground,
+  and its apogee within the limit.
+- A stream opens with the satellite, stations, start and credit that were asked for. No later
+  description, and no command for another stream, changes it. A cancel closes it at once.
+- A turn of searching goes to the first of a connection's streams that's waiting for one, which then
+  goes to the back. It works on that stream's own search. What it finds is reported under that
+  stream's name, as a pass or a window as was asked, and only while the stream is open.
+- A stream of either kind has a result or a notice at least once in 20 of its turns.
+- In an `open`, `pass`, `window` or `progress` line, each time is under its own key.
+- The task that answers commands never searches, or waits in line for a turn.
+
+## What's checked as it runs
+If one of these checks failed, the connection would end, and no wrong line would be sent.
+- The satellite is hidden in the second before a pass and the second after. The search looks at both
+  for every pass, even where the shortcut skipped them.
+- A search goes to another task for its turn, where no proof follows it. So each one that comes back
+  is checked to have its stream's satellite, stations and starting point.
 
 ## What's only tested
 - The astronomy: positions against published SGP4 values (within 25 km for the two orbits tried),
-  directions and shifts against worked examples, and that the shortcut over time below the skyline
-  never hides a visible second.
-- Reading commands and writing replies, including the resume times in them.
-- That streams take turns, and each turn's result goes back to its own stream. That the result
-  has the stream's starting point, and that the stream has credit, is also checked on every turn.
-- That pointing stays quick while others search. By hand, with 800 connections searching, a call
-  took 0.1 ms on four cores and 2 ms on one.
-- Slow readers, closed connections, the largest session and shutdown.
+  directions and shifts against worked examples, and the skyline between its points.
+- The two facts that the shortcut rests on, for orbits of every size and dates up to 9999. Whole
+  searches are also compared with trying every second, including passes that last one second.
+- Reading commands, with each field's limits and defaults. Spelling a time or a number, and the
+  other kinds of line.
+- That the connection's loop keeps starting turns and sends each answer, and that opening and
+  canceling streams leaves the others' turns in order.
+- That pointing stays quick while others search. On a single core, it may wait for a turn that's
+  under way. By hand, with 800 connections searching, a call took 0.1 ms on four cores and 2 ms on
+  one.
+- Silent clients, slow readers, closed connections, the largest session and shutdown.
+
+Nothing checks how many connections fit, or the `bye full` that the next one gets. That connections
+get equal turns rests on the standard library's semaphore, which serves them in order.
