@@ -76,8 +76,9 @@ calls that return, so they don't rule out a panic, which would end that connecti
   no earlier one is as high. One that's exactly on the skyline isn't visible, and pointing agrees
   with searching about that.
 - No pass is left out, unless the shortcut below is wrong about the second in which it rises. With
-  that same exception, a search that starts from a resume point finds the very pass that the first
-  one would have, and a stream ends with `out_of_time` only if no pass is left that sets in time.
+  that same exception, a search that starts from a resume point looks for the very pass that the
+  first one would have found next, and a stream ends with `out_of_time` only if no pass is left that
+  sets in time.
 - A stream's passes and windows are in time order and never overlap. Each costs one credit, and
   there are never more of them than the credit that was granted.
 - Both stations see the satellite throughout a shared window, and any pass at either station that
@@ -85,9 +86,9 @@ calls that return, so they don't rule out a panic, which would end that connecti
 
 **The shortcut.** A search skips a block of 64 seconds if the satellite is too far below the skyline
 to reach it. That's proved never to skip a visible second, rounding included, given two facts that
-are only tested: the satellite keeps to the speed limit that's worked out for its orbit, and whatever
-is 100 m or more below the skyline's lowest elevation is hidden. The proof also needs positions,
-speeds and directions to be of ordinary sizes, which the same tests check.
+are only tested: the satellite keeps to the speed limit that's worked out for its orbit, and
+whatever is over 100 m below the skyline's lowest elevation is hidden. The proof also needs
+positions, speeds and directions to be of ordinary sizes, which the same tests check.
 
 **Commands and streams**
 - A command that has been parsed is refused only for a name that's unknown or in use, or for a
