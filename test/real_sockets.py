@@ -172,10 +172,17 @@ def the_largest_session_fits(_server):
     assert client.read()[:3] == ["error", "extra", "too_many"]
 
 
-def run(check, cores=None):
+def run(check, cores=None, cpus=None):
+    """`cores` is how many the server is told to use, and `cpus` how many it really has."""
     command = [os.environ["PROGRAM"], "--listen", f"127.0.0.1:{PORT}"]
     environment = os.environ | ({"STET_CORES": str(cores)} if cores else {})
-    with subprocess.Popen(command, stdout=subprocess.PIPE, env=environment) as server:
+    allowed = sorted(os.sched_getaffinity(0))[:cpus]
+    with subprocess.Popen(
+        command,
+        stdout=subprocess.PIPE,
+        env=environment,
+        preexec_fn=lambda: os.sched_setaffinity(0, allowed),
+    ) as server:
         try:
             assert server.stdout.readline().startswith(b"listening"), "the server didn't start"
             _still_connected = check(server)
@@ -192,4 +199,5 @@ run(a_client_that_leaves_takes_its_searches_with_it)
 run(a_client_that_stops_reading_stops_its_search_and_loses_nothing)
 run(pointing_goes_ahead_of_everyones_searches)
 run(pointing_goes_ahead_of_everyones_searches, cores=1)
+run(pointing_goes_ahead_of_everyones_searches, cpus=1)
 run(the_largest_session_fits)
