@@ -7,6 +7,7 @@ import socket
 import statistics
 import subprocess
 import time
+from functools import partial
 
 PORT = int(os.environ["PORT"])
 DESCRIPTIONS = [
@@ -16,6 +17,19 @@ DESCRIPTIONS = [
     "station pole latitude=90 longitude=0",  # The ISS never rises here.
 ]
 POINT = "point aim satellite=iss station=home hz=145800000"
+
+# Each of these searches uses all of every turn, and finds nothing.
+LONG_SEARCHES = [
+    "passes {} satellite=iss station=pole",
+    "passes {} satellite=fixed station=home",
+    "windows {} satellite=iss stations=home,far",
+    "windows {} satellite=fixed stations=home,home",
+]
+LONG_SEARCH_DESCRIPTIONS = [
+    "satellite fixed epoch=2027-01-09T00:00:00Z inclination=0 node=108 eccentricity=0"
+    " perigee=0 anomaly=0 revs_per_day=1.0027",  # It never sets at home.
+    "station far latitude=-35 longitude=150",
+]
 
 
 def passes(name, station, credit):
@@ -62,13 +76,14 @@ def wait_until_idle(server):
     raise AssertionError("the server is still working")
 
 
+def time_of(action):
+    start = time.monotonic()
+    action()
+    return time.monotonic() - start
+
+
 def median_time(count, action):
-    times = []
-    for _ in range(count):
-        start = time.monotonic()
-        action()
-        times.append(time.monotonic() - start)
-    return statistics.median(times)
+    return statistics.median(time_of(action) for _ in range(count))
 
 
 def a_client_that_has_finished_sending_gets_what_it_has_credit_for(_server):
@@ -153,6 +168,28 @@ def pointing_goes_ahead_of_everyones_searches(_server):
     return crowd  # The server has to shut down while they're all searching.
 
 
+def pointing_stays_quick_while_everyone_runs(search, _server):
+    crowd = [Client() for _ in range(300)]
+    bystander = Client()
+    for client in crowd:
+        client.send(*LONG_SEARCH_DESCRIPTIONS)
+    for client in crowd:
+        client.send(*(f"{search.format(name)} from=2027-01-09T00:00:00Z credit=1" for name in "ab"))
+
+    times = []
+    for client in [crowd[0], bystander] * 20:
+        time.sleep(0.005)  # This lets the server go back to searching.
+        times.append(time_of(lambda: (client.send(POINT), client.read_until("pointing"))))
+
+    # A pass has to wait for a round of turns. Nine pointing calls in ten take a small part of that.
+    bystander.send(passes("p", "home", 0))
+    round_time = median_time(
+        3, lambda: (bystander.send("credit p add=1"), bystander.read_until("pass"))
+    )
+    assert sorted(times)[35] * 5 < round_time, (search, sorted(times), round_time)
+    return crowd
+
+
 def the_largest_session_fits(_server):
     client = Client()
     skyline = ",".join(f"{azimuth}.000001:-10.{azimuth:06}" for azimuth in range(360))
@@ -200,4 +237,7 @@ run(a_client_that_stops_reading_stops_its_search_and_loses_nothing)
 run(pointing_goes_ahead_of_everyones_searches)
 run(pointing_goes_ahead_of_everyones_searches, cores=1)
 run(pointing_goes_ahead_of_everyones_searches, cpus=1)
+for search in LONG_SEARCHES:
+    for cpus in 1, 2:
+        run(partial(pointing_stays_quick_while_everyone_runs, search), cpus=cpus)
 run(the_largest_session_fits)
