@@ -86,6 +86,17 @@ def median_time(count, action):
     return statistics.median(time_of(action) for _ in range(count))
 
 
+def time_for_all_to_point(clients):
+    """Returns the best of several tries, since the machine may be busy."""
+    def point():
+        for client in clients:
+            client.send(POINT)
+        for client in clients:
+            client.read_until("pointing")
+
+    return min(time_of(point) for _ in range(5))
+
+
 def a_client_that_has_finished_sending_gets_what_it_has_credit_for(_server):
     client = Client()
     client.send(passes("p", "home", 50), passes("q", "home", 0))
@@ -173,6 +184,7 @@ def pointing_stays_quick_while_everyone_runs(search, _server):
     bystander = Client()
     for client in crowd:
         client.send(*LONG_SEARCH_DESCRIPTIONS)
+    quiet_burst = time_for_all_to_point(crowd)
     for client in crowd:
         client.send(*(f"{search.format(name)} from=2027-01-09T00:00:00Z credit=1" for name in "ab"))
 
@@ -187,6 +199,10 @@ def pointing_stays_quick_while_everyone_runs(search, _server):
         3, lambda: (bystander.send("credit p add=1"), bystander.read_until("pass"))
     )
     assert sorted(times)[35] * 5 < round_time, (search, sorted(times), round_time)
+
+    # Trackers tend to ask at the top of the second, and turns mustn't get in among their calls.
+    delay = time_for_all_to_point(crowd) - quiet_burst
+    assert delay * 10 < round_time, (search, delay, round_time)
     return crowd
 
 
