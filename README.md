@@ -119,9 +119,9 @@ If one of these checks failed, the connection would end, and no wrong line would
   other kinds of line.
 - That the connection's loop keeps starting turns and sends each answer, and that opening and
   canceling streams leaves the others' turns in order.
-- That pointing stays quick while others search. On a single core, it may wait for a turn that's
-  under way. By hand, with 800 connections searching, a call took 0.1 ms on four cores and 2 ms on
-  one.
+- That pointing stays quick while others search. On a single processor, it may wait for a few turns
+  of about a millisecond each. By hand, with 800 connections searching, a call usually took under
+  1 ms, on four processors or on one.
 - Silent clients, slow readers, closed connections, the largest session and shutdown.
 
 Nothing checks how many connections fit, or the `bye full` that the next one gets. That connections

@@ -1,4 +1,4 @@
-// Does a connection's searching on helper threads, one short turn at a time. The thread that reads
+// Does a connection's searching on helper threads, one short turn at a time. The task that reads
 // and answers commands never searches, which is how pointing calls get ahead of every search.
 import cores
 import semaphore { Semaphore }
@@ -13,7 +13,7 @@ const effort_per_turn = 5000
 pub shared port Turns = Semaphore
 
 // Leaves a core free for answering commands. If there's only one core, the turns have to run on it,
-// and the limit keeps a pointing call from waiting for every connection's turn.
+// one at a time, with commands answered in between.
 pub fn new_turns() -> Semaphore { Semaphore.new(max(cores.count() - 1, 1)) }
 
 // Each connection has its own, through which its two tasks pass one search back and forth.
@@ -43,12 +43,20 @@ pub fn Desk.take_finished(edit self) -> Search? { @finished.take() }
 // Gives each submitted search a turn, until the connection ends.
 pub fn run(changed: tasks.Notify) {
   while changed.wait_for_item(() => Handoff.take_submitted()) is :ok(search) {
-    advanced = semaphore.with_permit(Turns, () => cores.compute(() => after_turn(search))) catch _ {
+    advanced = semaphore.with_permit(Turns, () => take_turn(search)) catch _ {
       return  // It fails, or returns none, only if this task is canceled.
     }
 
     Handoff.finish(advanced else return)
   }
+}
+
+fn take_turn(search: Search) -> Search? {
+  // With one processor, `compute` runs on this thread and a turn is too short to be paused. So
+  // without this wait, one turn would follow another while commands sat unread. A sleep of 0s isn't
+  // enough, as it lets only a few connections go first.
+  if cores.count() == 1 and tasks.sleep(1us) is not :woke { return none }
+  cores.compute(() => after_turn(search))
 }
 
 pub fn after_turn(search: Search) -> Search {
