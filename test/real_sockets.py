@@ -134,6 +134,20 @@ def a_shutdown_answers_commands_that_the_server_hasnt_read_yet(server):
     server.wait(10)
 
 
+def a_shutdown_answers_a_client_that_is_behind_with_its_reading(server):
+    client = Client()
+    client.send(passes("p", "home", 1_000_000_000))
+    wait_until_idle(server)
+
+    client.send(*[POINT] * 200)
+    server.terminate()
+    time.sleep(0.2)  # The shutdown has begun by the time that the client reads.
+    answers = [line.split()[0] for line in client.lines if not line.startswith("pass")]
+    assert answers == ["open"] + ["pointing"] * 200 + ["bye"], len(answers)
+    client.close()
+    server.wait(10)
+
+
 def a_client_that_leaves_takes_its_searches_with_it(server):
     client = Client()
     client.send(passes("h", "pole", 1))
@@ -248,6 +262,7 @@ def run(check, cores=None, cpus=None):
 run(a_client_that_has_finished_sending_gets_what_it_has_credit_for)
 run(a_shutdown_ends_the_stream_of_a_client_that_has_finished_sending)
 run(a_shutdown_answers_commands_that_the_server_hasnt_read_yet)
+run(a_shutdown_answers_a_client_that_is_behind_with_its_reading)
 run(a_client_that_leaves_takes_its_searches_with_it)
 run(a_client_that_stops_reading_stops_its_search_and_loses_nothing)
 run(pointing_goes_ahead_of_everyones_searches)
