@@ -1,11 +1,15 @@
 #!/usr/bin/env python3
 # Runs the built server, for what a simulation can't show: real sockets, threads and time.
 # It takes the program's path from PROGRAM, and a free port from PORT.
+import fcntl
 import os
+import select
 import signal
 import socket
 import statistics
+import struct
 import subprocess
+import termios
 import time
 from functools import partial
 
@@ -148,6 +152,32 @@ def a_shutdown_answers_a_client_that_is_behind_with_its_reading(server):
     server.wait(10)
 
 
+def a_shutdown_answers_all_that_has_arrived(calls, server):
+    client = Client()
+    client.send(*calls)
+
+    # Send numbered commands, and read nothing, until the server takes no more.
+    def command(number):
+        return (POINT.replace("aim", f"{number:08}") + "\n").encode()
+
+    client.socket.setsockopt(socket.SOL_SOCKET, socket.SO_SNDBUF, 1 << 16)
+    sent, size = 0, len(command(0))
+    while select.select([], [client.socket], [], 0.5)[1]:
+        sent += client.socket.send(command(sent // size)[sent % size:])
+    (undelivered,) = struct.unpack("i", fcntl.ioctl(client.socket, termios.TIOCOUTQ, bytes(4)))
+    arrived = (sent - undelivered) // size
+
+    server.terminate()
+    time.sleep(0.2)
+    lines = [line.split() for line in client.lines]
+    answered = [int(words[1]) for words in lines if words[0] == "pointing"]
+    assert answered == list(range(len(answered))), calls
+    assert len(answered) >= arrived, (calls, len(answered), arrived)
+    assert lines[-1] == ["bye", "shutting_down"], (calls, lines[-1])
+    client.close()
+    server.wait(10)
+
+
 def a_client_that_leaves_takes_its_searches_with_it(server):
     client = Client()
     client.send(passes("h", "pole", 1))
@@ -263,6 +293,8 @@ run(a_client_that_has_finished_sending_gets_what_it_has_credit_for)
 run(a_shutdown_ends_the_stream_of_a_client_that_has_finished_sending)
 run(a_shutdown_answers_commands_that_the_server_hasnt_read_yet)
 run(a_shutdown_answers_a_client_that_is_behind_with_its_reading)
+for calls in [], [passes("p", "home", 0)], [passes("p", "home", 9999)], [passes("h", "pole", 1)]:
+    run(partial(a_shutdown_answers_all_that_has_arrived, calls))
 run(a_client_that_leaves_takes_its_searches_with_it)
 run(a_client_that_stops_reading_stops_its_search_and_loses_nothing)
 run(pointing_goes_ahead_of_everyones_searches)
