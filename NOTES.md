@@ -43,5 +43,6 @@
   minute.
 - A client that closes its sending side still gets what it has credit for. A last line without a
   line ending is ignored.
-- A shutdown answers the commands that have arrived, and doesn't wait for streams.
+- A shutdown answers the commands that have arrived, and doesn't wait for streams. It waits about
+  three seconds for a client that's slow to read, has sent half a command, or keeps sending.
 - The server allows 8 MB for each connection when it works out how many fit in memory.

@@ -56,7 +56,11 @@ fn answer_commands(
 ) {
   loop {
     connection.mark_idle()  // A shutdown doesn't wait for a connection that is between requests.
-    if client.has_streams() {
+    if listener.is_draining() {
+      // Streams are open-ended, so a shutdown starts no more turns. The read ends the connection
+      // once all that has arrived is answered.
+      answer_line(edit connection, edit client)
+    } else if client.has_streams() {
       // There's no idle timeout here, since a client may wait hours before it wants another pass.
       timeout = start_turn(edit client)
       _ = connection.wait_for_more_input_or(changed, timeout, () => Handoff.is_finished())
@@ -80,6 +84,7 @@ fn use_up_credit(
   while client.has_credit() and not tasks.is_canceled() {
     connection.flush()
     _ = changed.wait_until(start_turn(edit client), () => Handoff.is_finished())
+    if listener.is_draining() { fail listener.EndReason.draining }
     finish_turn(edit connection, edit client)
   }
 }
@@ -91,10 +96,8 @@ fn start_turn(edit client: Session) -> Duration {
   client.time_to_turn(now)
 }
 
-// Sends the turn's result, if it's ready. Streams are open-ended, so a shutdown doesn't wait for
-// them.
+// Sends the turn's result, if it's ready.
 fn finish_turn(edit connection: listener.Connection, edit client: Session) {
-  if listener.is_draining() { fail listener.EndReason.draining }
   if Handoff.take_finished() is some(search) {
     send(edit connection, client.finish_turn(search, Clock.monotonic()))
   }

@@ -160,7 +160,8 @@ def a_shutdown_answers_all_that_has_arrived(calls, server):
     def command(number):
         return (POINT.replace("aim", f"{number:08}") + "\n").encode()
 
-    client.socket.setsockopt(socket.SOL_SOCKET, socket.SO_SNDBUF, 1 << 16)
+    for buffer in socket.SO_SNDBUF, socket.SO_RCVBUF:  # Left alone, they can grow to many MB.
+        client.socket.setsockopt(socket.SOL_SOCKET, buffer, 1 << 17)
     sent, size = 0, len(command(0))
     while select.select([], [client.socket], [], 0.5)[1]:
         sent += client.socket.send(command(sent // size)[sent % size:])
