@@ -46,7 +46,8 @@ and times are RFC 3339. Fields in brackets are optional, and `from` and `at` def
   the ascending node, `perigee` the argument of perigee, and `anomaly` the mean anomaly. There's no
   drag in the model, so use recent ones.
 - **A station's** latitude is north, its longitude east, and its height in meters. Its skyline is one
-  elevation, or `azimuth:elevation` points that straight lines join. Height and skyline default to 0.
+  elevation, or `azimuth:elevation` points that straight lines join. Write north as 0, and not 360.
+  Height and skyline default to 0.
 - **Pointing** gives the azimuth from true north. Listen on `hz + shift_hz`. For an uplink, ask with
   its frequency and transmit on `hz - shift_hz`.
 - **A pass** runs from the first to the last second in which the satellite is above the skyline, and
@@ -64,12 +65,13 @@ A refused command changes nothing, and gets `error NAME CODE explanation`. The c
 `bad_field`, `missing_field`, `unknown_field`, `impossible_orbit`, `unknown_satellite`,
 `unknown_station`, `unknown_stream`, `name_in_use` and `too_many`. Before the server closes a
 connection it sends `bye` and one of `not_a_command`, `line_too_long`, `idle`, `full` or
-`shutting_down`. NOTES.md has the limits.
+`shutting_down`. There's no `bye` for a client that has stopped reading, or that has closed its
+sending side and had all that it asked for. NOTES.md has the limits.
 
 ## What's proved
-The proofs take as given where the satellite is in each second, and its azimuth and elevation from a
-station. "Visible" means above the skyline in that second, and nothing else. The proofs are about
-calls that return, so they don't rule out a panic, which would end that connection.
+The proofs take as given where the satellite is in each second, and whether that's above a station's
+skyline, which is what "visible" means. They show that what a stream sends is right. They don't show
+that it will be sent, or how soon, and they don't rule out a panic, which would end that connection.
 
 **Passes and windows**
 - The satellite is visible in every second of a pass. No second of it is higher than its peak, and
@@ -101,7 +103,8 @@ positions, speeds and directions to be of ordinary sizes, which the same tests c
   stream's name, as a pass or a window as was asked, and only while the stream is open.
 - A stream of either kind has a result or a notice at least once in 20 of its turns.
 - In an `open`, `pass`, `window` or `progress` line, each time is under its own key.
-- The task that answers commands never searches, or waits in line for a turn.
+- The task that answers commands never searches, or waits in line for a turn. That pointing is
+  therefore quick is only tested.
 
 ## What's checked as it runs
 If one of these checks failed, the connection would end, and no wrong line would be sent.
@@ -112,17 +115,18 @@ If one of these checks failed, the connection would end, and no wrong line would
 
 ## What's only tested
 - The astronomy: positions against published SGP4 values (within 25 km for the two orbits tried),
-  directions and shifts against worked examples, and the skyline between its points.
+  directions and shifts against worked examples, the skyline between its points, and that what's
+  above it counts as visible.
 - The two facts that the shortcut rests on, for orbits of every size and dates up to 9999. Whole
   searches are also compared with trying every second, including passes that last one second.
 - Reading commands, with each field's limits and defaults. Spelling a time or a number, and the
   other kinds of line.
-- That the connection's loop keeps starting turns and sends each answer, and that opening and
-  canceling streams leaves the others' turns in order.
+- That a stream with credit keeps getting turns, that each turn takes its search further, and that
+  each answer is sent. Also that opening and canceling streams leaves the others' turns in order.
 - That pointing stays quick while others search. On a single processor, it may wait for a few turns
   of about a millisecond each. By hand, with 800 connections searching, a call usually took under
   1 ms, on four processors or on one.
 - Silent clients, slow readers, closed connections, the largest session and shutdown.
 
-Nothing checks how many connections fit, or the `bye full` that the next one gets. That connections
-get equal turns rests on the standard library's semaphore, which serves them in order.
+Three things have no test, and were only tried by hand: that a full server says `bye full`, that
+connections get equal turns, and that the largest session fits in the 8 MB allowed for it.
