@@ -1,25 +1,7 @@
 # Notes
 
 ## Open questions about the spec
-- **Is a pass that's already under way "upcoming"?** We say no. A stream has the passes that rise at
-  or after its start, so that no rise time is made up and a resumed stream repeats nothing. The same
-  goes for shared windows. To get the current pass, start earlier. So two stations that always see
-  a geostationary satellite get no window, only notices with `visible=yes`.
-- **How simple is a "simple orbit description"?** We take the six mean elements that amateurs know
-  as "keps", with their epoch. The model has the drift caused by the Earth's bulge, but no drag, Sun
-  or Moon, so it needs fresh elements every few days. Nothing warns of old ones, and a stream goes
-  on for decades past their epoch.
-- **Is a satellite that goes behind a tree and comes out again on one pass or two?** We say two,
-  since a pass promises that the satellite is in sight throughout.
-- **Do progress notices use up credit?** We say no, or a client that asked for one pass might get
-  only a notice.
-- **Does pointing have to overtake passes that were already sent?** We say no. So a client that
-  grants a lot of credit and reads slowly may find some 3,000 lines ahead of its answer. To prevent
-  that, we'd need a small limit on credit, or a second connection for pointing.
-- **May a stranger keep a place for ever?** We say yes, since there's no sign-in and a stream may
-  wait for hours. A full server turns newcomers away, and doesn't drop anyone for being silent.
-- **Should a name such as `Zürich` end the connection?** It does, with all its streams, since a
-  line that isn't ASCII may be some other protocol. It could get `bad_name` instead.
+None.
 
 ## Rules that must always hold
 1. When I'm told of a pass, the satellite is above my skyline for every second from rise to set, and
@@ -32,27 +14,52 @@
    it may wait a few milliseconds, however many are searching.
 6. A satellite that never rises gives me progress notices, and I can cancel any stream. Once it's
    canceled, I hear no more of it.
+7. Once I've sent a line that begins with a verb, no line within the length limit closes my
+   connection, whatever its bytes.
+8. A refused line gets exactly one answer, and changes none of my satellites, stations or streams.
+9. Every line that the server sends is printable ASCII, whatever I send it.
 
 ## Other rules
+- Words are separated by spaces and tabs. A strange byte is any other byte in a line that isn't
+  printable ASCII. A line of only spaces, tabs, carriage returns and form feeds is blank.
+- A connection's first line that isn't blank must begin with one of the seven verbs, in lower case.
+  Otherwise the caller may be speaking another protocol, and the connection ends with
+  `bye not_a_command`, or without a word if it began as HTTP, TLS or STUN does.
+- For that line, if it has a verb, and for every later one, the first of these that fits gives the
+  answer, ahead of any other refusal:
+  1. The first word isn't a verb: `error NAME unknown_command`, which lists the verbs. NAME is the
+     second word if that's a good name, and otherwise `-`.
+  2. The name is missing or bad: `error - bad_name`, which says that names are ASCII.
+  3. A later word has a strange byte: `error NAME bad_field`, which says that fields are ASCII.
 - Satellites, stations and streams belong to their connection, and end with it. Each of the three
   kinds has its own names.
 - Describing a name again replaces it for later calls. An open stream keeps what it was opened with.
 - A connection may have 256 satellites, 256 stations and 256 streams, and a stream a billion unspent
   credits. A line may have 8,192 bytes, and a skyline 360 points. A name has up to 64 characters,
-  and no `=` or `,`. An error about a bad name has `-` in its place.
+  and no `=`, `,` or strange byte.
+- An orbit is the six mean elements and their epoch. Nothing warns of their age, and a stream goes
+  on for decades past it.
 - An orbit has to clear the Earth and stay within 1.5 million km of it. A station's height is from
   -1,000 to 100,000 m, and a frequency is at most 3 THz.
 - `from` and `at` are whole seconds from 1970 to 9999. A stream that gets to the end of 9999 ends
   with `end NAME out_of_time`, and doesn't report a pass that hasn't set by then.
 - A satellite that's exactly on the skyline is hidden. Elevations are geometric, with no refraction.
   If two seconds tie for the peak, it's the earlier.
-- A stream without credit doesn't search, so it sends no progress notices.
+- A pass or window that's under way at a stream's start isn't reported. So two stations that always
+  see a geostationary satellite get no window, only notices with `visible=yes`.
+- A satellite that goes behind a tree and comes out again makes two passes.
+- Progress notices cost no credit. But a stream without credit doesn't search, so it sends none.
+- Pointing doesn't overtake lines that were already sent. A client that grants a lot of credit and
+  reads slowly may find some 3,000 lines ahead of its answer.
 - Connections take equal turns at searching, and a connection's streams share its turns.
 - A connection with no open stream is closed after a minute of silence, and a blank line keeps it
   open. One with a stream may be silent for any time, but is closed if its unread output fills
   the network's buffers for a minute.
+- A full server says `bye full` to a newcomer, and drops nobody. So a silent client with a stream
+  keeps its place.
 - A client that closes its sending side still gets what it has credit for. A last line without a
   line ending is ignored.
 - A shutdown answers the commands that have arrived, and doesn't wait for streams. It waits about
   three seconds for a client that's slow to read, has sent half a command, or keeps sending.
-- The server allows 8 MB for each connection when it works out how many fit in memory.
+- The server allows 8 MB for each connection when it works out how many fit in memory, and the
+  largest session fits in that.
