@@ -17,7 +17,7 @@ fn with_server(scenario: fn()) {
 
 // Sends text on the named connection, which stays open, and returns what arrives within a second,
 // up to the first pause of 100 ms.
-fn send(connection: Str, text: Str) -> Text {
+fn send(connection: Str, text: [u8]) -> Text {
   write_bytes(connection, text, 1s).bytes().utf8_lossy()
 }
 
@@ -307,6 +307,30 @@ test "a refused command leaves the connection open" {
     expect send("a", "station home latitude=91 longitude=0\n")
       == "error home bad_field latitude must be a number from -90 to 90\n"
     expect send("a", "\r\n" + home + iss) == "ok home\nok iss\n"
+  })
+}
+
+const zurich = "station Zürich latitude=47.37 longitude=8.54\n"
+
+const bad_name =
+  "error - bad_name the second word must be a name of up to 64 ASCII characters, without = or ,\n"
+
+test "a mistyped line is refused, and costs no satellite, station or stream" {
+  with_server(() => {
+    _ = send("a", iss + home + passes("p", 0))
+    expect send("a", zurich) == bad_name
+    expect send("a", zurich.bytes.replace("ü", [0xfc])) == bad_name
+    expect send("a", "cancel p\x1b[D\n") == bad_name
+    expect send("a", "cancel p\rok forged\n") == bad_name
+
+    expect send("a", "station home latitude=40° longitude=-1\n")
+      == "error home bad_field fields must be printable ASCII\n"
+    expect send("a", "cancel p x=\x00\n") == "error p bad_field fields must be printable ASCII\n"
+
+    expect send("a", "credit p add=1\n")
+      == "pass p rise=2027-01-09T09:30:48Z peak=2027-01-09T09:34:41Z set=2027-01-09T09:36:28Z "
+        + "elevation=30.18 resume=2027-01-09T09:36:29Z\n"
+    expect send("a", point) == pointing
   })
 }
 

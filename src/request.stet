@@ -9,6 +9,7 @@ import ./utc { Second }
 
 const max_name_size = 64
 const max_hertz = 3e12  // where radio ends
+const separators = ascii_set(" \t")
 const not_in_names = ascii_set("=,")
 
 type Verb = satellite | station | point | passes | windows | credit | cancel
@@ -26,28 +27,37 @@ pub type Request = command(name: Text, command: Command) | refused(name: Text, r
 
 // Returns none if the line isn't in this protocol at all.
 pub fn parse(line: [u8], now: Moment) -> Request? {
-  // Replies repeat the client's words, so those mustn't hold control characters.
-  if not line.all(byte => byte is ' '..='~' | '\t') { return none }
-  words = (try line.utf8()).words().list()
-  verb = try Verb.from_name(try words.first())
-  if words.size < 2 or not is_name(words[1]) {
-    detail = "the second word must be a name of up to {max_name_size} characters, without = or ,"
+  words = words_of(line)
+  verb = try verb_in(words)
+  name = name_in(words) else {
+    detail = "the second word must be a name of up to {max_name_size} ASCII characters, "
+      + "without = or ,"
     return :refused("-", Refusal { code: :bad_name, detail })
   }
 
-  command = parse_command(verb, words[2..], now) catch refusal {
-    return :refused(words[1], refusal)
-  }
-
-  :command(words[1], command)
+  command = parse_command(verb, words[2..], now) catch refusal { return :refused(name, refusal) }
+  :command(name, command)
 }
 
-fn is_name(word: Str) -> Bool {
-  word.size <= max_name_size and word.find_in(not_in_names) is none
+// std's `words` would split at a carriage return or a form feed too, and those are strange bytes.
+fn words_of(line: [u8]) -> List<[u8]> { line.split_in(separators).filter(word => word.size > 0) }
+
+// Replies repeat the client's words, so this is the only way for one to become text.
+fn printable(word: [u8]) -> Str? {
+  if word.all(byte => byte is '!'..='~') { word.utf8() } else { none }
 }
 
-fn parse_command(verb: Verb, words: [Str], now: Moment) -> Command {
-  var given = Fields.parse(words)
+fn verb_in(words: [[u8]]) -> Verb? { Verb.from_name(try printable(try words.first())) }
+
+// Returns the second word, if it's a good name.
+fn name_in(words: [[u8]]) -> Text? {
+  word = try printable(try words.get(1))
+  if word.size <= max_name_size and word.find_in(not_in_names) is none { word } else { none }
+}
+
+fn parse_command(verb: Verb, words: [[u8]], now: Moment) -> Command {
+  texts = words.map(word => printable(word) else fail bad("fields", "printable ASCII"))
+  var given = Fields.parse(texts)
   command: Command = match verb {
     :satellite => :satellite(read_orbit(edit given))
     :station => :station(read_station(edit given))

@@ -1,13 +1,36 @@
 // Returns the code and the first word of the detail, or "accepted".
-fn verdict(line: Str) -> Text {
+fn verdict(line: [u8]) -> Text {
   match parse(line, Moment.epoch()) else return "not a command" {
     :command(_, _) => "accepted"
     :refused(_, refusal) => "{refusal.code.name} {refusal.detail.cut(' ').0}"
   }
 }
 
-expect verdict(each("GET / HTTP/1.1", "stations a", "station a\x1b", "station é"))
-  == "not a command"
+expect verdict(each("GET / HTTP/1.1", "stations a")) == "not a command"
+expect verdict(each("station a\x1b", "station é")) == "bad_name the"
+
+test "each byte is a separator, part of a word, or strange" {
+  for number in 0..256 {
+    byte = u8(number)
+    (in_name, in_field) = match byte {
+      ' ' | '\t' => ("accepted", "unknown_field x")
+      '=' | ',' => ("bad_name the", "unknown_field x")
+      0x21..=0x7e => ("accepted", "unknown_field x")
+      else => ("bad_name the", "bad_field fields")
+    }
+
+    expect verdict(concat(["cancel p", [byte]])) == in_name
+    expect verdict(concat(["cancel p x=", [byte]])) == in_field
+  }
+}
+
+// A bad name comes first, and then a strange byte, wherever that is among the fields.
+expect verdict("station a=b é") == "bad_name the"
+
+expect verdict(each("station a high é", "station a latitude=91 é=1", "cancel a \r"))
+  == "bad_field fields"
+
+expect verdict(" \tstation\ta \t latitude=1  longitude=2\t") == "accepted"
 
 expect verdict(each("station", "station latitude=1", "station a,b")) == "bad_name the"
 expect verdict("station {"n".repeat(64)} latitude=-90 longitude=180") == "accepted"
