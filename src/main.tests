@@ -315,6 +315,11 @@ const zurich = "station Zürich latitude=47.37 longitude=8.54\n"
 const bad_name =
   "error - bad_name the second word must be a name of up to 64 ASCII characters, without = or ,\n"
 
+fn unknown_command(name: Str) -> Text {
+  "error {name} unknown_command the first word must be one of "
+    + "satellite, station, point, passes, windows, credit, cancel\n"
+}
+
 test "a mistyped line is refused, and costs no satellite, station or stream" {
   with_server(() => {
     _ = send("a", iss + home + passes("p", 0))
@@ -327,10 +332,41 @@ test "a mistyped line is refused, and costs no satellite, station or stream" {
       == "error home bad_field fields must be printable ASCII\n"
     expect send("a", "cancel p x=\x00\n") == "error p bad_field fields must be printable ASCII\n"
 
+    expect send("a", "pases q satellite=iss station=home credit=1\n") == unknown_command("q")
+    expect send("a", "Cancel p\n") == unknown_command("p")
+    for line in ["help\n", "pases a=b\n", "pases é\n", "\x1b[A\n"] {
+      expect send("a", line) == unknown_command("-")
+    }
+
     expect send("a", "credit p add=1\n")
       == "pass p rise=2027-01-09T09:30:48Z peak=2027-01-09T09:34:41Z set=2027-01-09T09:36:28Z "
         + "elevation=30.18 resume=2027-01-09T09:36:29Z\n"
     expect send("a", point) == pointing
+  })
+}
+
+test "a first line with a verb keeps the connection, even if it's refused" {
+  with_server(() => {
+    expect send("a", each("", "\n \t\r\n\x0c\n") + zurich) == bad_name
+    expect send("a", "hello\n") == unknown_command("-")
+    expect send("a", zurich.replace("ü", "u")) == "ok Zurich\n"
+  })
+}
+
+test "a first line without a verb ends the connection" {
+  with_server(() => {
+    _ = send("other", home)
+    if each(false, true) { expect send("a", "\n") == "" }
+    line = each("hello\n", "\nhello\n", "Cancel p\n", "\x1b[A" + home, "cancel\rp\n")
+    reply = write_bytes("a", line + home, 5s)
+    expect reply.bytes().utf8_lossy() == "bye not_a_command\n"
+    expect reply.is_closed()
+  })
+}
+
+test "a blank line gets no answer, whatever makes it blank" {
+  with_server(() => {
+    expect send("a", home + each("\n", " \t\n", "\r\r\n", "\x0c\n") + iss) == "ok home\nok iss\n"
   })
 }
 
@@ -342,10 +378,9 @@ test "a line may arrive in pieces" {
   })
 }
 
-test "a line that isn't a command, or is too long, ends the connection" {
+test "a line that's too long ends the connection, as does a first one in HTTP" {
   with_server(() => {
     (line, goodbye) = each(
-      ("hello\n" + home, "bye not_a_command\n"),
       ("station ".repeat(1100), "bye line_too_long\n"),
       ("station ".repeat(1100) + "\n", "bye line_too_long\n"),
       ("POST / HTTP/1.1\r\n\r\n" + home, ""),
@@ -379,6 +414,18 @@ test "a silent client is disconnected after a minute" {
   with_server(() => {
     expect send("a", home + each("", point[..20])) == "ok home\n"
     wait(58s)
+    expect receive("a") == ""
+    wait(2s)
+    expect receive("a") == "bye idle\n"
+  })
+}
+
+test "a client that has sent no command is disconnected after a minute of silence too" {
+  with_server(() => {
+    expect send("a", "\n") == ""
+    wait(58s)
+    expect send("a", each("\n", point[..20])) == ""
+    wait(57s)  // Listening for an answer that doesn't come takes a second too.
     expect receive("a") == ""
     wait(2s)
     expect receive("a") == "bye idle\n"
@@ -449,5 +496,17 @@ test "a shutdown doesn't wait for an idle client" {
     expect since.exit_codes() == [0]
     expect checkpoint().at - since.at < 1000
     expect receive("a") == "bye shutting_down\n"
+  })
+}
+
+test "a shutdown answers a first command, and doesn't wait for one" {
+  with_server(() => {
+    expect send("a", each("", "\n")) == ""
+    (lines, answers) = each(("", ""), ("\n" + home + "help\n", "ok home\n" + unknown_command("-")))
+    early = write_bytes("a", lines, 0s).bytes().utf8_lossy()
+    since = checkpoint()
+    send_sigterm()
+    expect checkpoint().at - since.at < 1000
+    expect early + receive("a") == answers + "bye shutting_down\n"
   })
 }

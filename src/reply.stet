@@ -4,6 +4,7 @@ import ./utc { Second }
 import ./view { Pointing }
 
 pub type Code =
+  | unknown_command
   | bad_name
   | bad_field
   | missing_field

@@ -25,10 +25,15 @@ pub type Command =
 
 pub type Request = command(name: Text, command: Command) | refused(name: Text, refusal: Refusal)
 
-// Returns none if the line isn't in this protocol at all.
-pub fn parse(line: [u8], now: Moment) -> Request? {
+pub fn begins_with_verb(line: [u8]) -> Bool { verb_in(words_of(line)) is not none }
+
+pub fn parse(line: [u8], now: Moment) -> Request {
   words = words_of(line)
-  verb = try verb_in(words)
+  verb = verb_in(words) else {
+    detail = "the first word must be one of {Verb.all.map(known => known.name).join(", ")}"
+    return :refused(name_in(words) else "-", Refusal { code: :unknown_command, detail })
+  }
+
   name = name_in(words) else {
     detail = "the second word must be a name of up to {max_name_size} ASCII characters, "
       + "without = or ,"

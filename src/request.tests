@@ -1,12 +1,33 @@
 // Returns the code and the first word of the detail, or "accepted".
 fn verdict(line: [u8]) -> Text {
-  match parse(line, Moment.epoch()) else return "not a command" {
+  match parse(line, Moment.epoch()) {
     :command(_, _) => "accepted"
     :refused(_, refusal) => "{refusal.code.name} {refusal.detail.cut(' ').0}"
   }
 }
 
-expect verdict(each("GET / HTTP/1.1", "stations a")) == "not a command"
+test "a verb is a whole word, in lower case" (verb: Verb) {
+  expect begins_with_verb(each("", " \t") + verb.name + each("", " é", "\ta"))
+
+  line = each("{verb.name}s", verb.name.upper_ascii(), "\x0c{verb.name}", "{verb.name}\r") + " a"
+  expect not begins_with_verb(line) and verdict(line) == "unknown_command the"
+}
+
+test "an unknown command has the second word for a name, if that's a good one" {
+  long = "n".repeat(64)
+  (rest, expected) = each(
+    ("/ HTTP/1.1", "/"),
+    ("a é", "a"),
+    (long, long),
+    (long + "n", "-"),
+    ("a,b", "-"),
+    ("a\x7f", "-"),
+  )
+  expect parse("GET {rest}", Moment.epoch()) is :refused(name, refusal)
+    and name == expected
+    and refusal.code == :unknown_command
+}
+
 expect verdict(each("station a\x1b", "station é")) == "bad_name the"
 
 test "each byte is a separator, part of a word, or strange" {
@@ -109,8 +130,7 @@ test "an orbit may go out to 1.5 million km" {
 }
 
 test "an error about a bad name has a dash in its place" {
-  expect parse(each("station", "cancel a=b"), Moment.epoch()) is some(:refused(name, _))
-    and name == "-"
+  expect parse(each("station", "cancel a=b"), Moment.epoch()) is :refused(name, _) and name == "-"
 }
 
 test "height and skyline default to 0, and a skyline may be below the horizon" {

@@ -13,7 +13,7 @@ const max_line_size = 8192  // A skyline of 360 points fits, with six decimals i
 const max_silence = 1m      // of a client that has no stream
 
 pub const options: listener.Options = listener.Options {
-  // This would cut off a client with a stream too, so `answer_commands` times the silence instead.
+  // This would cut off a client with a stream too, so `wait_for_input` times the silence instead.
   read_timeout: forever,
   shutdown_timeout: 4s,
   files_per_connection: 0,
@@ -44,16 +44,34 @@ fn serve(edit connection: listener.Connection, changed: tasks.Notify) {
   claim never uses searcher.Turns
 
   var client = Session()
-  answer_commands(edit connection, edit client, changed) catch listener.EndReason.closed {
+  {
+    carry_out(edit connection, edit client, read_first_command(edit connection, changed))
+    answer_commands(edit connection, edit client, changed)
+  } catch listener.EndReason.closed {
     use_up_credit(edit connection, edit client, changed)
   }
 }
 
+// Returns the first line that isn't blank, which has to show that the client speaks this protocol.
+fn read_first_command(edit connection: listener.Connection, changed: tasks.Notify) -> List<u8> {
+  loop {
+    connection.mark_idle()
+    while not has_line(connection.buffered()) and not listener.is_draining() {
+      wait_for_input(edit connection, changed)
+    }
+
+    line = connection.read_line(max_line_size)
+    if request.begins_with_verb(line) { return line }
+    if not is_blank(line) { fail NotACommand {} }
+  }
+}
+
+// NotACommand isn't among its failures, since from here on a bad line is only refused.
 fn answer_commands(
   edit connection: listener.Connection,
   edit client: Session,
   changed: tasks.Notify,
-) {
+) fails listener.EndReason {
   loop {
     connection.mark_idle()  // A shutdown doesn't wait for a connection that is between requests.
     if listener.is_draining() {
@@ -64,8 +82,8 @@ fn answer_commands(
       // There's no idle timeout here, since a client may wait hours before it wants another pass.
       timeout = start_turn(edit client)
       _ = connection.wait_for_more_input_or(changed, timeout, () => Handoff.is_finished())
-    } else if connection.wait_for_more_input_or(changed, max_silence, () => false) is :timed_out {
-      fail listener.EndReason.idle
+    } else {
+      wait_for_input(edit connection, changed)
     }
 
     // The commands that have arrived go ahead of the turn's result.
@@ -103,14 +121,24 @@ fn finish_turn(edit connection: listener.Connection, edit client: Session) {
   }
 }
 
+fn wait_for_input(edit connection: listener.Connection, changed: tasks.Notify) {
+  if connection.wait_for_more_input_or(changed, max_silence, () => false) is :timed_out {
+    fail listener.EndReason.idle
+  }
+}
+
 // Returns whether `read_line` would return or fail without waiting.
 fn has_line(input: [u8]) -> Bool { input.has('\n') or input.size > max_line_size + "\r".size }
 
+fn is_blank(line: [u8]) -> Bool { line.trim().is_empty() }
+
 fn answer_line(edit connection: listener.Connection, edit client: Session) {
   line = connection.read_line(max_line_size)
-  if line.trim().is_empty() { return }
-  parsed = request.parse(line, Clock.now()) else fail NotACommand {}
-  send(edit connection, client.handle(parsed))
+  if not is_blank(line) { carry_out(edit connection, edit client, line) }
+}
+
+fn carry_out(edit connection: listener.Connection, edit client: Session, line: [u8]) {
+  send(edit connection, client.handle(request.parse(line, Clock.now())))
 }
 
 fn send(edit connection: listener.Connection, answer: Reply?) {
