@@ -3,6 +3,7 @@
 import net
 import tasks
 import server/listener
+import ./other_protocols
 import ./reply { Reply }
 import ./request
 import ./search
@@ -19,6 +20,7 @@ pub const options: listener.Options = listener.Options {
   files_per_connection: 0,
   memory_per_connection: 8 << 20,
   limits: tasks.Limits { cpu: :per_slice(10s), memory: 16 << 20 },
+  http: true,  // `read_first_command` turns browsers away instead.
 }
 
 // The client may be speaking some other protocol, so nothing more of its input is trusted.
@@ -54,15 +56,20 @@ fn serve(edit connection: listener.Connection, changed: tasks.Notify) {
 
 // Returns the first line that isn't blank, which has to show that the client speaks this protocol.
 fn read_first_command(edit connection: listener.Connection, changed: tasks.Notify) -> List<u8> {
+  var is_at_start = true
   loop {
     connection.mark_idle()
     while not has_line(connection.buffered()) and not listener.is_draining() {
       wait_for_input(edit connection, changed)
+      if is_at_start and other_protocols.is_opening(connection.buffered()) {
+        fail listener.EndReason.closed
+      }
     }
 
     line = connection.read_line(max_line_size)
     if request.begins_with_verb(line) { return line }
     if not is_blank(line) { fail NotACommand {} }
+    is_at_start = false
   }
 }
 
