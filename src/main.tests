@@ -345,6 +345,83 @@ test "a mistyped line is refused, and costs no satellite, station or stream" {
   })
 }
 
+type Strange = u8 where it is not ' '..='~' | '\t' | '\n'
+type NotNewline = u8 where it != '\n'
+
+// A command, which would change the session if it were carried out, and a byte to put into it.
+data Slip { command: u8, at: u8, byte: Strange }
+
+fn Slip.line(self) -> List<u8> {
+  commands: List<Text> = [
+    iss.replace("node=200", "node=20"),
+    home.replace("latitude=52", "latitude=5"),
+    passes("q", 1),
+    "credit p add=5\n",
+    "cancel p\n",
+  ]
+
+  // It ends in CR LF, so that a CR at the end isn't taken for part of the line's ending.
+  command = commands[@command % commands.size].trim().bytes
+  at = @at % (command.size + 1)
+  concat([command[..at], [@byte], command[at..], "\r\n"])
+}
+
+fn is_one_printable_line(answer: Str) -> Bool {
+  answer.strip_suffix("\n") is some(line) and line.bytes.all(byte => byte is ' '..='~')
+}
+
+test "a strange byte anywhere in a command gets one error, and changes nothing" (
+  slips: List<Slip>,
+) {
+  with_server(() => {
+    _ = send("a", iss + home + passes("p", 0))
+    for slip in slips {
+      answer = send("a", slip.line())
+      expect answer.starts_with("error ") and is_one_printable_line(answer)
+    }
+
+    expect send("a", point + "cancel q\n") == pointing + "error q unknown_stream q isn't open\n"
+    expect send("a", "credit p add=1\n").lines().map(line => field(line, "rise"))
+      == ["2027-01-09T09:30:48Z"]
+  })
+}
+
+// Each of these ends where an answer would repeat what comes next.
+test "no bytes are repeated unless they're printable, or close the connection" (
+  rest: List<NotNewline>,
+) {
+  with_server(() => {
+    _ = send("a", iss + home)
+    for start in [
+      "x",
+      "x ",
+      "cancel ",
+      "cancel p ",
+      "cancel p x=1 x",
+      "point aim hz=1 station=home satellite=x",
+      "windows w credit=0 satellite=iss stations=home,x",
+    ] {
+      expect is_one_printable_line(send("a", concat([start, rest.map(byte => u8(byte)), "\n"])))
+    }
+
+    expect send("a", point) == pointing
+  })
+}
+
+test "the longest line of any one byte leaves the connection open" {
+  with_server(() => {
+    _ = send("a", iss + home)
+    start = each("x", "cancel ", "cancel p ")
+    for byte in [u8(0), '\t', '\r', ' ', '=', 'x', 0x7f, 0xff] {
+      line = concat([start, List.filled(8192 - start.size, byte), "\r\n"])
+      answer = send("a", line)
+      expect answer.starts_with("error ") and is_one_printable_line(answer)
+    }
+
+    expect send("a", point) == pointing
+  })
+}
+
 test "a first line with a verb keeps the connection, even if it's refused" {
   with_server(() => {
     expect send("a", each("", "\n \t\r\n\x0c\n") + zurich) == bad_name

@@ -28,6 +28,21 @@ pub type Request = command(name: Text, command: Command) | refused(name: Text, r
 pub fn begins_with_verb(line: [u8]) -> Bool { verb_in(words_of(line)) is not none }
 
 pub fn parse(line: [u8], now: Moment) -> Request {
+  // Whatever the line holds, the name that replies will repeat is one word of printable ASCII.
+  claim match result {
+    :command(name, _) | :refused(name, _) => name.size > 0
+      and every byte in name.bytes { '!' <= byte <= '~' }
+  }
+
+  // A line is never carried out if any of its words has a strange byte.
+  claim if result is :command(_, _) {
+    every word in words_of(line) {
+      every byte in word { '!' <= byte <= '~' }
+    }
+  }
+
+  claim never panics
+
   words = words_of(line)
   verb = verb_in(words) else {
     detail = "the first word must be one of {Verb.all.map(known => known.name).join(", ")}"

@@ -47,6 +47,11 @@ pub fn Session.handle(edit self, take request: Request) -> Reply? {
   // A refused command changes nothing.
   claim if result is some(:refused(_, _)) { identical(self, old self) }
 
+  // A line that the parser refused is answered with that refusal.
+  claim if old request is :refused(name, refusal) {
+    result is some(:refused(named, told)) and named == name and told == refusal
+  }
+
   // No command touches a stream of another name, or answers with a pass.
   claim if old request is :command(name, _) { differ_only_at(name, @streams, old @streams) }
   claim result is not some(:pass(_, _) | :window(_, _) | :progress(_, _))
