@@ -3,6 +3,7 @@
 # It takes the program's path from PROGRAM, and a free port from PORT.
 import fcntl
 import os
+import resource
 import select
 import signal
 import socket
@@ -41,12 +42,12 @@ def passes(name, station, credit):
 
 
 class Client:
-    def __init__(self):
+    def __init__(self, descriptions=DESCRIPTIONS):
         self.socket = socket.create_connection(("127.0.0.1", PORT), timeout=60)
         self.socket.setsockopt(socket.IPPROTO_TCP, socket.TCP_NODELAY, 1)
         self.lines = self.socket.makefile("r")
-        self.send(*DESCRIPTIONS)
-        assert [self.read()[0] for _ in DESCRIPTIONS] == ["ok"] * len(DESCRIPTIONS)
+        self.send(*descriptions)
+        assert [self.read()[0] for _ in descriptions] == ["ok"] * len(descriptions)
 
     def send(self, *lines):
         self.socket.sendall("".join(line + "\n" for line in lines).encode())
@@ -64,6 +65,19 @@ class Client:
     def close(self):
         self.lines.close()
         self.socket.close()
+
+
+def try_to_join():
+    """Returns a new client, or None if the server says that it's full and closes the connection."""
+    client = Client(descriptions=[])
+    client.send(DESCRIPTIONS[1])
+    answer = client.read()
+    if answer == ["ok", "home"]:
+        return client
+
+    assert answer == ["bye", "full"] and client.lines.read() == "", answer
+    client.close()
+    return None
 
 
 def wait_until_idle(server):
@@ -270,8 +284,32 @@ def the_largest_session_fits(_server):
     assert client.read()[:3] == ["error", "extra", "too_many"]
 
 
-def run(check, cores=None, cpus=None):
+def a_full_server_turns_a_newcomer_away_and_drops_nobody(_server):
+    silent, halfway = Client(descriptions=[]), Client(descriptions=[])
+    halfway.socket.sendall(b" ")
+    crowd = list(iter(try_to_join, None))
+    assert 50 <= len(crowd) < 100, len(crowd)
+
+    time.sleep(6)  # After 5 s, a listener may give away the place of a client that's said nothing.
+    assert try_to_join() is None
+    for client in crowd + [silent, halfway]:
+        client.send(DESCRIPTIONS[1])
+        assert client.read() == ["ok", "home"]
+
+    leaver = crowd.pop()
+    leaver.socket.shutdown(socket.SHUT_WR)
+    assert leaver.lines.read() == ""
+    leaver.close()
+    assert try_to_join() is not None
+
+
+def run(check, cores=None, cpus=None, files=None):
     """`cores` is how many the server is told to use, and `cpus` how many it really has."""
+    def restrict():
+        os.sched_setaffinity(0, allowed)
+        if files:
+            resource.setrlimit(resource.RLIMIT_NOFILE, (files, files))
+
     command = [os.environ["PROGRAM"], "--listen", f"127.0.0.1:{PORT}"]
     environment = os.environ | ({"STET_CORES": str(cores)} if cores else {})
     allowed = sorted(os.sched_getaffinity(0))[:cpus]
@@ -279,7 +317,7 @@ def run(check, cores=None, cpus=None):
         command,
         stdout=subprocess.PIPE,
         env=environment,
-        preexec_fn=lambda: os.sched_setaffinity(0, allowed),
+        preexec_fn=restrict,
     ) as server:
         try:
             assert server.stdout.readline().startswith(b"listening"), "the server didn't start"
@@ -305,3 +343,4 @@ for search in LONG_SEARCHES:
     for cpus in 1, 2:
         run(partial(pointing_stays_quick_while_everyone_runs, search), cpus=cpus)
 run(the_largest_session_fits)
+run(a_full_server_turns_a_newcomer_away_and_drops_nobody, files=100)
