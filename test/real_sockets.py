@@ -21,6 +21,7 @@ DESCRIPTIONS = [
     "station home latitude=52 longitude=-1",
     "station pole latitude=90 longitude=0",  # The ISS never rises here.
 ]
+MEGABYTES = 64  # a limit on the server's memory that a few connections can fill
 POINT = "point aim satellite=iss station=home hz=145800000"
 
 # Each of these searches uses all of every turn, and finds nothing.
@@ -67,12 +68,12 @@ class Client:
         self.socket.close()
 
 
-def try_to_join():
+def try_to_join(name="home"):
     """Returns a new client, or None if the server says that it's full and closes the connection."""
     client = Client(descriptions=[])
-    client.send(DESCRIPTIONS[1])
+    client.send(DESCRIPTIONS[1].replace("home", name))
     answer = client.read()
-    if answer == ["ok", "home"]:
+    if answer == ["ok", name]:
         return client
 
     assert answer == ["bye", "full"] and client.lines.read() == "", answer
@@ -265,23 +266,39 @@ def pointing_stays_quick_while_everyone_runs(search, _server):
     return crowd
 
 
-def the_largest_session_fits(_server):
-    client = Client()
+def open_the_largest_session(client, names):
     skyline = ",".join(f"{azimuth}.000001:-10.{azimuth:06}" for azimuth in range(360))
-    names = [f"{i:064}" for i in range(256)]
     station = f"latitude=52 longitude=-1 height=100 skyline={skyline}"
-    for name in names[2:]:
+    for name in names:
         client.send(f"station {name} {station}".ljust(8192), DESCRIPTIONS[0].replace("iss", name))
         assert [client.read(), client.read()] == [["ok", name]] * 2
 
     last = names[-1]
     for name in names:
-        client.send(f"windows {name} satellite={last} stations={last},{names[2]} credit=2")
+        client.send(f"windows {name} satellite={last} stations={last},{names[0]} credit=2")
     windows = [client.read_until("window")[1] for _ in names * 2]
     assert sorted(windows) == sorted(names * 2)
 
-    client.send(passes("extra", "home", 1))
+    client.send(f"passes extra satellite={last} station={last} credit=1")
     assert client.read()[:3] == ["error", "extra", "too_many"]
+
+
+def the_largest_session_fits_in_what_is_allowed_for_it(server):
+    def peak_megabytes():
+        with open(f"/proc/{server.pid}/status") as status:
+            return int(status.read().partition("VmHWM:")[2].split()[0]) / 1024
+
+    # The server shares half of its memory among the connections that it lets in. So however many
+    # those are, they have to fit in that half when they're all of the largest size.
+    names = [f"{i:064}" for i in range(256)]
+    crowd, at_start = [], peak_megabytes()
+    while client := try_to_join(names[0]):
+        open_the_largest_session(client, names)
+        crowd.append(client)
+        used = peak_megabytes() - at_start
+        assert used <= MEGABYTES / 2, f"{len(crowd)} connections were let in, and took {used} MB"
+
+    assert len(crowd) == MEGABYTES / 2 / 8, len(crowd)  # NOTES.md says 8 MB for each.
 
 
 def a_full_server_turns_a_newcomer_away_and_drops_nobody(_server):
@@ -303,7 +320,7 @@ def a_full_server_turns_a_newcomer_away_and_drops_nobody(_server):
     assert try_to_join() is not None
 
 
-def run(check, cores=None, cpus=None, files=None):
+def run(check, cores=None, cpus=None, files=None, megabytes=None):
     """`cores` is how many the server is told to use, and `cpus` how many it really has."""
     def restrict():
         os.sched_setaffinity(0, allowed)
@@ -312,6 +329,8 @@ def run(check, cores=None, cpus=None, files=None):
 
     command = [os.environ["PROGRAM"], "--listen", f"127.0.0.1:{PORT}"]
     environment = os.environ | ({"STET_CORES": str(cores)} if cores else {})
+    if megabytes:
+        environment["STET_MEMORY"] = f"{megabytes}M"
     allowed = sorted(os.sched_getaffinity(0))[:cpus]
     with subprocess.Popen(
         command,
@@ -342,5 +361,5 @@ run(pointing_goes_ahead_of_everyones_searches, cpus=1)
 for search in LONG_SEARCHES:
     for cpus in 1, 2:
         run(partial(pointing_stays_quick_while_everyone_runs, search), cpus=cpus)
-run(the_largest_session_fits)
+run(the_largest_session_fits_in_what_is_allowed_for_it, megabytes=MEGABYTES)
 run(a_full_server_turns_a_newcomer_away_and_drops_nobody, files=100)
