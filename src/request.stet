@@ -34,12 +34,8 @@ pub fn parse(line: [u8], now: Moment) -> Request {
       and every byte in name.bytes { '!' <= byte <= '~' }
   }
 
-  // A line is never carried out if any of its words has a strange byte.
-  claim if result is :command(_, _) {
-    every word in words_of(line) {
-      every byte in word { '!' <= byte <= '~' }
-    }
-  }
+  // A line with a strange byte is never carried out.
+  claim if result is :command(_, _) { has_no_strange_byte(line) }
 
   claim never panics
 
@@ -60,7 +56,33 @@ pub fn parse(line: [u8], now: Moment) -> Request {
 }
 
 // std's `words` would split at a carriage return or a form feed too, and those are strange bytes.
-fn words_of(line: [u8]) -> List<[u8]> { line.split_in(separators).filter(word => word.size > 0) }
+fn words_of(line: [u8]) -> List<[u8]> {
+  claim every word in result { word.size > 0 }
+  claim if are_printable(result) { has_no_strange_byte(line) }
+
+  var words = List<[u8]>(), start = line.skip(0, separators)
+  while start < line.size {
+    invariant 0 <= start <= line.size and every word in words { word.size > 0 }
+    invariant start == line.size or not separators.has(line[start])
+    invariant if are_printable(words) { has_no_strange_byte(line[..start]) }
+
+    end = start + line[start..].find_in_or_end(separators)
+    words.push(line[start..end])
+    start = line.skip(end, separators)
+  }
+
+  words
+}
+
+spec fn are_printable(words: [[u8]]) -> Bool {
+  every word in words {
+    every byte in word { '!' <= byte <= '~' }
+  }
+}
+
+spec fn has_no_strange_byte(line: [u8]) -> Bool {
+  every byte in line { ' ' <= byte <= '~' or byte == '\t' }
+}
 
 // Replies repeat the client's words, so this is the only way for one to become text.
 fn printable(word: [u8]) -> Str? {
