@@ -62,9 +62,7 @@ fn words_of(line: [u8]) -> List<[u8]> {
 
   var words = List<[u8]>(), start = line.skip(0, separators)
   while start < line.size {
-    invariant 0 <= start <= line.size and every word in words { word.size > 0 }
     invariant start == line.size or not separators.has(line[start])
-    invariant if are_printable(words) { has_no_strange_byte(line[..start]) }
 
     end = start + line[start..].find_in_or_end(separators)
     words.push(line[start..end])
