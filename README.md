@@ -61,12 +61,17 @@ and times are RFC 3339. Fields in brackets are optional, and `from` and `at` def
 - **Pointing goes ahead of all searches,** but not of lines that were already sent. So grant only as
   much credit as you're ready to read.
 
-A refused command changes nothing, and gets `error NAME CODE explanation`. The codes are `bad_name`,
-`bad_field`, `missing_field`, `unknown_field`, `impossible_orbit`, `unknown_satellite`,
-`unknown_station`, `unknown_stream`, `name_in_use` and `too_many`. Before the server closes a
-connection it sends `bye` and one of `not_a_command`, `line_too_long`, `idle`, `full` or
-`shutting_down`. There's no `bye` for a client that has stopped reading, or that has closed its
-sending side and had all that it asked for. NOTES.md has the limits.
+A refused line changes nothing, and gets `error NAME CODE explanation`, with `-` for a name that's
+missing or bad. The codes are `unknown_command`, `bad_name`, `bad_field`, `missing_field`,
+`unknown_field`, `impossible_orbit`, `unknown_satellite`, `unknown_station`, `unknown_stream`,
+`name_in_use` and `too_many`. So a typo such as `pases`, `Zürich` or `40°` doesn't cost you your
+connection. But your first line that isn't blank has to begin with a verb, in lower case, or you're
+taken to be speaking another protocol.
+
+Before the server closes a connection it sends `bye` and one of `not_a_command` (for that first
+line), `line_too_long`, `idle`, `full` or `shutting_down`. There's no `bye` for a client that begins
+with HTTP, TLS or STUN, that has stopped reading, or that has closed its sending side and had all
+that it asked for. NOTES.md has the limits.
 
 ## What's proved
 The proofs take as given where the satellite is in each second, and whether that's above a station's
@@ -93,6 +98,9 @@ whatever is over 100 m below the skyline's lowest elevation is hidden. The proof
 positions, speeds and directions to be of ordinary sizes, which the same tests check.
 
 **Commands and streams**
+- Parsing a line never panics, whatever its bytes, and the name that it gives for the answer is one
+  word of printable ASCII. It refuses any line with a byte that's neither printable ASCII nor a tab.
+  A line that it refuses changes nothing, and that refusal is the reply.
 - A command that has been parsed is refused only for a name that's unknown or in use, or for a
   limit. A refused one changes nothing. An orbit that's accepted has its perigee above the ground,
   and its apogee within the limit.
@@ -121,12 +129,15 @@ If one of these checks failed, the connection would end, and no wrong line would
   searches are also compared with trying every second, including passes that last one second.
 - Reading commands, with each field's limits and defaults. Spelling a time or a number, and the
   other kinds of line.
+- Which error a mistyped line gets, that it's sent once, and that the connection stays open. That
+  the rest of each answer is printable ASCII too. Which first lines end a connection.
 - That a stream with credit keeps getting turns, that each turn takes its search further, and that
   each answer is sent. Also that opening and canceling streams leaves the others' turns in order.
 - That pointing stays quick while others search. On a single processor, it may wait for a few turns
   of about a millisecond each. By hand, with 800 connections searching, a call usually took under
   1 ms, on four processors or on one.
-- Silent clients, slow readers, closed connections, the largest session and shutdown.
+- Silent clients, slow readers, closed connections and shutdown.
+- That a full server says `bye full` and drops nobody, and that the largest session fits in the 8 MB
+  allowed for it. It takes under 6 MB.
 
-Three things have no test, and were only tried by hand: that a full server says `bye full`, that
-connections get equal turns, and that the largest session fits in the 8 MB allowed for it.
+That connections get equal turns has no test, and was only tried by hand.
