@@ -6,8 +6,8 @@ None.
 ## Rules that must always hold
 1. When I'm told of a pass, the satellite is above my skyline for every second from rise to set, and
    not in the second before or after. No pass is left out.
-2. My passes arrive in time order, in whole seconds. When I resume a stream, none is repeated and
-   none is lost.
+2. My passes arrive in time order, in whole seconds. When I resume a stream with the same
+   descriptions, none is repeated and none is lost.
 3. A shared window lies inside a pass at both stations.
 4. I'm never sent more passes or windows than I've granted credit for.
 5. My pointing call doesn't wait for a search, whether mine or anyone else's. On a single processor
@@ -18,11 +18,16 @@ None.
    connection, whatever its bytes.
 8. A refused line gets exactly one answer, and changes none of my satellites, stations or streams.
 9. Every line that the server sends is printable ASCII, whatever I send it.
+10. I'm never given a pointing, pass or window outside its satellite's span.
+11. Inside the span, all of these rules hold, however strong the drag. No pass is left out, unless
+    the second after it is outside the span.
+12. A good two-line element set with any one digit changed to another is refused.
+13. Loading sets doesn't hold up anyone's pointing.
 
 ## Other rules
 - Words are separated by spaces and tabs. A strange byte is any other byte in a line that isn't
   printable ASCII. A line of only spaces, tabs, carriage returns and form feeds is blank.
-- A connection's first line that isn't blank must begin with one of the seven verbs, in lower case.
+- A connection's first line that isn't blank must begin with one of the eight verbs, in lower case.
   Otherwise the caller may be speaking another protocol, and the connection ends with
   `bye not_a_command`, or without a word if it began as HTTP, TLS or STUN does.
 - For that line, if it has a verb, and for every later one, the first of these that fits gives the
@@ -33,12 +38,27 @@ None.
   3. A later word has a strange byte: `error NAME bad_field`, which says that fields are ASCII.
 - Satellites, stations and streams belong to their connection, and end with it. Each of the three
   kinds has its own names.
-- Describing a name again replaces it for later calls. An open stream keeps what it was opened with.
+- Describing a name again replaces it for later calls. An open stream keeps what it was opened with,
+  including its span.
 - A connection may have 256 satellites, 256 stations and 256 streams, and a stream a billion unspent
   credits. A line may have 8,192 bytes, and a skyline 360 points. A name has up to 64 characters,
   and no `=`, `,` or strange byte.
-- An orbit is the six mean elements and their epoch. Nothing warns of their age, and a stream goes
-  on for decades past it.
+- A set is a satellite that's given by `tle`, or by `satellite` with `drag`. Any other has no span.
+  Nothing warns of its age, and a stream goes on for decades past its epoch.
+- A set's B* is from -1 to 1, and its epoch is in 1971 to 9998, in UTC. In a line, the years 57 to
+  99 are 19xx, and the first day of a year is day 1.
+- `bad_tle` comes after the three answers to mistyped lines. It's for a wrong length, leading digit
+  or check digit, anything after the second line, catalog numbers that differ as text, and an epoch,
+  element or B* that's unreadable or out of range. The other columns are ignored.
+- A number in a line may have spaces for its leading zeros or its plus signs, but can't be blank.
+- A set follows SGP4 if its revolutions a day, as given, are over 6.4. A slower one never breaks
+  down, so its span is always 30 days on each side of its epoch.
+- SGP4 breaks down when it fails, takes the mean perigee below 100 km, or makes the mean semi-major
+  axis a tenth greater than at the epoch, however briefly. A span stops two minutes short of that,
+  in each direction. A breakdown within an hour of the epoch gets `impossible_orbit`.
+- `out_of_span` comes after every other refusal, including `name_in_use` and `too_many`.
+- A stream's last notice and its `end NAME out_of_span` come together. They cost no credit, but only
+  a stream with credit gets that far. A pass that rises in the span's first second is reported.
 - An orbit has to clear the Earth and stay within 1.5 million km of it. A station's height is from
   -1,000 to 100,000 m, and a frequency is at most 3 THz.
 - `from` and `at` are whole seconds from 1970 to 9999. A stream that gets to the end of 9999 ends
