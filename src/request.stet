@@ -1,6 +1,8 @@
 // Parses a client's line, which is a verb, a name of the client's choosing, and then fields.
+import ./elements { Elements }
+import ./ellipse
 import ./fields { Fields, bad }
-import ./orbit { Elements, Orbit }
+import ./orbit { Orbit }
 import ./reply { Refusal }
 import ./skyline { Azimuth, Elevation, Point, Skyline }
 import ./station { Station }
@@ -146,7 +148,7 @@ fn read_orbit(edit given: Fields) -> Orbit {
 
   Orbit.of(elements) else fail Refusal {
     code: :impossible_orbit,
-    detail: "it would hit the Earth, or go over {orbit.max_radius} km from it",
+    detail: "it would hit the Earth, or go over {ellipse.max_radius} km from it",
   }
 }
 

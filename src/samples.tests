@@ -1,13 +1,14 @@
 // Satellites and stations that several modules' tests use.
-import ./orbit { Elements, Orbit }
+import ./elements { Elements }
+import ./orbit { Orbit }
 import ./skyline { Point, Skyline }
 import ./station { Station }
 import ./view { View }
 
 pub const epoch = 1_799_452_800  // 2027-01-09T00:00:00Z
 
-pub fn orbit_of(inclination: F64, eccentricity: F64, revs_per_day: F64) -> Orbit {
-  elements = Elements {
+pub fn elements_of(inclination: F64, eccentricity: F64, revs_per_day: F64) -> Elements {
+  Elements {
     epoch: Moment.from_seconds(epoch),
     inclination,
     node: 200.0,
@@ -16,8 +17,10 @@ pub fn orbit_of(inclination: F64, eccentricity: F64, revs_per_day: F64) -> Orbit
     anomaly: 270.0,
     revs_per_day,
   }
+}
 
-  Orbit.of(elements) else panic("an impossible orbit")
+pub fn orbit_of(inclination: F64, eccentricity: F64, revs_per_day: F64) -> Orbit {
+  Orbit.of(elements_of(inclination, eccentricity, revs_per_day)) else panic("an impossible orbit")
 }
 
 pub fn iss() -> Orbit { orbit_of(51.64, 0.0005, 15.5) }

@@ -37,7 +37,8 @@ pub fn View.is_blank(self, block: Int) -> Bool {
 }
 
 // The shortcut is right if two things are, neither of which has to do with blocks. They depend on
-// sines and arctangents, which the prover can't follow, so orbit.tests and station.tests test them.
+// sines and arctangents, which the prover can't follow, so ellipse.tests and station.tests test
+// them.
 pub proof fn shortcut_overlooks_nothing(view: View, second: Int) {
   require -1 <= second <= utc.last_second + 1
 

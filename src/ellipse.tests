@@ -1,11 +1,12 @@
 import time
+import ./orbit { Orbit }
 import ./samples { Inclination, Shape, Start }
 
 fn moment(text: Str) -> Moment { time.parse(text) else panic("not a time") }
 
 // Returns how far the model is from a published position, which is in a frame that doesn't turn.
 fn miss(elements: Elements, minutes: F64, published: Vec3<F64>) -> F64 {
-  orbit = Orbit.of(elements) else panic("refused")
+  orbit = Ellipse.of(elements) else panic("refused")
   at = orbit.epoch + 60.0 * minutes
   (x, y) = rotate(published.x, published.y, -earth.angle_at(at))
   (orbit.position(at) - vec3(x, y, published.z)).length()
@@ -63,7 +64,7 @@ test "an orbit that's accepted never goes underground" {
     revs_per_day: each(17.028, 17.035, 17.04, 17.05),
   }
 
-  match Orbit.of(elements) {
+  match Ellipse.of(elements) {
     some(orbit) => expect orbit.position(0.0).length() > earth.radius
     none => expect elements.revs_per_day > 17.028
   }
@@ -78,7 +79,8 @@ test "Kepler's equation is solved for every eccentricity that an orbit may have"
 }
 
 // Returns pairs of nearby times all around one revolution, and closely around its perigee.
-fn spans_after(orbit: Orbit, after: F64) -> List<(F64, F64)> {
+fn spans_after(elements: Elements, after: F64) -> List<(F64, F64)> {
+  orbit = Ellipse.of(elements) else panic("refused")
   to_perigee = (-orbit.anomaly.after(after - orbit.epoch)).floor_mod(tau) / orbit.anomaly.rate
   period = tau / orbit.anomaly.rate
   offsets =
@@ -93,8 +95,10 @@ fn spans_after(orbit: Orbit, after: F64) -> List<(F64, F64)> {
 // An orbit that runs westward over the equator comes nearest to its limit.
 test "the extreme orbits keep to their speed limits, at both ends of the calendar" {
   shape = each(Shape.all)
-  orbit = samples.orbit_of(each(0.0, 63.4, 90.0, 180.0), shape.eccentricity, shape.revs_per_day)
-  spans = spans_after(orbit, each(0.0, F64(samples.epoch), 253_380_000_000.0))
+  inclination = each(0.0, 63.4, 90.0, 180.0)
+  elements = samples.elements_of(inclination, shape.eccentricity, shape.revs_per_day)
+  orbit = Orbit.of(elements) else panic("refused")
+  spans = spans_after(elements, each(0.0, F64(samples.epoch), 253_380_000_000.0))
   claim every span in spans { orbit.keeps_to_limits(span.0, span.1) }
 }
 
@@ -121,6 +125,6 @@ test "any orbit keeps to its speed limit" (
   }
 
   orbit = Orbit.of(elements) else panic("refused")
-  spans = spans_after(orbit, F64(after))
+  spans = spans_after(elements, F64(after))
   claim every span in spans { orbit.keeps_to_limits(span.0, span.1) }
 }
