@@ -85,14 +85,14 @@ pub fn Ellipse.speed_limit(self) -> F64 {
   at_perigee + sweep
 }
 
-fn rotate(x: F64, y: F64, angle: F64) -> (F64, F64) {
+pub fn rotate(x: F64, y: F64, angle: F64) -> (F64, F64) {
   (cos, sin) = (angle.cos(), angle.sin())
   (x * cos - y * sin, x * sin + y * cos)
 }
 
 // Returns the eccentric anomaly for a mean anomaly from 0 to tau, by Newton's method. The first
 // guess is on the side of the answer from which each step gets nearer without passing it.
-fn solve_kepler(mean: F64, e: F64) -> F64 {
+pub fn solve_kepler(mean: F64, e: F64) -> F64 {
   var guess = if mean < pi { min(mean + e, pi) } else { max(mean - e, pi) }
   for _ in 0..50 {
     step = (guess - e * guess.sin() - mean) / (1.0 - e * guess.cos())

@@ -1,0 +1,81 @@
+import ./samples { epoch }
+
+// A set's numbers in the order of its second line, and then B*. The epoch makes no difference to a
+// position in a frame that doesn't turn.
+fn model_of(numbers: [F64; 7]) -> Sgp4 {
+  [inclination, node, eccentricity, perigee, anomaly, revs_per_day, drag] = numbers
+  elements = Elements {
+    epoch: Moment.from_seconds(epoch),
+    inclination,
+    node,
+    eccentricity,
+    perigee,
+    anomaly,
+    revs_per_day,
+  }
+
+  Sgp4(elements, drag)
+}
+
+// Returns how many meters the model is from a position in a frame that doesn't turn.
+fn miss(model: Sgp4, minutes: F64, expected: Vec3<F64>) -> F64 {
+  at = model.epoch + 60.0 * minutes
+  (x, y) = rotate(expected.x, expected.y, -earth.angle_at(at))
+  (model.position(at) - vec3(x, y, expected.z)).length() * 1000.0
+}
+
+// The next five are test cases of "Revisiting Spacetrack Report #3", by their catalog numbers.
+test "00005, an oval orbit, is within a meter of its published positions" {
+  model = model_of([34.2682, 348.7242, 0.1859667, 331.7664, 19.3264, 10.82419157, 0.28098e-4])
+  expect miss(model, 0.0, vec3(7022.4653, -1400.0830, 0.0400)) < 1.0
+  expect miss(model, 360.0, vec3(-7154.0312, -3783.1768, -3536.1941)) < 1.0
+  expect miss(model, 1440.0, vec3(-938.5592, -6268.1875, -4294.0292)) < 1.0
+  expect miss(model, 4320.0, vec3(-9060.4737, 4658.7095, 813.6867)) < 1.0
+}
+
+test "06251, with ordinary drag, is within a meter of its published positions" {
+  model = model_of([58.0579, 54.0425, 0.0030035, 139.1568, 221.1854, 15.56387291, 0.12808e-3])
+  expect miss(model, 0.0, vec3(3988.3102, 5498.9666, 0.9006)) < 1.0
+  expect miss(model, 120.0, vec3(-3935.6980, 409.1098, 5471.3358)) < 1.0
+}
+
+test "28057, which is all but circular, is within a meter of its published positions" {
+  model = model_of([98.4283, 247.6961, 0.0000884, 88.1964, 271.9322, 14.35478080, 0.35940e-4])
+  expect miss(model, 0.0, vec3(-2715.2824, -6619.2644, -0.0134)) < 1.0
+  expect miss(model, 120.0, vec3(-1816.8792, -1835.7876, 6661.0793)) < 1.0
+}
+
+test "88888, with a perigee under 220 km, is within a meter of its published positions" {
+  model = model_of([72.8435, 115.9689, 0.0086731, 52.6988, 110.5714, 16.05824518, 0.66816e-4])
+  expect miss(model, 0.0, vec3(2328.9698, -5995.2205, 1719.9730)) < 1.0
+  expect miss(model, 360.0, vec3(2456.1071, -6071.9386, 1222.8977)) < 1.0
+}
+
+test "28350, with a perigee under 156 km, is within a meter of its published positions" {
+  model = model_of([64.9977, 345.6130, 0.0024870, 260.7578, 99.9590, 16.47856722, 0.18678e-3])
+  expect miss(model, 0.0, vec3(6333.0812, -1580.8285, 90.6936)) < 1.0
+  expect miss(model, 120.0, vec3(-3990.9385, 3052.9834, 4155.3270)) < 1.0
+  expect miss(model, 1440.0, vec3(-4527.9087, -723.2920, -4527.4461)) < 1.0
+}
+
+// These are from a separate program that follows the report's listing. Each is a month from its
+// epoch, or a minute from a breakdown, where the smallest terms count for most.
+test "strong drag is followed to within a meter, long before and after the epoch" {
+  coming_down = model_of([97.4, 40.0, 0.001, 120.0, 240.0, 16.0, 0.001])
+  expect miss(coming_down, -43_200.0, vec3(-5691.1220, -317.4950, -3354.3184)) < 1.0
+  expect miss(coming_down, 30_174.0, vec3(-1767.0100, -4733.4780, 4066.6161)) < 1.0
+
+  oval = model_of([63.0, 10.0, 0.45, 30.0, 100.0, 6.5, 0.5])
+  expect miss(oval, -10_899.0, vec3(-13_192.0380, -1157.8876, 4551.4145)) < 1.0
+  expect miss(oval, 10_053.0, vec3(-5296.0279, -6087.5325, -11_134.1404)) < 1.0
+
+  pushed = model_of([28.0, 300.0, 0.0002, 200.0, 80.0, 15.0, -0.3])
+  expect miss(pushed, -8848.0, vec3(-4465.2061, -3957.5083, -2741.6589)) < 1.0
+  expect miss(pushed, 16_424.0, vec3(4361.7342, 4779.4615, 166.9363)) < 1.0
+
+  westward = model_of([180.0, 5.0, 0.02, 45.0, 45.0, 15.2, 0.01])
+  expect miss(westward, 43_200.0, vec3(-6315.9850, 2325.6577, 0.0)) < 1.0
+
+  circle = model_of([10.0, 5.0, 0.0, 45.0, 45.0, 14.0, 1.0])
+  expect miss(circle, 24_892.0, vec3(-6829.0934, 62.4216, -1153.2509)) < 1.0
+}
