@@ -1,4 +1,7 @@
 // Satellites and stations that several modules' tests use.
+import math { tau }
+import random
+import ./earth
 import ./elements { Elements }
 import ./orbit { Orbit }
 import ./skyline { Point, Skyline }
@@ -46,6 +49,53 @@ pub type Latitude = Int where -90 <= it <= 90
 pub type Longitude = Int where -180 <= it <= 180
 pub type Height = Int where -90 <= it <= 90
 pub type Start = Int where 0 <= it <= 253_402_000_000
+
+pub type Grade = Int where 0 <= it <= 20
+
+// A set that follows SGP4, for tests to generate. Most have far more drag than any real one.
+pub data Dragged {
+  height: Grade,
+  oval: Grade,
+  tilt: Grade,
+  strength: Grade,
+  is_pushed: Bool,
+  angles: [u8; 3],
+}
+
+pub fn Dragged.elements(self) -> Elements {
+  // The perigee is 105 to 2,600 km up. The model's wildest terms are largest for an eccentricity
+  // just over 0.0001, and an inclination just under 180 degrees.
+  perigee = earth.radius + 105.0 * 25.0.pow(F64(@height) / 20.0)
+  eccentricity = if @oval == 0 { 0.0 } else { 0.000101 * 3000.0.pow(F64(@oval - 1) / 19.0) }
+  inclination = if @tilt <= 15 { 12.0 * F64(@tilt) } else { 180.0 - 0.1.powi(@tilt - 16) }
+  major = min(perigee / (1.0 - eccentricity), 12_250.0)
+  Elements {
+    epoch: Moment.from_seconds(epoch),
+    inclination,
+    node: F64(@angles[0]) * 360.0 / 255.0,
+    eccentricity,
+    perigee: F64(@angles[1]) * 360.0 / 255.0,
+    anomaly: F64(@angles[2]) * 360.0 / 255.0,
+    revs_per_day: (earth.gravity / major.powi(3)).sqrt() * 86_400.0 / tau,
+  }
+}
+
+pub fn Dragged.drag(self) -> F64 {
+  (if @is_pushed { -1.0 } else { 1.0 }) * 10.0.pow(-F64(@strength) / 4.0)
+}
+
+// Returns sets from all over the range, where generated ones would lean toward its ends.
+pub fn assorted(count: Size) -> List<Dragged> {
+  var rng = random.new(1)
+  List.filled_by(count, _ => Dragged {
+    height: rng.below(21),
+    oval: rng.below(21),
+    tilt: rng.below(21),
+    strength: rng.below(21),
+    is_pushed: rng.below(2) == 0,
+    angles: [u8(rng.below(256)), u8(rng.below(256)), u8(rng.below(256))],
+  })
+}
 
 // A satellite, a station and a time, for tests to generate.
 pub data Setting {

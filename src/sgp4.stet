@@ -1,6 +1,8 @@
 // The model with drag: near-Earth SGP4, as in "Revisiting Spacetrack Report #3" (2006). Names such
 // as c1, d2, eta and xi are the report's. So are the units, which are Earth radii, minutes and
 // radians, except in what's public.
+part sgp4_limits
+
 import math { tau }
 import vectors { Vec3, vec3 }
 import ./earth

@@ -1,4 +1,4 @@
-import ./samples { epoch }
+import ./samples { Dragged, epoch }
 
 // A set's numbers in the order of its second line, and then B*. The epoch makes no difference to a
 // position in a frame that doesn't turn.
@@ -78,4 +78,63 @@ test "strong drag is followed to within a meter, long before and after the epoch
 
   circle = model_of([10.0, 5.0, 0.0, 45.0, 45.0, 14.0, 1.0])
   expect miss(circle, 24_892.0, vec3(-6829.0934, 62.4216, -1153.2509)) < 1.0
+}
+
+const month = 30 * 86_400
+
+// The plain version, which looks at one moment.
+fn has_broken_down(model: Sgp4, way: Way, seconds: Int) -> Bool {
+  mean = model.mean(way.sign * F64(seconds) / 60.0)
+  growth = mean.shrink * mean.shrink
+  perigee = model.shape.major * growth * (1.0 - max(mean.eccentricity, 1e-6))
+  not (-0.001 <= mean.eccentricity < 1.0) or (perigee - 1.0) * 6378.135 < 100.0 or growth > 1.1
+}
+
+// Looks all through the lifetime, and closely at its last few revolutions.
+fn check_lifetime(model: Sgp4) {
+  for way in Way.all {
+    lifetime = model.lifetime(way, month)
+    if lifetime < month {
+      expect [0, 1, 2].any(later => has_broken_down(model, way, lifetime + later))
+    }
+
+    for seconds in 0..lifetime by lifetime / 500 + 1 {
+      expect not has_broken_down(model, way, seconds)
+    }
+
+    for seconds in max(lifetime - 30_000, 0)..lifetime by 20 {
+      expect not has_broken_down(model, way, seconds)
+    }
+  }
+}
+
+test "a lifetime ends at the first breakdown" (set: Dragged) {
+  check_lifetime(Sgp4(set.elements(), set.drag()))
+}
+
+test "so do those of assorted sets" {
+  for set in samples.assorted(400) { check_lifetime(Sgp4(set.elements(), set.drag())) }
+}
+
+// The separate program tried every five seconds, and then each second.
+test "each kind of breakdown is found to the second" {
+  (numbers, back, forward) = each(
+    ([51.64, 200.0, 0.0005, 90.0, 270.0, 15.5, each(0.0, 0.0003)], month, month),
+    ([97.4, 40.0, 0.001, 120.0, 240.0, 16.0, 0.001], month, 1_810_519),
+    ([63.0, 10.0, 0.45, 30.0, 100.0, 6.5, 0.5], 653_977, 603_284),
+    ([28.0, 300.0, 0.0002, 200.0, 80.0, 15.0, -0.3], 530_927, 985_550),
+    ([120.0, 5.0, 0.3, 45.0, 45.0, 9.7, 0.02], 17_530, 57_360),
+    ([10.0, 5.0, 0.0, 45.0, 45.0, 14.0, 1.0], month, 1_493_597),
+  )
+  model = model_of(numbers)
+  expect (model.lifetime(:back, month), model.lifetime(:forward, month)) == (back, forward)
+}
+
+// With the stronger drag, the eccentricity dips too low for four seconds. With the weaker, it just
+// misses, and the model holds for another revolution.
+test "a breakdown counts however brief it is, and a near miss doesn't" {
+  (drag, lifetime) = each((0.2942778, 51_654), (0.2942776, 56_155))
+  model = model_of([10.0, 5.0, 0.0, 45.0, 0.0, 15.5, drag])
+  expect model.lifetime(:forward, month) == lifetime
+  expect not has_broken_down(model, :forward, 51_660)
 }
