@@ -10,3 +10,9 @@ pub data Elements {
   anomaly: F64,  // the mean anomaly
   revs_per_day: F64,
 }
+
+// What a two-line element set says. `drag` is its B*.
+pub data ElementSet { elements: Elements, drag: F64 } where is_set_epoch(elements.epoch)
+
+// These are the years 1971 to 9998, which leave room in the calendar for a span.
+pub fn is_set_epoch(epoch: Moment) -> Bool { 31_536_000 <= epoch.seconds() < 253_370_764_800 }

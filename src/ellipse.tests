@@ -99,6 +99,7 @@ test "the extreme orbits keep to their speed limits, at both ends of the calenda
   elements = samples.elements_of(inclination, shape.eccentricity, shape.revs_per_day)
   orbit = Orbit.of(elements) else panic("refused")
   spans = spans_after(elements, each(0.0, F64(samples.epoch), 253_380_000_000.0))
+  expect orbit.speed_limit() <= 200.0
   claim every span in spans { orbit.keeps_to_limits(span.0, span.1) }
 }
 
@@ -126,5 +127,6 @@ test "any orbit keeps to its speed limit" (
 
   orbit = Orbit.of(elements) else panic("refused")
   spans = spans_after(elements, F64(after))
+  expect orbit.speed_limit() <= 200.0
   claim every span in spans { orbit.keeps_to_limits(span.0, span.1) }
 }

@@ -2,7 +2,7 @@
 import math { tau }
 import random
 import ./earth
-import ./elements { Elements }
+import ./elements { ElementSet, Elements }
 import ./orbit { Orbit }
 import ./skyline { Point, Skyline }
 import ./station { Station }
@@ -84,6 +84,11 @@ pub fn Dragged.drag(self) -> F64 {
   (if @is_pushed { -1.0 } else { 1.0 }) * 10.0.pow(-F64(@strength) / 4.0)
 }
 
+// Returns none if it's refused.
+pub fn Dragged.orbit(self) -> Orbit? {
+  Orbit.of_set(ElementSet { elements: @elements(), drag: @drag() }) catch _ { none }
+}
+
 // Returns sets from all over the range, where generated ones would lean toward its ends.
 pub fn assorted(count: Size) -> List<Dragged> {
   var rng = random.new(1)
@@ -94,6 +99,17 @@ pub fn assorted(count: Size) -> List<Dragged> {
     strength: rng.below(21),
     is_pushed: rng.below(2) == 0,
     angles: [u8(rng.below(256)), u8(rng.below(256)), u8(rng.below(256))],
+  })
+}
+
+// Returns low, round sets with strong drag, which go almost due west.
+pub fn wildest(count: Size) -> List<Dragged> {
+  assorted(count).map(set => Dragged {
+    ..set,
+    height: 5 + set.height % 4,
+    oval: 1 + set.oval % 3,
+    tilt: 17 + set.tilt % 4,
+    strength: set.strength % 5,
   })
 }
 

@@ -1,5 +1,5 @@
-// How long SGP4 holds up. This is worked out by the task that answers commands, so it bounds whole
-// stretches of time at once, and doesn't try each second.
+// How long SGP4 holds up, and how fast it can move a satellite. These are worked out by the task
+// that answers commands, so they bound whole stretches of time at once, and don't try each second.
 part of sgp4
 
 const min_perigee = 1.0 + 100.0 / radius
@@ -70,4 +70,31 @@ pub fn Sgp4.lifetime(self, way: Way, limit: Seconds) -> Seconds {
   }
 
   reached
+}
+
+// Returns a speed in km/s that the satellite doesn't exceed in the Earth's frame, at any time
+// that's in its lifetime and within `seconds` of the epoch. Strong drag can make that many times
+// the speed of a real orbit.
+pub fn Sgp4.speed_limit(self, seconds: Seconds) -> F64 {
+  minutes = F64(seconds) / 60.0
+  major = max_growth * @shape.major
+  e = @shape.pear_offset().abs()
+    + min(@eccentricity.limit(minutes) + 2.0 * @wobble.c5.abs(), 1.0 - min_perigee / major)
+
+  // This is how fast the ellipse changes, as it's squeezed, turned and shrunk.
+  slip = @slip_rate_limit()
+  reshaping = @eccentricity.terms[1].abs()
+    + @wobble.c5.abs() * (@anomaly.terms[1] + slip)
+    + e * (@perigee.terms[1].abs() + slip)
+    + 3.0 * @sinking.shrink.derivative().limit(minutes)
+
+  // This is how fast the satellite goes around it. The slip cancels out here.
+  going_around = (@anomaly.terms[1] + @perigee.terms[1]).abs()
+    + @shape.motion * @sinking.lead.derivative().limit(minutes)
+    + 2.0 * @shape.pear_lead().abs() * reshaping
+
+  // Each rate is weighted by the most that it can move the satellite. The ripples add under 1%.
+  at_perigee = going_around * ((1.0 + e) / (1.0 - e)).sqrt()
+  sweep = @node.derivative().limit(minutes) * (1.0 + e)
+  1.01 * (at_perigee + sweep + reshaping * 3.0 / (1.0 - e)) * major * radius / 60.0
 }

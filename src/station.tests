@@ -20,7 +20,7 @@ test "a satellite that's exactly on the skyline is hidden" {
   expect station.is_above_skyline(Direction { azimuth, elevation: height + above_by }) == is_visible
 }
 
-// This and two tests in ellipse.tests cover what view.shortcut_overlooks_nothing requires.
+// This and the speed limits' tests cover what view.shortcut_overlooks_nothing requires.
 test "whatever is below the cone of the skyline's lowest elevation is hidden" (setting: Setting) {
   station = setting.view().station
   claim station.is_in_range()

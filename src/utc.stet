@@ -5,6 +5,10 @@ pub const last_second = 253_402_300_799  // 9999-12-31T23:59:59Z, the last that 
 
 pub type Second = Int where 0 <= it <= last_second  // in Unix time
 
+pub data Span { from: Second, until: Second }
+
+pub fn Span.has(self, second: Int) -> Bool { @from <= second < @until }
+
 // Returns none for a time that's out of range, or isn't a whole second.
 pub fn from_moment(moment: Moment) -> Second? {
   if moment == moment.round_down(1s) { Second.of(moment.seconds()) } else { none }

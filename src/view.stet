@@ -8,6 +8,10 @@ const speed_of_light = 299_792.458  // in km/s
 // Time is divided into blocks of this many seconds, and a search skips most of them in one step.
 pub const block_size = 64
 
+// The proof of that shortcut covers speeds up to this many km/s. SGP4 can go faster, with strong
+// drag and an inclination a hair under 180 degrees, and then no block is skipped.
+const max_skipping_speed = 200.0
+
 pub data View { orbit: Orbit, station: Station }
 
 // What it means for the station to see the satellite, in every claim. The shortcut over blank
@@ -33,12 +37,14 @@ pub fn View.is_blank(self, block: Int) -> Bool {
   middle = F64(block) * F64(block_size) + half
 
   // The spare second's travel is far more than any rounding error.
-  @station.is_far_below_skyline(@orbit.position(middle), @orbit.speed_limit() * (half + 1.0))
+  speed = @orbit.speed_limit()
+  speed <= max_skipping_speed
+    and @station.is_far_below_skyline(@orbit.position(middle), speed * (half + 1.0))
 }
 
 // The shortcut is right if two things are, neither of which has to do with blocks. They depend on
-// sines and arctangents, which the prover can't follow, so ellipse.tests and station.tests test
-// them.
+// sines and arctangents, which the prover can't follow, so they're tested, in ellipse.tests,
+// orbit.tests and station.tests.
 pub proof fn shortcut_overlooks_nothing(view: View, second: Int) {
   require -1 <= second <= utc.last_second + 1
 
@@ -59,8 +65,10 @@ pub proof fn shortcut_overlooks_nothing(view: View, second: Int) {
   spec reach = speed * (F64(block_size) / 2.0 + 1.0)
   prove (F64(second) - middle).abs() <= 32.001
   prove view.orbit.keeps_to_limits(middle, F64(second))
-  half_block_is_in_reach((end - start).length(), speed, (F64(second) - middle).abs())
-  station.far_below_stays_below(view.station, start, end, speed * 32.002 + 0.2, reach)
+  if speed <= max_skipping_speed {
+    half_block_is_in_reach((end - start).length(), speed, (F64(second) - middle).abs())
+    station.far_below_stays_below(view.station, start, end, speed * 32.002 + 0.2, reach)
+  }
 }
 
 proof fn half_block_is_in_reach(distance: F64, speed: F64, seconds: F64) {
