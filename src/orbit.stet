@@ -4,7 +4,7 @@ import ./elements { ElementSet, Elements }
 import ./ellipse { Ellipse }
 import ./geometry { is_within }
 import ./sgp4 { Sgp4 }
-import ./utc { Span }
+import ./utc { Boundary, Span, last_second }
 
 const max_slow_revs = 6.4  // a day. A set this slow would need SGP4's deep-space half.
 const max_age = 30 * 86_400
@@ -42,6 +42,11 @@ pub fn Orbit.of_set(set: ElementSet) -> Orbit {
     span: Span { from: epoch - back + margin, until: epoch + forward - margin },
   }
 }
+
+// It may be used from `start` to just before `end`. Without a span, that's the whole calendar.
+pub fn Orbit.start(self) -> Boundary { @span?.from else 0 }
+
+pub fn Orbit.end(self) -> Boundary { @span?.until else last_second + 1 }
 
 // Returns the satellite's position in the Earth's frame. It depends only on the time, and not on
 // any earlier result, so a resumed search sees just what the first one would have.

@@ -1,6 +1,6 @@
 // Everything that the server says, and how each line is spelled.
 import ./search { Pass, Progress }
-import ./utc { Second }
+import ./utc { Second, Span }
 import ./view { Pointing }
 
 pub type Code =
@@ -15,6 +15,7 @@ pub type Code =
   | unknown_station
   | unknown_stream
   | name_in_use
+  | out_of_span
 
 // Why a command was refused. The code is for programs, and the detail is for people.
 pub data Refusal { code: Code, detail: Text }
@@ -29,6 +30,7 @@ pub type Reply =
   | window(name: Text, window: Pass)
   | progress(name: Text, progress: Progress)
   | ended(name: Text, ending: Ending)
+  | expired(name: Text, last: Progress)  // This is two lines: a stream's last notice, and its end.
   | refused(name: Text, refusal: Refusal)
 
 pub fn Reply.line(self) -> Text {
@@ -58,8 +60,13 @@ pub fn Reply.line(self) -> Text {
     :window(name, window) => "window {name} {pass_fields(window, "start", "end")}\n"
     :progress(name, progress) => "progress {name} {progress_fields(progress)}\n"
     :ended(name, ending) => "end {name} {ending.name}\n"
+    :expired(name, last) => "progress {name} {progress_fields(last)}\nend {name} out_of_span\n"
     :refused(name, refusal) => "error {name} {refusal.code.name} {refusal.detail}\n"
   }
+}
+
+pub fn span_fields(span: Span) -> Text {
+  "from={utc.format(span.from)} until={utc.format(span.until)}"
 }
 
 fn pointing_fields(pointing: Pointing) -> Text {

@@ -1,7 +1,7 @@
 // Finds passes, a little at a time. A pass is a run of whole seconds in which the satellite is
 // visible, with a second on each side in which it isn't.
 import ./target { Target }
-import ./utc { Second, last_second }
+import ./utc { Boundary, Second, last_second }
 import ./view { View, block_size }
 
 // `rise` and `set` are the first and last visible seconds, and `elevation` is that of the peak.
@@ -40,10 +40,11 @@ pub spec fn is_first_pass(target: Target, from: Second, pass: Pass) -> Bool {
     and not target.overlooks(pass.rise)
 }
 
-// The first pass from here on, if there is one, hasn't set by the end of the calendar.
+// The first pass from here on, if there is one, hasn't set by the end of the satellite's span, or
+// of the calendar.
 pub spec fn has_no_pass_left(target: Target, from: Second) -> Bool {
   every pass: Pass {
-    not is_first_pass(target, from, pass) or pass.set == last_second
+    not is_first_pass(target, from, pass) or pass.set + 1 >= target.orbit().end()
   }
 }
 
@@ -53,27 +54,27 @@ type Phase =
   | following(Pass)
   | found(Pass)
 
-type Position = Int where 0 <= it <= last_second + 1
-
 // A search for the first pass that rises at or after `from`. It has looked at the seconds before
 // `next`.
 pub type Search {
   pub readonly target: Target,
   pub readonly from: Second,
-  next: Position,
+  next: Boundary,
   phase: Phase,
 }
-  claim @from <= @resume_point() <= @next
+  claim @target.orbit().start() <= @from <= @resume_point() <= @next <= @target.orbit().end()
   claim none_rises(@target, @from, @resume_point())
   claim if @phase is :following(pass) | :found(pass) { not @target.overlooks(pass.rise) }
   claim match @phase {
     :hidden => not @target.sees(@next - 1) or @target.overlooks(@next - 1)
     :skipping => @target.sees(@next - 1)
     :following(pass) => is_pass_so_far(@target, pass) and pass.set == @next - 1
-    :found(pass) => is_pass(@target, pass) and pass.set == @next - 1 and @next <= last_second
+    :found(pass) =>
+      is_pass(@target, pass) and pass.set == @next - 1 and @next < @target.orbit().end()
   }
 
 pub fn Search.new(take target: Target, from: Second) -> Search {
+  proved require target.orbit().start() <= from <= target.orbit().end()
   claim identical(result.target, old target) and result.from == from
 
   is_up = target.clear_elevation(from - 1) is not none
@@ -81,7 +82,7 @@ pub fn Search.new(take target: Target, from: Second) -> Search {
 }
 
 // Returns where a new search should start to carry on from this one.
-pub fn Search.resume_point(self) -> Position {
+pub fn Search.resume_point(self) -> Boundary {
   match @phase {
     :hidden | :skipping => @next
     :following(pass) | :found(pass) => pass.rise
@@ -92,7 +93,7 @@ pub fn Search.resume_point(self) -> Position {
 pub data Progress { searched: Second, is_visible: Bool, resume: Second }
 
 pub fn Search.progress(self) -> Progress {
-  require not @is_out_of_time()
+  require @next <= last_second
   claim result.resume == @resume_point() and result.searched == @next
   claim result.is_visible == @target.sees(@next - 1) or @target.overlooks(@next - 1)
 
@@ -102,7 +103,7 @@ pub fn Search.progress(self) -> Progress {
 pub fn Search.is_out_of_time(self) -> Bool {
   claim if result { has_no_pass_left(@target, @from) }
 
-  @next > last_second
+  @next >= @target.orbit().end()
 }
 
 fn Search.is_done(self) -> Bool { @phase is :found(_) or @is_out_of_time() }
@@ -115,7 +116,7 @@ pub fn Search.advance(edit self, effort: Size) {
   var spent = 0
   while spent < effort and not @is_done() {
     block = @next / block_size
-    block_end = min((block + 1) * block_size, last_second + 1)
+    block_end = min((block + 1) * block_size, @target.orbit().end())
     spent += 1
     if @target.is_blank(block) {
       @pass_over_hidden(block_end)
@@ -138,8 +139,8 @@ pub fn Search.advance(edit self, effort: Size) {
 }
 
 // Moves on to `end`, unless that ends a pass.
-fn Search.pass_over_hidden(edit self, end: Position) {
-  proved require not @is_done() and @next < end
+fn Search.pass_over_hidden(edit self, end: Boundary) {
+  proved require not @is_done() and @next < end <= @target.orbit().end()
   proved require every second in @next..end {
     not @target.sees(second) or @target.overlooks(second)
   }

@@ -1,4 +1,6 @@
-import ./samples { Setting, epoch, iss, orbit_of, station_at }
+import ./elements { ElementSet }
+import ./orbit { Orbit }
+import ./samples { Dragged, Setting, epoch, iss, orbit_of, station_at }
 
 // The plain version, which asks where to point in every second.
 fn passes_by_pointing(view: View, from: Second, until: Second) -> List<Pass> {
@@ -154,5 +156,62 @@ test "the shared windows are the overlaps of the two stations' passes" {
   for window in windows {
     elevations = [first, other].map(view => view.pointing(window.peak, 1.0).direction.elevation)
     expect elevations.min() == window.elevation
+  }
+}
+
+// Compares the two from the start of the span, and up to its end. Returns how many passes it saw.
+fn check_span(orbit: Orbit, latitude: F64, longitude: F64) -> Int {
+  span = orbit.span else panic("no span")
+  view = View { orbit, station: station_at(latitude, longitude) }
+  var count = 0
+  for from in [span.from, span.until - 6000] {
+    passes = passes_by_search(:one(view), from, from + 6000, 1000, false)
+    expect passes == passes_by_pointing(view, from, from + 6000)
+    count += passes.size
+  }
+
+  count
+}
+
+test "a search finds what trying every second finds, however strong the drag" (
+  set: Dragged,
+  setting: Setting,
+) {
+  orbit = set.orbit() else return
+  _ = check_span(orbit, F64(setting.latitude) * 0.3, F64(setting.longitude))
+}
+
+test "no pass of the wildest sets is left out" {
+  orbits = samples.wildest(40).filter_map(set => set.orbit())
+  expect orbits.sum(orbit => check_span(orbit, 1.0, 30.0)) > 40
+}
+
+// Returns a view over the equator in which the satellite is sinking, and is last seen at `set`.
+fn setting_at(orbit: Orbit, set: Second) -> View {
+  below = orbit.position(F64(set - 60))
+  longitude = below.y.atan2(below.x).to_degrees()
+  open_sky = View { orbit, station: station_at(0.0, longitude) }
+  elevation = open_sky.clear_elevation(set) else panic("hidden")
+  View { orbit, station: station_at(0.0, longitude, [(0.0, elevation - 1e-9)]) }
+}
+
+test "a pass is reported only if the second after it is in the span" {
+  orbit = Orbit.of_set(ElementSet { elements: samples.elements_of(0.0, 0.0, 15.0), drag: 0.0003 })
+  until = orbit.end()
+  set = until - each(0, 1, 2)
+  view = setting_at(orbit, set)
+  var search = Search(:one(view), until - 1000)
+  search.advance(1_000_000)
+  expect search.take_pass()?.set == if set == until - 2 { set } else { none }
+
+  search.advance(1_000_000)
+  last = search.progress()
+  expect search.is_out_of_time() and last.searched == until
+  if set == until - 2 {
+    expect not last.is_visible and last.resume == until
+  } else {
+    expect last.is_visible
+    expect view.clear_elevation(last.resume) is not none
+    expect view.clear_elevation(last.resume - 1) is none
   }
 }

@@ -6,8 +6,9 @@ import ./reply { Refusal, Reply }
 import ./request { Command, Request }
 import ./search { Search }
 import ./station { Station }
-import ./stream { Stream }
+import ./stream { Credit, Stream }
 import ./target { Target }
+import ./utc { Second }
 import ./view { View }
 
 const max_names = 256  // of each kind
@@ -87,23 +88,26 @@ pub fn Session.handle(edit self, take request: Request) -> Reply? {
 fn Session.run(edit self, name: Str, take command: Command) -> Reply? {
   match take command {
     :satellite(orbit) => {
-      put_within_quota(edit @satellites, name, orbit, "satellites")
+      check_quota(@satellites, name, "satellites")
+      @satellites[name] = orbit
       :defined(name)
     }
     :station(station) => {
-      put_within_quota(edit @stations, name, station, "stations")
+      check_quota(@stations, name, "stations")
+      @stations[name] = station
       :defined(name)
     }
     :point(satellite, station, at, hertz) => {
-      :pointing(name, @view_of(satellite, station).pointing(at, hertz))
+      seen = @view_of(satellite, station)
+      check_span(seen.orbit, at)
+      :pointing(name, seen.pointing(at, hertz))
     }
     :passes(satellite, station, from, credit) => {
-      @open(name, Stream(Search(:one(@view_of(satellite, station)), from), credit))
+      @open(name, :one(@view_of(satellite, station)), from, credit)
       :opened(name, from)
     }
     :windows(satellite, (first, other), from, credit) => {
-      both = Target.both(@view_of(satellite, first), @view_of(satellite, other))
-      @open(name, Stream(Search(both, from), credit))
+      @open(name, :both(@view_of(satellite, first), @view_of(satellite, other)), from, credit)
       :opened(name, from)
     }
     :credit(more) => {
@@ -122,12 +126,14 @@ fn Session.run(edit self, name: Str, take command: Command) -> Reply? {
   }
 }
 
-fn Session.open(edit self, name: Str, take opened: Stream) {
+fn Session.open(edit self, name: Str, take target: Target, from: Second, credit: Credit) {
   if @streams.has(name) {
     fail Refusal { code: :name_in_use, detail: "{name} is already open" }
   }
 
-  put_within_quota(edit @streams, name, opened, "streams")
+  check_quota(@streams, name, "streams")
+  check_span(target.orbit(), from)
+  @streams[name] = Stream(Search(target, from), credit)
   @line.push_back(name)
 }
 
@@ -217,6 +223,10 @@ pub fn Session.finish_turn(edit self, take advanced: Search, now: MonotonicTime)
       @close(name)
       :ended(name, :out_of_time)
     }
+    :out_of_span(last) => {
+      @close(name)
+      :expired(name, last)
+    }
   }
 }
 
@@ -234,10 +244,14 @@ fn undefined(code: reply.Code, name: Str) -> Refusal {
   Refusal { code, detail: "{name} hasn't been described on this connection" }
 }
 
-fn put_within_quota<T>(edit named: Map<Text, T>, name: Str, take value: T, kind: Str) {
+fn check_quota<T>(named: Map<Text, T>, name: Str, kind: Str) {
   if named.size >= max_names and not named.has(name) {
     fail Refusal { code: :too_many, detail: "a connection may have {max_names} {kind}" }
   }
+}
 
-  named[name] = value
+fn check_span(orbit: Orbit, second: Second) {
+  if orbit.span is some(span) and not span.has(second) {
+    fail Refusal { code: :out_of_span, detail: "the satellite's span is {reply.span_fields(span)}" }
+  }
 }

@@ -1,3 +1,4 @@
+import ./elements { ElementSet }
 import ./samples { epoch, iss, orbit_of, station_at }
 import ./searcher
 import ./utc { Second }
@@ -150,4 +151,54 @@ test "streams take turns in order, past one without credit and one that's cancel
   }
 
   expect order == "bdebdebde"
+}
+
+const until = epoch + 30 * 86_400
+
+fn with_set() -> Session {
+  var session = described()
+  set = ElementSet { elements: samples.elements_of(51.64, 0.0005, 15.5), drag: 0.0003 }
+  session.satellites["set"] = Orbit.of_set(set) catch _ { panic("refused") }
+  session
+}
+
+fn code_of(answer: Reply?) -> reply.Code? {
+  if answer is some(:refused(_, refusal)) { refusal.code } else { none }
+}
+
+test "a call is refused outside its satellite's span, and opens no stream" {
+  from = epoch - 30 * 86_400
+  at: Second = each(0, from - 1, from, until - 1, until, utc.last_second)
+  call: Command = each(
+    Command.point("set", "home", at, 1.0),
+    Command.passes("set", "home", at, 1),
+    Command.windows("set", ("home", "club"), at, 1),
+  )
+
+  var session = with_set()
+  is_inside = at == from or at == until - 1
+  expect code_of(command(edit session, :a, call)) == if is_inside { none } else { :out_of_span }
+  expect is_inside or not session.has_streams()
+}
+
+test "every other refusal goes ahead of one for the span" {
+  var session = with_set()
+  for i in 0..max_names { _ = session.handle(:command("{i}", Call {}.command(0))) }
+  (name, station, code) = each(
+    ("new", "nowhere", reply.Code.unknown_station),
+    ("0", "home", reply.Code.name_in_use),
+    ("new", "home", reply.Code.too_many),
+  )
+  expect code_of(session.handle(:command(name, :passes("set", station, until, 1)))) == code
+}
+
+test "a stream that reaches the end of its span is closed" {
+  now = Clock.monotonic()
+  var session = with_set()
+  _ = command(edit session, :a, :passes("set", "home", until - 1, 1))
+  search = session.start_turn(now) else panic("no turn")
+  expect session.finish_turn(searcher.after_turn(search), now)?.line()
+    == "progress a searched=2027-02-08T00:00:00Z visible=no resume=2027-02-08T00:00:00Z\n"
+      + "end a out_of_span\n"
+  expect not session.has_streams()
 }

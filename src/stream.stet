@@ -11,7 +11,7 @@ const rest_after_notice = 250ms
 pub type Credit = Int where 0 <= it <= max_credit
 
 // What a stream has to tell its client.
-pub type Report = found(Pass) | progress(Progress) | out_of_time
+pub type Report = found(Pass) | progress(Progress) | out_of_time | out_of_span(last: Progress)
 
 spec data History { granted: Int, sent: List<Pass> }
 
@@ -92,7 +92,11 @@ pub fn Stream.report(edit self, take advanced: Search, now: MonotonicTime) -> Re
     return :found(pass)
   }
 
-  if @search.is_out_of_time() { return :out_of_time }
+  if @search.is_out_of_time() {
+    if @search.target.orbit().span is none { return :out_of_time }
+    return :out_of_span(@search.progress())
+  }
+
   if @silent_turns + 1 < turns_per_notice {
     @silent_turns += 1
     return none

@@ -1,8 +1,16 @@
 // What a search looks for: a satellite in sight of one station, or of two at once. So a shared
 // window is just a pass of a `both` target.
+import ./orbit { Orbit }
 import ./view { View }
 
 pub type Target = one(View) | both(View, View)
+
+// A window's two views are of the same satellite.
+pub fn Target.orbit(self) -> read Orbit {
+  match self {
+    :one(view) | :both(view, _) => view.orbit
+  }
+}
 
 pub spec fn Target.sees(self, second: Int) -> Bool {
   match self {

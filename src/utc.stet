@@ -5,6 +5,8 @@ pub const last_second = 253_402_300_799  // 9999-12-31T23:59:59Z, the last that 
 
 pub type Second = Int where 0 <= it <= last_second  // in Unix time
 
+pub type Boundary = Int where 0 <= it <= last_second + 1  // a second, or the end of the last
+
 pub data Span { from: Second, until: Second }
 
 pub fn Span.has(self, second: Int) -> Bool { @from <= second < @until }
