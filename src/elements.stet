@@ -1,5 +1,8 @@
 // How a volunteer describes an orbit.
 
+pub const max_revs_per_day = 18.0
+pub const max_drag = 1.0  // of either sign
+
 // Mean elements, as a two-line element set gives them. Angles are in degrees.
 pub data Elements {
   epoch: Moment,

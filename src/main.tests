@@ -624,3 +624,97 @@ test "a shutdown answers a first command, and doesn't wait for one" {
     expect early + receive("a") == answers + "bye shutting_down\n"
   })
 }
+
+// The numbers from here on are from the ticket that added sets, which had an independent SGP4.
+const dragged_iss = iss.trim() + " drag=0.0003\n"
+const iss_span = "from=2026-12-10T00:00:00Z until=2027-02-08T00:00:00Z"
+const week_later = "2027-01-16T08:00:00Z"
+
+fn point_at(at: Str) -> Text {
+  "point aim satellite=iss station=home at={at} hz=145800000\n"
+}
+
+const dragged_pointing = "pointing aim at=2027-01-16T08:43:00Z azimuth=260.08 elevation=20.89 "
+  + "range_km=995.8 shift_hz=3134 visible=yes\n"
+
+test "a set is answered with its span, and is followed with its drag" {
+  with_server(() => {
+    expect send("a", dragged_iss + home) == "ok iss {iss_span}\nok home\n"
+    expect lines_of("pass", send("a", passes("p", 1, week_later))) == [
+      "pass p rise=2027-01-16T08:40:20Z peak=2027-01-16T08:45:07Z set=2027-01-16T08:47:19Z "
+        + "elevation=82.71 resume=2027-01-16T08:47:20Z",
+    ]
+    expect send("a", point_at("2027-01-16T08:43:00Z")) == dragged_pointing
+  })
+}
+
+test "a satellite without drag has no span, even if it replaces a set" {
+  with_server(() => {
+    _ = send("a", dragged_iss + home)
+    expect send("a", iss) == "ok iss\n"
+    expect send("a", passes("p", 1, week_later)).contains(
+      "rise=2027-01-16T08:41:10Z peak=2027-01-16T08:46:00Z set=2027-01-16T08:48:15Z elevation=83.35"
+    )
+    expect send("a", point_at("2040-01-01T00:00:00Z")).starts_with("pointing aim ")
+    expect send("a", dragged_iss.replace("0.0003", "1.5"))
+      == "error iss bad_field drag must be a number from -1 to 1\n"
+  })
+}
+
+test "a span includes its first second, and not its until" {
+  with_server(() => {
+    _ = send("a", dragged_iss + home)
+    for at in ["2026-12-10T00:00:00Z", "2027-02-07T23:59:59Z"] {
+      expect send("a", point_at(at)).starts_with("pointing aim at={at} ")
+    }
+
+    for at in ["2026-12-09T23:59:59Z", "2027-02-08T00:00:00Z"] {
+      refusal = "out_of_span the satellite's span is {iss_span}\n"
+      expect send("a", point_at(at) + passes("p", 1, at)) == "error aim {refusal}error p {refusal}"
+    }
+  })
+}
+
+fn ending(name: Str, visible: Str, resume: Str) -> Text {
+  "progress {name} searched=2027-02-08T00:00:00Z visible={visible} resume={resume}\n"
+    + "end {name} out_of_span\n"
+}
+
+test "a stream with credit ends at its set's until, whatever its name has come to mean" {
+  with_server(() => {
+    _ = send("a", dragged_iss + home)
+    expect send("a", passes("e", 1, "2027-02-07T23:00:00Z")).lines()[1..] == [
+      "pass e rise=2027-02-07T23:33:53Z peak=2027-02-07T23:38:38Z set=2027-02-07T23:40:52Z "
+        + "elevation=80.32 resume=2027-02-07T23:40:53Z",
+    ]
+
+    _ = send("a", each("", iss, dragged_iss.replace("01-09", "02-07")))
+    wait(5m)
+    expect receive("a") == ""
+    expect send("a", "credit e add=1\n") == ending("e", "no", "2027-02-08T00:00:00Z")
+    expect send("a", "cancel e\n") == "error e unknown_stream e isn't open\n"
+  })
+}
+
+test "a pass or window that's unfinished at the end of the span is left to be resumed" {
+  with_server(() => {
+    _ = send("a", dragged_iss + "station chennai latitude=13 longitude=80.3\n")
+    _ = send("a", "station colombo latitude=6.9 longitude=79.9 skyline=10\n")
+    (call, from, resume) = each(
+      ("passes s station=chennai", "2027-02-07T23:00:00Z", "2027-02-07T23:53:18Z"),
+      ("windows s stations=chennai,colombo", "2027-02-07T23:00:00Z", "2027-02-07T23:57:01Z"),
+      ("passes s station=chennai", "2027-02-07T23:55:00Z", "2027-02-08T00:00:00Z"),
+    )
+    expect send("a", "{call} satellite=iss from={from} credit=1\n")
+      == "open s resume={from}\n" + ending("s", "yes", resume)
+  })
+}
+
+test "drag makes an orbit impossible if it comes down within the hour" {
+  with_server(() => {
+    line = "satellite x epoch=2027-01-09T00:00:00Z inclination=97.4 node=40 eccentricity=0.001 "
+      + "perigee=120 anomaly=240 revs_per_day=16.7"
+    expect send("a", "{line} drag=0.001\n{line}\n")
+      == "error x impossible_orbit it breaks down in SGP4 within an hour of its epoch\nok x\n"
+  })
+}

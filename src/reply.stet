@@ -23,7 +23,7 @@ pub data Refusal { code: Code, detail: Text }
 pub type Ending = canceled | out_of_time
 
 pub type Reply =
-  | defined(name: Text)
+  | defined(name: Text, span: Span?)
   | pointing(name: Text, pointing: Pointing)
   | opened(name: Text, from: Second)
   | pass(name: Text, pass: Pass)
@@ -53,7 +53,8 @@ pub fn Reply.line(self) -> Text {
   }
 
   match self {
-    :defined(name) => "ok {name}\n"
+    :defined(name, none) => "ok {name}\n"
+    :defined(name, some(span)) => "ok {name} {span_fields(span)}\n"
     :pointing(name, pointing) => "pointing {name} {pointing_fields(pointing)}\n"
     :opened(name, from) => "open {name} resume={utc.format(from)}\n"
     :pass(name, pass) => "pass {name} {pass_fields(pass, "rise", "set")}\n"

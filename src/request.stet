@@ -1,8 +1,8 @@
 // Parses a client's line, which is a verb, a name of the client's choosing, and then fields.
-import ./elements { Elements }
+import ./elements { ElementSet, Elements, is_set_epoch, max_drag, max_revs_per_day }
 import ./ellipse
 import ./fields { Fields, bad }
-import ./orbit { Orbit }
+import ./orbit { Impossible, Orbit }
 import ./reply { Refusal }
 import ./skyline { Azimuth, Elevation, Point, Skyline }
 import ./station { Station }
@@ -143,13 +143,29 @@ fn read_orbit(edit given: Fields) -> Orbit {
     eccentricity: given.number("eccentricity", 0.0, 1.0),
     perigee: given.number("perigee", 0.0, 360.0),
     anomaly: given.number("anomaly", 0.0, 360.0),
-    revs_per_day: given.number("revs_per_day", 0.0, 18.0),
+    revs_per_day: given.number("revs_per_day", 0.0, max_revs_per_day),
   }
 
-  Orbit.of(elements) else fail Refusal {
-    code: :impossible_orbit,
-    detail: "it would hit the Earth, or go over {ellipse.max_radius} km from it",
+  if not given.has("drag") {
+    return Orbit.of(elements) else fail impossible(:out_of_orbit)
   }
+
+  drag = given.number("drag", -max_drag, max_drag)
+  if not is_set_epoch(elements.epoch) { fail bad("epoch", "in 1971 to 9998, when there's a drag") }
+  orbit_of_set(ElementSet { elements, drag })
+}
+
+fn orbit_of_set(set: ElementSet) -> Orbit {
+  Orbit.of_set(set) catch reason { fail impossible(reason) }
+}
+
+fn impossible(reason: Impossible) -> Refusal {
+  detail = match reason {
+    :out_of_orbit => "it would hit the Earth, or go over {ellipse.max_radius} km from it"
+    :breaks_down => "it breaks down in SGP4 within an hour of its epoch"
+  }
+
+  Refusal { code: :impossible_orbit, detail }
 }
 
 fn read_station(edit given: Fields) -> Station {

@@ -115,6 +115,7 @@ test "the limits on numbers are exact" {
     (orbit + " inclination=0 perigee=0 anomaly=0", "node", 0.0, 360.0),
     (orbit + " inclination=0 node=0 anomaly=0", "perigee", 0.0, 360.0),
     (orbit + " inclination=0 node=0 perigee=0", "anomaly", 0.0, 360.0),
+    (orbit + " inclination=0 node=0 perigee=0 anomaly=0", "drag", -1.0, 1.0),
   )
   for inside in [low, high] { expect verdict("{start} {key}={inside}") == "accepted" }
   for outside in [low - 0.01, high + 0.01] {
@@ -146,4 +147,18 @@ test "a stream without a start begins in the current second" {
     == :command("p", :passes("s", "a", 1_799_452_800, 2))
   expect parse("windows w satellite=s stations=a,b credit=2", now)
     == :command("w", :windows("s", ("a", "b"), 1_799_452_800, 2))
+}
+
+test "an epoch has to be in 1971 to 9998 only when there's a drag" {
+  (epoch, with_drag) = each(
+    ("1970-12-31T23:59:59.999999Z", "bad_field epoch"),
+    ("1971-01-01T00:30:00+01:00", "bad_field epoch"),
+    ("1971-01-01T00:00:00Z", "accepted"),
+    ("9998-12-31T23:59:59.999999Z", "accepted"),
+    ("9999-01-01T00:00:00Z", "bad_field epoch"),
+  )
+  line = "satellite a epoch={epoch} inclination=0 node=0 eccentricity=0 perigee=0 anomaly=0 "
+    + "revs_per_day={each(1, 15)}"
+  expect verdict(line) == "accepted"
+  expect verdict("{line} drag=0") == with_drag
 }

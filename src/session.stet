@@ -90,12 +90,12 @@ fn Session.run(edit self, name: Str, take command: Command) -> Reply? {
     :satellite(orbit) => {
       check_quota(@satellites, name, "satellites")
       @satellites[name] = orbit
-      :defined(name)
+      :defined(name, orbit.span)
     }
     :station(station) => {
       check_quota(@stations, name, "stations")
       @stations[name] = station
-      :defined(name)
+      :defined(name, none)
     }
     :point(satellite, station, at, hertz) => {
       seen = @view_of(satellite, station)
