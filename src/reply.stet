@@ -7,6 +7,7 @@ pub type Code =
   | unknown_command
   | bad_name
   | bad_field
+  | bad_tle
   | missing_field
   | unknown_field
   | impossible_orbit

@@ -1,0 +1,123 @@
+// Reads a two-line element set. Columns are counted from 1, as in the format's own description.
+import time
+import ./elements { ElementSet, Elements, is_set_epoch, max_drag, max_revs_per_day }
+import ./reply { Refusal }
+
+const line_size = 69
+const separators = ascii_set(" \t")
+const in_decimals = ascii_set("0123456789.+-")
+
+data Line { number: Int, text: [u8] } where text.size == line_size
+
+// `text` is both lines, with spaces or tabs around each.
+pub fn parse(text: [u8]) -> ElementSet {
+  first_start = text.skip(0, separators)
+  first = read_line(1, text[first_start..])
+  second_start = text.skip(first_start + line_size, separators)
+  second = read_line(2, text[second_start..])
+  if text.skip(second_start + line_size, separators) < text.size {
+    fail bad(2, "must have nothing after it")
+  }
+
+  if first.text[2..7] != second.text[2..7] { fail bad(2, "must have line 1's catalog number") }
+
+  elements = Elements {
+    epoch: first.epoch(),
+    inclination: second.element("an inclination", 9, 16, 180.0),
+    node: second.element("a node", 18, 25, 360.0),
+    eccentricity: second.eccentricity(),
+    perigee: second.element("a perigee", 35, 42, 360.0),
+    anomaly: second.element("an anomaly", 44, 51, 360.0),
+    revs_per_day: second.element("a mean motion", 53, 63, max_revs_per_day),
+  }
+
+  if not is_set_epoch(elements.epoch) { fail bad(1, "must have an epoch in 1971 or later") }
+  ElementSet { elements, drag: first.drag() }
+}
+
+fn bad(number: Int, problem: Str) -> Refusal {
+  Refusal { code: :bad_tle, detail: "line {number} {problem}" }
+}
+
+// Reads the line that `text` begins with.
+fn read_line(number: Int, text: [u8]) -> Line {
+  leading = text.first() else fail bad(number, "is missing")
+  if leading.to_digit(10) != number { fail bad(number, "must begin with {number}") }
+  if text.size < line_size or text[line_size - 1..].find_in_or_end(separators) != 1 {
+    fail bad(number, "must have {line_size} characters")
+  }
+
+  if text[line_size - 1].to_digit(10) != text[..line_size - 1].sum(weight) % 10 {
+    fail bad(number, "has the wrong check digit")
+  }
+
+  Line { number, text: text[..line_size] }
+}
+
+table weight(byte: u8) -> Int {
+  '0'..='9' => byte - '0'
+  '-'       => 1
+  else      => 0
+}
+
+// Returns these columns without the spaces that pad them.
+fn Line.columns(self, first: Int, last: Int) -> [u8] {
+  proved require 1 <= first <= last <= line_size
+
+  @text[first - 1..last].trim_chars(" ")
+}
+
+fn decimal(text: [u8]) -> F64? {
+  if text.all(byte => in_decimals.has(byte)) { text.to_float() } else { none }
+}
+
+fn Line.element(self, what: Str, first: Int, last: Int, high: F64) -> F64 {
+  proved require 1 <= first <= last <= line_size
+
+  if decimal(@columns(first, last)) is some(value) and 0.0 <= value <= high { return value }
+  fail bad(@number, "must have {what} from 0 to {high} in columns {first} to {last}")
+}
+
+// Reads digits whose place gives their value, so they may be padded only on the left.
+fn whole(text: [u8]) -> Int? { Int.of(try text[text.skip(0, " ")..].to_u64()) }
+
+// Its digits follow a decimal point that isn't written.
+fn Line.eccentricity(self) -> F64 {
+  digits = whole(@text[26..33])
+    else fail bad(@number, "must have the digits of an eccentricity in columns 27 to 33")
+  F64.from_decimal(digits, -7)
+}
+
+fn Line.epoch(self) -> Moment {
+  parse_epoch(@text[18..20], @columns(21, 32))
+    else fail bad(@number, "must have a year and one of its days in columns 19 to 32")
+}
+
+// A year begins at day 1.0. The day's eight decimals always make a whole number of microseconds.
+fn parse_epoch(year_text: [u8], day_text: [u8]) -> Moment? {
+  short_year = try u8.of(try whole(year_text))
+  year = Int(short_year) + if short_year < 57 { 2000 } else { 1900 }
+  day = try decimal(day_text)
+  if not (1.0 <= day < F64((try time.Date.of(year, 12, 31)).day_of_year() + 1)) { return none }
+  micros = try ((day - 1.0) * 86_400e6).round().to_int()
+  (try time.Date.of(year, 1, 1)).start_of_day() + (try Duration.checked_from_micros(micros))
+}
+
+fn Line.drag(self) -> F64 {
+  if parse_drag(@text[53..61]) is some(drag) and drag.abs() <= max_drag { return drag }
+  fail bad(@number, "must have a B* from -1 to 1, such as 30000-3, in columns 54 to 61")
+}
+
+// "-11606-4" is -0.11606e-4.
+fn parse_drag(text: [u8]) -> F64? {
+  proved require text.size == 8
+
+  exponent = (try sign(text[6])) * (try text[7].to_digit(10))
+  F64(try sign(text[0])) * F64.from_decimal(try whole(text[1..6]), exponent - 5)
+}
+
+table sign(byte: u8) -> Int? {
+  ' ' or '+' => 1
+  '-'        => -1
+  else       => none
+}
