@@ -317,7 +317,7 @@ const bad_name =
 
 fn unknown_command(name: Str) -> Text {
   "error {name} unknown_command the first word must be one of "
-    + "satellite, station, point, passes, windows, credit, cancel\n"
+    + "satellite, station, point, passes, windows, credit, cancel, tle\n"
 }
 
 test "a mistyped line is refused, and costs no satellite, station or stream" {
@@ -358,6 +358,7 @@ fn Slip.line(self) -> List<u8> {
     passes("q", 1),
     "credit p add=5\n",
     "cancel p\n",
+    tle_iss,
   ]
 
   // It ends in CR LF, so that a CR at the end isn't taken for part of the line's ending.
@@ -398,6 +399,7 @@ test "no bytes are repeated unless they're printable, or close the connection" (
       "cancel ",
       "cancel p ",
       "cancel p x=1 x",
+      "tle p ",
       "point aim hz=1 station=home satellite=x",
       "windows w credit=0 satellite=iss stations=home,x",
     ] {
@@ -627,6 +629,9 @@ test "a shutdown answers a first command, and doesn't wait for one" {
 
 // The numbers from here on are from the ticket that added sets, which had an independent SGP4.
 const dragged_iss = iss.trim() + " drag=0.0003\n"
+const iss_line_1 = "1 25544U 98067A   27009.00000000  .00000000  00000-0  30000-3 0  9994"
+const iss_line_2 = "2 25544  51.6400 200.0000 0005000  90.0000 270.0000 15.50000000  1005"
+const tle_iss = "tle iss {iss_line_1} {iss_line_2}\n"
 const iss_span = "from=2026-12-10T00:00:00Z until=2027-02-08T00:00:00Z"
 const week_later = "2027-01-16T08:00:00Z"
 
@@ -639,7 +644,8 @@ const dragged_pointing = "pointing aim at=2027-01-16T08:43:00Z azimuth=260.08 el
 
 test "a set is answered with its span, and is followed with its drag" {
   with_server(() => {
-    expect send("a", dragged_iss + home) == "ok iss {iss_span}\nok home\n"
+    expect send("a", each(tle_iss.bytes, dragged_iss.bytes) + home)
+      == "ok iss {iss_span}\nok home\n"
     expect lines_of("pass", send("a", passes("p", 1, week_later))) == [
       "pass p rise=2027-01-16T08:40:20Z peak=2027-01-16T08:45:07Z set=2027-01-16T08:47:19Z "
         + "elevation=82.71 resume=2027-01-16T08:47:20Z",
@@ -663,7 +669,7 @@ test "a satellite without drag has no span, even if it replaces a set" {
 
 test "a span includes its first second, and not its until" {
   with_server(() => {
-    _ = send("a", dragged_iss + home)
+    _ = send("a", tle_iss + home)
     for at in ["2026-12-10T00:00:00Z", "2027-02-07T23:59:59Z"] {
       expect send("a", point_at(at)).starts_with("pointing aim at={at} ")
     }
@@ -682,7 +688,7 @@ fn ending(name: Str, visible: Str, resume: Str) -> Text {
 
 test "a stream with credit ends at its set's until, whatever its name has come to mean" {
   with_server(() => {
-    _ = send("a", dragged_iss + home)
+    _ = send("a", tle_iss + home)
     expect send("a", passes("e", 1, "2027-02-07T23:00:00Z")).lines()[1..] == [
       "pass e rise=2027-02-07T23:33:53Z peak=2027-02-07T23:38:38Z set=2027-02-07T23:40:52Z "
         + "elevation=80.32 resume=2027-02-07T23:40:53Z",
@@ -698,7 +704,7 @@ test "a stream with credit ends at its set's until, whatever its name has come t
 
 test "a pass or window that's unfinished at the end of the span is left to be resumed" {
   with_server(() => {
-    _ = send("a", dragged_iss + "station chennai latitude=13 longitude=80.3\n")
+    _ = send("a", tle_iss + "station chennai latitude=13 longitude=80.3\n")
     _ = send("a", "station colombo latitude=6.9 longitude=79.9 skyline=10\n")
     (call, from, resume) = each(
       ("passes s station=chennai", "2027-02-07T23:00:00Z", "2027-02-07T23:53:18Z"),
@@ -716,5 +722,103 @@ test "drag makes an orbit impossible if it comes down within the hour" {
       + "perigee=120 anomaly=240 revs_per_day=16.7"
     expect send("a", "{line} drag=0.001\n{line}\n")
       == "error x impossible_orbit it breaks down in SGP4 within an hour of its epoch\nok x\n"
+  })
+}
+
+test "an old set can be used in its own time, but not now" {
+  with_server(() => {
+    old_set = "tle old 1 25544U 98067A   08264.51782528 -.00002182  00000-0 -11606-4 0  2927\t"
+      + "2 25544  51.6416 247.4627 0006703 130.5360 325.0288 15.72125391563537\n"
+    expect send("a", old_set + "station club latitude=41.9 longitude=12.5 skyline=10\n")
+      == "ok old from=2008-08-21T12:25:40Z until=2008-10-20T12:25:40Z\nok club\n"
+
+    call = "satellite=old station=club"
+    expect send("a", "passes p {call} from=2008-09-27T16:00:00Z credit=1\n").contains(
+      "rise=2008-09-27T16:39:18Z peak=2008-09-27T16:41:56Z set=2008-09-27T16:44:34Z elevation=28.92"
+    )
+    expect send("a", "passes q {call} credit=1\n").starts_with("error q out_of_span ")
+    expect send("a", "point aim {call} hz=145800000\n").starts_with("error aim out_of_span ")
+    expect send("a", "point aim satellite=old station=nowhere hz=145800000\n")
+      .starts_with("error aim unknown_station ")
+  })
+}
+
+const low_line_2 = "2 99001  97.4000  40.0000 0010000 120.0000 240.0000 16.00000000  1003"
+
+// Its mean perigee goes below 100 km at 22:55:20.
+test "the span of a satellite that's coming down stops short, and so does its stream" {
+  with_server(() => {
+    line_1 = "1 99001U 24001A   27009.00000000  .00000000  00000-0  10000-2 0  9997"
+    until = "2027-01-29T22:53:19Z"
+    expect send("a", "tle low {line_1} {low_line_2}\n" + home)
+      == "ok low from=2026-12-10T00:00:00Z until={until}\nok home\n"
+
+    answer = send("a", passes("p", 1000).replace("=iss", "=low"))
+    expect lines_of("pass", answer).size > 40
+    expect answer.ends_with(
+      "progress p searched={until} visible=no resume={until}\nend p out_of_span\n"
+    )
+  })
+}
+
+test "a geostationary set has a span too, which ends a stream that finds nothing" {
+  with_server(() => {
+    geo = "tle geo 1 A3700U          27009.50000000  .00000000  00000-0  10000-3 0  9997 "
+      + "2 A3700   0.0200  90.0000 0002000   0.0000 224.6000  1.00273000  1003\n"
+    until = "2027-02-08T12:00:00Z"
+    expect send("a", geo + home) == "ok geo from=2026-12-10T12:00:00Z until={until}\nok home\n"
+    expect send(
+      "a",
+      "point aim satellite=geo station=home at=2027-01-20T00:00:00Z hz=10489750000\n",
+    )
+      == "pointing aim at=2027-01-20T00:00:00Z azimuth=147.17 elevation=25.48 range_km=39012.3 "
+        + "shift_hz=-16 visible=yes\n"
+
+    _ = send("a", "station hawaii latitude=21.3 longitude=-157.9\n")
+    call = "passes p satellite=geo station=hawaii from=2027-01-09T12:00:00Z credit=1\n"
+    expect send("a", call).lines()[1..]
+      == ["progress p searched={until} visible=no resume={until}", "end p out_of_span"]
+  })
+}
+
+test "a damaged set is refused, and leaves the one before it" {
+  with_server(() => {
+    _ = send("a", tle_iss + home)
+    day_366 = "1 25544U 98067A   27366.00000000  .00000000  00000-0  30000-3 0  9990"
+    in_1970 = "1 25544U 98067A   70200.00000000  .00000000  00000-0  30000-3 0  9995"
+    for (line, refusal) in [
+      (tle_iss.replace("51.6400", "51.6500"), "bad_tle line 2 has the wrong check digit"),
+      ("tle iss {iss_line_2} {iss_line_1}\n", "bad_tle line 1 must begin with 1"),
+      ("tle iss {iss_line_1}\n", "bad_tle line 2 is missing"),
+      (tle_iss.trim() + " x=1\n", "bad_tle line 2 must have nothing after it"),
+      (tle_iss.words().list().join(" ") + "\n", "bad_tle line 1 must have 69 characters"),
+      (tle_iss.replace(iss_line_2, low_line_2), "bad_tle line 2 must have line 1's catalog number"),
+      (tle_iss.replace(iss_line_1, day_366), "bad_tle line 1 must have a year and one of its days"),
+      (tle_iss.replace(iss_line_1, in_1970), "bad_tle line 1 must have an epoch in 1971 or later"),
+      ("tle iss {iss_line_1}\u{a0}{iss_line_2}\n", "bad_field fields must be printable ASCII"),
+    ] {
+      answer = send("a", line)
+      expect answer.starts_with("error iss {refusal}") and is_one_printable_line(answer)
+      expect send("a", point_at("2027-01-16T08:43:00Z")) == dragged_pointing
+    }
+
+    expect send("a", iss_line_2 + "\n") == unknown_command("25544")
+  })
+}
+
+test "sets and other satellites share their names and their limit" {
+  with_server(() => {
+    lines =
+      List.filled_by(256, i => (if i % 2 == 0 { iss } else { tle_iss }).replace("iss", "s{i}"))
+    expect send("a", lines.join("")).count("ok ") == 256
+    expect send("a", tle_iss) == "error iss too_many a connection may have 256 satellites\n"
+    expect send("a", tle_iss.replace("iss", "s0")) == "ok s0 {iss_span}\n"
+  })
+}
+
+test "a first line that begins with tle is answered, even if it's shaped like STUN" {
+  with_server(() => {
+    expect send("a", concat(["tle ", [0x21, 0x12, 0xa4, 0x42], "\n", home]))
+      == bad_name + "ok home\n"
   })
 }

@@ -10,11 +10,16 @@ const stun_cookie = 0x2112a442
 
 // `input` is all that a connection has sent so far.
 pub fn is_opening(input: [u8]) -> Bool {
-  is_tls_hello(input) or input.be32(4) == stun_cookie or is_http_request(input)
+  is_tls_hello(input) or is_stun(input) or is_http_request(input)
 }
 
 // A handshake record, which holds a ClientHello. Each gives 3 as its major version.
 fn is_tls_hello(input: [u8]) -> Bool { input is [0x16, 3, _, _, _, 1, _, _, _, 3, ..] }
+
+// The cookie could also be the start of a mistyped name after `tle`.
+fn is_stun(input: [u8]) -> Bool {
+  input.be32(4) == stun_cookie and not request.begins_with_verb(input)
+}
 
 fn is_http_request(input: [u8]) -> Bool {
   [method, target, rest] = input.split_n(' ', 3) else return false

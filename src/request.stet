@@ -1,4 +1,5 @@
-// Parses a client's line, which is a verb, a name of the client's choosing, and then fields.
+// Parses a client's line, which is a verb, a name of the client's choosing, and then fields or an
+// element set.
 import ./elements { ElementSet, Elements, is_set_epoch, max_drag, max_revs_per_day }
 import ./ellipse
 import ./fields { Fields, bad }
@@ -7,6 +8,7 @@ import ./reply { Refusal }
 import ./skyline { Azimuth, Elevation, Point, Skyline }
 import ./station { Station }
 import ./stream { Credit, max_credit }
+import ./tle
 import ./utc { Second }
 
 const max_name_size = 64
@@ -14,7 +16,7 @@ const max_hertz = 3e12  // where radio ends
 const separators = ascii_set(" \t")
 const not_in_names = ascii_set("=,")
 
-type Verb = satellite | station | point | passes | windows | credit | cancel
+type Verb = satellite | station | point | passes | windows | credit | cancel | tle
 
 pub type Command =
   | satellite(Orbit)
@@ -53,7 +55,10 @@ pub fn parse(line: [u8], now: Moment) -> Request {
     return :refused("-", Refusal { code: :bad_name, detail })
   }
 
-  command = parse_command(verb, words[2..], now) catch refusal { return :refused(name, refusal) }
+  command = parse_command(verb, line, words[2..], now) catch refusal {
+    return :refused(name, refusal)
+  }
+
   :command(name, command)
 }
 
@@ -97,9 +102,15 @@ fn name_in(words: [[u8]]) -> Text? {
   if word.size <= max_name_size and word.find_in(not_in_names) is none { word } else { none }
 }
 
-fn parse_command(verb: Verb, words: [[u8]], now: Moment) -> Command {
+fn after_first_word(text: [u8]) -> [u8] {
+  rest = text[text.skip(0, separators)..]
+  rest[rest.find_in_or_end(separators)..]
+}
+
+// `words` are those of the line that follow its name.
+fn parse_command(verb: Verb, line: [u8], words: [[u8]], now: Moment) -> Command {
   texts = words.map(word => printable(word) else fail bad("fields", "printable ASCII"))
-  var given = Fields.parse(texts)
+  var given = Fields.parse(if verb is :tle { [] } else { texts })
   command: Command = match verb {
     :satellite => :satellite(read_orbit(edit given))
     :station => :station(read_station(edit given))
@@ -123,6 +134,7 @@ fn parse_command(verb: Verb, words: [[u8]], now: Moment) -> Command {
     )
     :credit => :credit(given.count("add", max_credit))
     :cancel => :cancel
+    :tle => :satellite(orbit_of_set(tle.parse(after_first_word(after_first_word(line)))))
   }
 
   given.finish()

@@ -162,3 +162,14 @@ test "an epoch has to be in 1971 to 9998 only when there's a drag" {
   expect verdict(line) == "accepted"
   expect verdict("{line} drag=0") == with_drag
 }
+
+test "a set is the same from its lines as from its fields, whatever its name" {
+  name = each("iss", "1", "tle", "e")
+  lines = "1 25544U 98067A   27009.00000000  .00000000  00000-0  30000-3 0  9994 "
+    + "2 25544  51.6400 200.0000 0005000  90.0000 270.0000 15.50000000  1005"
+  named = "epoch=2027-01-09T00:00:00Z inclination=51.64 node=200 eccentricity=0.0005 perigee=90 "
+    + "anomaly=270 revs_per_day=15.5 drag=0.0003"
+  expect verdict("tle {name} {lines}") == "accepted"
+  expect parse(" \ttle\t {name} \t{lines} ", Moment.epoch())
+    == parse("satellite {name} {named}", Moment.epoch())
+}
