@@ -14,7 +14,8 @@ const min_lifetime = 3600
 // way to each side of the second that they're asked about.
 const margin = 120
 
-type Model = ellipse(Ellipse) | sgp4(model: Sgp4, speed_limit: F64)
+// Frozen keeps an Orbit small, since each call copies one.
+type Model = ellipse(Ellipse) | sgp4(model: Frozen<Sgp4>, speed_limit: F64)
 
 // Only a set has a span, which is the time that it may be used for.
 pub type Orbit { model: Model, pub readonly span: Span? = none }
@@ -38,7 +39,7 @@ pub fn Orbit.of_set(set: ElementSet) -> Orbit {
   forward = model.lifetime(:forward, max_age + margin)
   if min(back, forward) < min_lifetime { fail Impossible.breaks_down }
   Orbit {
-    model: :sgp4(model, model.speed_limit(max(back, forward))),
+    model: :sgp4(Frozen.of(model), model.speed_limit(max(back, forward))),
     span: Span { from: epoch - back + margin, until: epoch + forward - margin },
   }
 }
