@@ -822,3 +822,18 @@ test "a first line that begins with tle is answered, even if it's shaped like ST
       == bad_name + "ok home\n"
   })
 }
+
+test "clients that load sets, search and point at once each get their own answers" {
+  with_server(() => {
+    answers = simulate(only: [], () => tasks.map_index(3, i => {
+      others = dragged_iss.replace("node=200", "node={i}").repeat(3)
+      calls = passes("p", 1, week_later) + point_at("2027-01-16T08:43:00Z")
+      send("client-{i}", home + others + tle_iss + calls + others)
+    }))
+
+    for answer in answers {
+      expect lines_of("ok", answer).size == 8 and answer.contains(dragged_pointing)
+      expect lines_of("pass", answer).map(line => field(line, "rise")) == ["2027-01-16T08:40:20Z"]
+    }
+  })
+}

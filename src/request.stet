@@ -29,6 +29,13 @@ pub type Command =
 
 pub type Request = command(name: Text, command: Command) | refused(name: Text, refusal: Refusal)
 
+pub fn Request.may_have_loaded_set(self) -> Bool {
+  match self {
+    :command(_, command) => command is :satellite(orbit) and orbit.span is not none
+    :refused(_, refusal) => refusal.code is :impossible_orbit
+  }
+}
+
 pub fn begins_with_verb(line: [u8]) -> Bool { verb_in(words_of(line)) is not none }
 
 pub fn parse(line: [u8], now: Moment) -> Request {

@@ -145,7 +145,13 @@ fn answer_line(edit connection: listener.Connection, edit client: Session) {
 }
 
 fn carry_out(edit connection: listener.Connection, edit client: Session, line: [u8]) {
-  send(edit connection, client.handle(request.parse(line, Clock.now())))
+  parsed = request.parse(line, Clock.now())
+  gives_way = parsed.may_have_loaded_set()
+  send(edit connection, client.handle(parsed))
+
+  // Sets come by the file, and finding a span can take as long as dozens of pointing calls. Without
+  // this, each connection that's loading would keep the others waiting for a millisecond.
+  if gives_way { _ = tasks.sleep(0s) }
 }
 
 fn send(edit connection: listener.Connection, answer: Reply?) {

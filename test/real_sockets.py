@@ -23,6 +23,11 @@ DESCRIPTIONS = [
 ]
 MEGABYTES = 64  # a limit on the server's memory that a few connections can fill
 POINT = "point aim satellite=iss station=home hz=145800000"
+SET = DESCRIPTIONS[0] + " drag=0.0003"
+FALLING_SET = (  # Its span takes more work to find.
+    "tle low 1 99001U 24001A   27009.00000000  .00000000  00000-0  10000-2 0  9997"
+    " 2 99001  97.4000  40.0000 0010000 120.0000 240.0000 16.00000000  1003"
+)
 
 # Each of these searches uses all of every turn, and finds nothing.
 LONG_SEARCHES = [
@@ -31,10 +36,13 @@ LONG_SEARCHES = [
     "windows {} satellite=iss stations=home,far",
     "windows {} satellite=fixed stations=home,home",
 ]
+LONG_SEARCH_OF_SET = "passes {} satellite=set station=everywhere"
 LONG_SEARCH_DESCRIPTIONS = [
     "satellite fixed epoch=2027-01-09T00:00:00Z inclination=0 node=108 eccentricity=0"
     " perigee=0 anomaly=0 revs_per_day=1.0027",  # It never sets at home.
     "station far latitude=-35 longitude=150",
+    SET.replace("iss", "set"),
+    "station everywhere latitude=0 longitude=0 skyline=-90",
 ]
 
 
@@ -266,16 +274,50 @@ def pointing_stays_quick_while_everyone_runs(search, _server):
     return crowd
 
 
-def open_the_largest_session(client, names):
+def pointing_stays_quick_while_everyone_loads_sets(server):
+    crowd = [Client() for _ in range(100)]
+    bystander = Client()
+
+    def share_of_the_wait():
+        # Everyone's file arrives while the server is stopped.
+        server.send_signal(signal.SIGSTOP)
+        os.waitpid(server.pid, os.WUNTRACED)
+        for client in crowd:
+            client.send(*[FALLING_SET] * 256)
+        server.send_signal(signal.SIGCONT)
+        time.sleep(0.002)
+
+        pointing_time = time_of(lambda: (bystander.send(POINT), bystander.read_until("pointing")))
+        rest = time_of(lambda: [client.read_until("ok") for client in crowd for _ in range(256)])
+        return pointing_time / (pointing_time + rest)
+
+    shares = [share_of_the_wait() for _ in range(5)]
+    assert statistics.median(shares) < 0.15, shares
+
+
+def a_shutdown_answers_a_file_of_sets_that_has_arrived(server):
+    client = Client()
+    server.send_signal(signal.SIGSTOP)
+    os.waitpid(server.pid, os.WUNTRACED)
+    client.send(*[FALLING_SET] * 256)
+    server.terminate()
+    server.send_signal(signal.SIGCONT)
+    assert [line.split()[0] for line in client.lines] == ["ok"] * 256 + ["bye"]
+    client.close()
+    server.wait(10)
+
+
+def open_the_largest_session(client, names, satellite):
     skyline = ",".join(f"{azimuth}.000001:-10.{azimuth:06}" for azimuth in range(360))
     station = f"latitude=52 longitude=-1 height=100 skyline={skyline}"
     for name in names:
-        client.send(f"station {name} {station}".ljust(8192), DESCRIPTIONS[0].replace("iss", name))
-        assert [client.read(), client.read()] == [["ok", name]] * 2
+        client.send(f"station {name} {station}".ljust(8192), satellite.replace("iss", name))
+        assert [client.read(), client.read()[:2]] == [["ok", name]] * 2
 
     last = names[-1]
     for name in names:
-        client.send(f"windows {name} satellite={last} stations={last},{names[0]} credit=2")
+        call = f"windows {name} satellite={last} stations={last},{names[0]}"
+        client.send(f"{call} from=2027-01-09T00:00:00Z credit=2")
     windows = [client.read_until("window")[1] for _ in names * 2]
     assert sorted(windows) == sorted(names * 2)
 
@@ -283,7 +325,7 @@ def open_the_largest_session(client, names):
     assert client.read()[:3] == ["error", "extra", "too_many"]
 
 
-def the_largest_session_fits_in_what_is_allowed_for_it(server):
+def the_largest_session_fits_in_what_is_allowed_for_it(satellite, server):
     def peak_megabytes():
         with open(f"/proc/{server.pid}/status") as status:
             return int(status.read().partition("VmHWM:")[2].split()[0]) / 1024
@@ -293,7 +335,7 @@ def the_largest_session_fits_in_what_is_allowed_for_it(server):
     names = [f"{i:064}" for i in range(256)]
     crowd, at_start = [], peak_megabytes()
     while client := try_to_join(names[0]):
-        open_the_largest_session(client, names)
+        open_the_largest_session(client, names, satellite)
         crowd.append(client)
         used = peak_megabytes() - at_start
         assert used <= MEGABYTES / 2, f"{len(crowd)} connections were let in, and took {used} MB"
@@ -361,5 +403,10 @@ run(pointing_goes_ahead_of_everyones_searches, cpus=1)
 for search in LONG_SEARCHES:
     for cpus in 1, 2:
         run(partial(pointing_stays_quick_while_everyone_runs, search), cpus=cpus)
-run(the_largest_session_fits_in_what_is_allowed_for_it, megabytes=MEGABYTES)
+run(partial(pointing_stays_quick_while_everyone_runs, LONG_SEARCH_OF_SET), cpus=1)
+for cpus in 1, None:
+    run(pointing_stays_quick_while_everyone_loads_sets, cpus=cpus)
+run(a_shutdown_answers_a_file_of_sets_that_has_arrived)
+for satellite in DESCRIPTIONS[0], SET:
+    run(partial(the_largest_session_fits_in_what_is_allowed_for_it, satellite), megabytes=MEGABYTES)
 run(a_full_server_turns_a_newcomer_away_and_drops_nobody, files=100)
