@@ -28,6 +28,13 @@ pub fn Orbit.of(elements: Elements) -> Orbit? {
 pub type Impossible = out_of_orbit | breaks_down
 
 pub fn Orbit.of_set(set: ElementSet) -> Orbit {
+  // Every set has a span, which has its epoch in it and goes at most 30 days to each side.
+  claim if succeeds {
+    result.span is some(span)
+      and 0 < set.elements.epoch.seconds() - span.from <= 30 * 86_400
+      and 0 < span.until - set.elements.epoch.seconds() <= 30 * 86_400
+  }
+
   plain = Orbit.of(set.elements) else fail Impossible.out_of_orbit
   epoch = set.elements.epoch.seconds()
   if set.elements.revs_per_day <= max_slow_revs {

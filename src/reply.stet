@@ -50,6 +50,10 @@ pub fn Reply.line(self) -> Text {
       == "progress {name} searched={utc.format(progress.searched)} "
         + "visible={if progress.is_visible { "yes" } else { "no" }} "
         + "resume={utc.format(progress.resume)}\n"
+    :expired(name, last) => result
+      == "progress {name} searched={utc.format(last.searched)} "
+        + "visible={if last.is_visible { "yes" } else { "no" }} "
+        + "resume={utc.format(last.resume)}\nend {name} out_of_span\n"
     else => true
   }
 

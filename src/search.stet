@@ -48,6 +48,25 @@ pub spec fn has_no_pass_left(target: Target, from: Second) -> Bool {
   }
 }
 
+// The whole pass is in the satellite's span, and so is the second after it.
+pub spec fn is_inside_span(target: Target, pass: Pass) -> Bool {
+  if target.orbit().span is some(span) { span.from <= pass.rise and pass.set + 1 < span.until }
+}
+
+// The notice is about the span's last second. It resumes from the rise of the pass that's left
+// unfinished, or from the span's end if there's none.
+pub spec fn is_last_notice(target: Target, from: Second, notice: Progress) -> Bool {
+  target.orbit().span is some(span)
+    and notice.searched == span.until
+    and (notice.is_visible == target.sees(span.until - 1) or target.overlooks(span.until - 1))
+    and from <= notice.resume <= span.until
+    and none_rises(target, from, notice.resume)
+    and if notice.resume < span.until {
+      rises_at(target, notice.resume)
+        and every second in notice.resume..span.until { target.sees(second) }
+    }
+}
+
 type Phase =
   | hidden
   | skipping  // a pass that rose before the search began
@@ -96,6 +115,9 @@ pub fn Search.progress(self) -> Progress {
   require @next <= last_second
   claim result.resume == @resume_point() and result.searched == @next
   claim result.is_visible == @target.sees(@next - 1) or @target.overlooks(@next - 1)
+  claim if @target.orbit().span is some(span) and @next == span.until {
+    is_last_notice(@target, @from, result)
+  }
 
   Progress { searched: @next, is_visible: @phase is not :hidden, resume: @resume_point() }
 }
@@ -192,6 +214,8 @@ pub fn Search.take_pass(edit self) -> Pass? {
     some(pass) => is_first_pass(@target, old @from, pass) and @from == pass.set + 1
     none => identical(self, old self)
   }
+
+  claim if result is some(pass) { is_inside_span(@target, pass) }
 
   :found(pass) = @phase else return none
   @phase = :skipping

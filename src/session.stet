@@ -55,7 +55,12 @@ pub fn Session.handle(edit self, take request: Request) -> Reply? {
 
   // No command touches a stream of another name, or answers with a pass.
   claim if old request is :command(name, _) { differ_only_at(name, @streams, old @streams) }
-  claim result is not some(:pass(_, _) | :window(_, _) | :progress(_, _))
+  claim result is not some(:pass(_, _) | :window(_, _) | :progress(_, _) | :expired(_, _))
+
+  // No pointing is outside its satellite's span.
+  claim if result is some(:pointing(_, pointing)) {
+    old request is :command(_, :point(satellite, _, _, _)) and @covers(satellite, pointing.at)
+  }
 
   // A description stays until its name is described again.
   claim if old request is :command(name, :satellite(_)) {

@@ -6,15 +6,24 @@ spec fn Session.can_run(self, name: Text, command: Command) -> Bool {
   match command {
     :satellite(_) => @satellites.has(name) or @satellites.size < max_names
     :station(_) => @stations.has(name) or @stations.size < max_names
-    :point(satellite, station, _, _) => @satellites.has(satellite) and @stations.has(station)
-    :passes(satellite, station, _, _) =>
-      can_open and @satellites.has(satellite) and @stations.has(station)
-    :windows(satellite, (first, other), _, _) =>
-      can_open and @satellites.has(satellite) and @stations.has(first) and @stations.has(other)
+    :point(satellite, station, at, _) => @covers(satellite, at) and @stations.has(station)
+    :passes(satellite, station, from, _) =>
+      can_open and @covers(satellite, from) and @stations.has(station)
+    :windows(satellite, (first, other), from, _) =>
+      can_open and @covers(satellite, from) and @stations.has(first) and @stations.has(other)
     :credit(more) =>
       @streams.get(name) is some(opened) and opened.credit + more <= stream.max_credit
     :cancel => @streams.has(name)
   }
+}
+
+spec fn Session.covers(self, satellite: Text, second: Int) -> Bool {
+  @satellites.get(satellite) is some(orbit) and is_in_span(orbit, second)
+}
+
+// A satellite without a span may be used at any time.
+spec fn is_in_span(orbit: Orbit, second: Int) -> Bool {
+  if orbit.span is some(span) { span.from <= second and second < span.until } else { true }
 }
 
 // What a command that isn't refused does with its own name, and what it answers.
@@ -29,6 +38,9 @@ spec fn is_carried_out(
     // An open stream keeps what it was opened with.
     :satellite(orbit) => identical(after.satellites.get(name), some(orbit))
       and identical(after.streams, before.streams)
+      and answer is some(:defined(named, span))
+      and named == name
+      and span == orbit.span
     :station(station) => identical(after.stations.get(name), some(station))
       and identical(after.streams, before.streams)
     :point(satellite, station, at, hertz) => answer is some(:pointing(named, pointing))
@@ -84,16 +96,13 @@ spec fn is_told_truly(
   answer: Reply?,
 ) -> Bool {
   from = before.search.from
-  kept = after
-    else return answer is some(:ended(named, :out_of_time))
-      and named == name
-      and search.has_no_pass_left(target, from)
-
+  kept = after else return has_ended_truly(name, target, from, answer)
   identical(kept.search.target, target) and match answer {
     // It's the stream's next pass, and it costs one credit.
     some(:pass(named, pass) | :window(named, pass)) => named == name
       and (answer is some(:window(_, _))) == (target is :both(_, _))
       and search.is_first_pass(target, from, pass)
+      and search.is_inside_span(target, pass)
       and kept.search.from == pass.set + 1
       and kept.credit == before.credit - 1
 
@@ -109,6 +118,14 @@ spec fn is_told_truly(
       and kept.search.from == from
       and kept.credit == before.credit
 
+    else => false
+  }
+}
+
+spec fn has_ended_truly(name: Text, target: Target, from: Second, answer: Reply?) -> Bool {
+  search.has_no_pass_left(target, from) and match answer {
+    some(:ended(named, :out_of_time)) => named == name and target.orbit().span is none
+    some(:expired(named, last)) => named == name and search.is_last_notice(target, from, last)
     else => false
   }
 }

@@ -67,6 +67,7 @@ pub fn Stream.report(edit self, take advanced: Search, now: MonotonicTime) -> Re
   claim @history.granted == old @history.granted
   claim if result is some(:found(pass)) {
     search.is_first_pass(@search.target, old @search.from, pass)
+      and search.is_inside_span(@search.target, pass)
       and @search.from == pass.set + 1
       and identical(@history.sent, old @history.sent + [pass])
   } else {
@@ -82,7 +83,14 @@ pub fn Stream.report(edit self, take advanced: Search, now: MonotonicTime) -> Re
       and search.none_rises(@search.target, @search.from, progress.resume)
   }
 
-  claim if result is some(:out_of_time) { search.has_no_pass_left(@search.target, @search.from) }
+  claim if result is some(:out_of_time | :out_of_span(_)) {
+    search.has_no_pass_left(@search.target, @search.from)
+  }
+
+  claim if result is some(:out_of_time) { @search.target.orbit().span is none }
+  claim if result is some(:out_of_span(last)) {
+    search.is_last_notice(@search.target, @search.from, last)
+  }
 
   @search = advanced
   if @search.take_pass() is some(pass) {
