@@ -11,6 +11,8 @@ data Line { number: Int, text: [u8] } where text.size == line_size
 
 // `text` is both lines, with spaces or tabs around each.
 pub fn parse(text: [u8]) -> ElementSet {
+  claim if succeeds { has_right_check_digits(text) }
+
   first_start = text.skip(0, separators)
   first = read_line(1, text[first_start..])
   second_start = text.skip(first_start + line_size, separators)
@@ -120,4 +122,56 @@ table sign(byte: u8) -> Int? {
   ' ' or '+' => 1
   '-'        => -1
   else       => none
+}
+
+spec fn has_right_check_digit(line: [u8]) -> Bool {
+  line.size == line_size and line[line_size - 1] - '0' == line[..line_size - 1].sum(weight) % 10
+}
+
+// The text is two such lines, and the rest of it is separators.
+spec fn has_right_check_digits(text: [u8]) -> Bool {
+  first = text.skip(0, separators)
+  if first + line_size > text.size { return false }
+  second = text.skip(first + line_size, separators)
+  second + line_size <= text.size
+    and has_right_check_digit(text[first..first + line_size])
+    and has_right_check_digit(text[second..second + line_size])
+    and text.skip(second + line_size, separators) == text.size
+}
+
+spec fn differ_in_one_digit(one: [u8], other: [u8], at: Int) -> Bool {
+  0 <= at < one.size
+    and one.size == other.size
+    and one[at].is_digit()
+    and other[at].is_digit()
+    and every i in 0..one.size { (one[i] == other[i]) == (i != at) }
+}
+
+// A good set with any one digit changed to another is refused.
+pub proof fn a_wrong_digit_is_refused(good: [u8], changed: [u8], at: Int) {
+  require has_right_check_digits(good), differ_in_one_digit(good, changed, at)
+  claim not has_right_check_digits(changed)
+
+  spec first = good.skip(0, separators)
+  spec second = good.skip(first + line_size, separators)
+  prove changed.skip(0, separators) == first
+  prove changed.skip(first + line_size, separators) == second
+  spec start = if at < second { first } else { second }
+  line_catches_a_wrong_digit(
+    good[start..start + line_size],
+    changed[start..start + line_size],
+    at - start,
+  )
+}
+
+proof fn line_catches_a_wrong_digit(good: [u8], changed: [u8], at: Int) {
+  require has_right_check_digit(good), differ_in_one_digit(good, changed, at)
+  claim not has_right_check_digit(changed)
+
+  if at < line_size - 1 {
+    prove changed[..line_size - 1] == good[..line_size - 1].with_item_at(at, changed[at])
+    sum_with(good[..line_size - 1], at, changed[at], weight)
+  } else {
+    prove changed[..line_size - 1] == good[..line_size - 1]
+  }
 }
