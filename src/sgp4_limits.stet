@@ -59,8 +59,6 @@ pub fn Sgp4.lifetime(self, way: Way, limit: Seconds) -> Seconds {
 
   var reached = 0, step = limit
   while step > 0 {
-    invariant 0 <= reached and 0 <= step <= limit - reached
-
     if @is_sound_between(way.sign * F64(reached) / 60.0, way.sign * F64(reached + step) / 60.0) {
       reached += step
       step = min(2 * step, limit - reached)

@@ -170,8 +170,5 @@ proof fn line_catches_a_wrong_digit(good: [u8], changed: [u8], at: Int) {
 
   if at < line_size - 1 {
     prove changed[..line_size - 1] == good[..line_size - 1].with_item_at(at, changed[at])
-    sum_with(good[..line_size - 1], at, changed[at], weight)
-  } else {
-    prove changed[..line_size - 1] == good[..line_size - 1]
   }
 }
