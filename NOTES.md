@@ -71,6 +71,7 @@ None.
 - Progress notices cost no credit. But a stream without credit doesn't search, so it sends none.
 - Pointing doesn't overtake lines that were already sent. A client that grants a lot of credit and
   reads slowly may find some 3,000 lines ahead of its answer.
+- A pointing call waits for its own connection's earlier lines, including a file of sets.
 - Connections take equal turns at searching, and a connection's streams share its turns.
 - A connection with no open stream is closed after a minute of silence, and a blank line keeps it
   open. One with a stream may be silent for any time, but is closed if its unread output fills

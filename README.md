@@ -29,12 +29,14 @@ send, and `<` what comes back.
 
 ## Commands
 A command is a line of ASCII with a verb, a name that you choose, and `key=value` fields in any
-order. Every answer repeats the name, so many calls can share a connection. Angles are in degrees,
-and times are RFC 3339. Fields in brackets are optional, and `from` and `at` default to now.
+order, except that `tle` has a set's two lines in their place. Every answer repeats the name, so
+many calls can share a connection. Angles are in degrees, and times are RFC 3339. Fields in brackets
+are optional, and `from` and `at` default to now.
 
 | Command | Fields | Answer |
 |-|-|-|
-| `satellite NAME` | `epoch inclination node eccentricity perigee anomaly revs_per_day` | `ok` |
+| `satellite NAME` | `epoch inclination node eccentricity perigee anomaly revs_per_day [drag]` | `ok`, with a span if there's a `drag` |
+| `tle NAME` | `LINE1 LINE2` | `ok NAME from=TIME until=TIME` |
 | `station NAME` | `latitude longitude [height] [skyline]` | `ok` |
 | `point NAME` | `satellite station hz [at]` | `pointing` |
 | `passes NAME` | `satellite station credit [from]` | `open`, then `pass` and `progress` lines |
@@ -43,35 +45,60 @@ and times are RFC 3339. Fields in brackets are optional, and `from` and `at` def
 | `cancel NAME` | | `end NAME canceled` |
 
 - **A satellite** has the mean elements of a two-line element set: `node` is the right ascension of
-  the ascending node, `perigee` the argument of perigee, and `anomaly` the mean anomaly. There's no
-  drag in the model, so use recent ones.
-- **A station's** latitude is north, its longitude east, and its height in meters. Its skyline is one
-  elevation, or `azimuth:elevation` points that straight lines join. Write north as 0, and not 360.
-  Height and skyline default to 0.
+  the ascending node, `perigee` the argument of perigee, and `anomaly` the mean anomaly. `drag` is
+  B*, from -1 to 1. With it, even as 0, the satellite is a set, just as if `tle` had given it.
+  Without it there's no drag and no span, so use recent elements.
+- **A station's** latitude is north, its longitude east, and its height in meters. Its skyline is
+  one elevation, or `azimuth:elevation` points that straight lines join. Write north as 0, and not
+  360. Height and skyline default to 0.
 - **Pointing** gives the azimuth from true north. Listen on `hz + shift_hz`. For an uplink, ask with
   its frequency and transmit on `hz - shift_hz`.
 - **A pass** runs from the first to the last second in which the satellite is above the skyline, and
-  `elevation` is that of its peak. **A window** is the same for two stations at once, and its peak is
-  when the lower of the two elevations is highest. Each uses one credit.
+  `elevation` is that of its peak. **A window** is the same for two stations at once, and its peak
+  is when the lower of the two elevations is highest. Each uses one credit.
 - **Progress** is free, and comes up to four times a second while a stream has credit and finds
-  nothing, as in `progress p searched=TIME visible=no resume=TIME`. With `visible=yes`, the satellite
-  is up and hasn't set yet, as a geostationary one never does.
+  nothing, as in `progress p searched=TIME visible=no resume=TIME`. With `visible=yes`, the
+  satellite is up and hasn't set yet, as a geostationary one never does.
 - **To resume a stream,** describe the satellite and stations as before, and open it with `from` set
-  to the last `resume` that you received.
+  to the last `resume` that you received. That's exact only with the same set. A newer one moves
+  each pass a little, so one near the resume point may be repeated or missed.
 - **Pointing goes ahead of all searches,** but not of lines that were already sent. So grant only as
   much credit as you're ready to read.
 
 A refused line changes nothing, and gets `error NAME CODE explanation`, with `-` for a name that's
-missing or bad. The codes are `unknown_command`, `bad_name`, `bad_field`, `missing_field`,
-`unknown_field`, `impossible_orbit`, `unknown_satellite`, `unknown_station`, `unknown_stream`,
-`name_in_use` and `too_many`. So a typo such as `pases`, `Zürich` or `40°` doesn't cost you your
-connection. But your first line that isn't blank has to begin with a verb, in lower case, or you're
-taken to be speaking another protocol.
+missing or bad. The codes are `unknown_command`, `bad_name`, `bad_field`, `bad_tle`,
+`missing_field`, `unknown_field`, `impossible_orbit`, `unknown_satellite`, `unknown_station`,
+`unknown_stream`, `name_in_use`, `too_many` and `out_of_span`. So a typo such as `pases`, `Zürich`
+or `40°` doesn't cost you your connection. But your first line that isn't blank has to begin with a
+verb, in lower case, or you're taken to be speaking another protocol.
 
 Before the server closes a connection it sends `bye` and one of `not_a_command` (for that first
 line), `line_too_long`, `idle`, `full` or `shutting_down`. There's no `bye` for a client that begins
 with HTTP, TLS or STUN, that has stopped reading, or that has closed its sending side and had all
 that it asked for. NOTES.md has the limits.
+
+## Two-line element sets
+Send both lines as they're published, 69 characters each, with spaces or tabs around them.
+
+    > tle iss 1 25544U 98067A   27009.00000000  .00000000  00000-0  30000-3 0  9994 2 25544  51.6400 200.0000 0005000  90.0000 270.0000 15.50000000  1005
+    < ok iss from=2026-12-10T00:00:00Z until=2027-02-08T00:00:00Z
+
+This sends a whole downloaded file, with or without title lines, and names each satellite by its
+catalog number. Then it passes on what you type, since satellites last only as long as their
+connection. A connection may have 256 of them.
+
+    { tr -d '\r' < amateur.txt | awk '/^1 / { one = $0 } /^2 / { print "tle", $2, one, $0 }'; cat; } |
+      nc 127.0.0.1 7373
+
+- **Only a set of over 6.4 revolutions a day gets drag.** It follows near-Earth SGP4 (the 2006
+  revision, with WGS-72). A slower one, such as a geostationary or Molniya orbit, follows the same
+  model as a satellite without `drag`, which has no Sun or Moon either.
+- **A set's span** includes `from` and excludes `until`, which are 30 days before and after its
+  epoch. It stops sooner if SGP4 breaks down, as it does when the satellite comes down. An `at` or
+  `from` outside the span gets `out_of_span`.
+- **A stream ends at `until`,** with a last notice and then `end NAME out_of_span`. It reports a
+  pass or window only if the second after it is in the span. If one that rose during the stream is
+  left unfinished, the notice's `resume` is its rise.
 
 ## What's proved
 The proofs take as given where the satellite is in each second, and whether that's above a station's
@@ -84,26 +111,37 @@ that it will be sent, or how soon, and they don't rule out a panic, which would 
   with searching about that.
 - No pass is left out, unless the shortcut below is wrong about the second in which it rises. With
   that same exception, a search that starts from a resume point looks for the very pass that the
-  first one would have found next, and a stream ends with `out_of_time` only if no pass is left that
-  sets in time.
+  first one would have found next, and a stream ends with `out_of_time` or `out_of_span` only if no
+  pass is left that sets in time.
 - A stream's passes and windows are in time order and never overlap. Each costs one credit, and
   there are never more of them than the credit that was granted.
 - Both stations see the satellite throughout a shared window, and any pass at either station that
   overlaps the window contains it. Its elevation is the lower of the two.
 
+**Sets**
+- Every set has a span, which has its epoch in it and goes at most 30 days to each side. That it's
+  no shorter than it should be, and stops before a breakdown, is only tested.
+- No pointing, pass or window is outside its satellite's span, and nor is the second after a pass or
+  window.
+- A stream that ends with `out_of_span` has a last notice whose `searched` is `until`. Its `resume`
+  is `until`, or the rise of a pass that lasts to the end of the span. Unless the shortcut is wrong,
+  resuming there skips no pass, and its `visible` is right about the span's last second.
+- If two lines are accepted as a set, they aren't with any one digit changed to another.
+
 **The shortcut.** A search skips a block of 64 seconds if the satellite is too far below the skyline
 to reach it. That's proved never to skip a visible second, rounding included, given two facts that
 are only tested: the satellite keeps to the speed limit that's worked out for its orbit, and
 whatever is over 100 m below the skyline's lowest elevation is hidden. The proof also needs
-positions, speeds and directions to be of ordinary sizes, which the same tests check.
+positions, speeds and directions to be of ordinary sizes, which the same tests check. No block is
+skipped for a set whose limit is over 200 km/s.
 
 **Commands and streams**
 - Parsing a line never panics, whatever its bytes, and the name that it gives for the answer is one
   word of printable ASCII. It refuses any line with a byte that's neither printable ASCII nor a tab.
   A line that it refuses changes nothing, and that refusal is the reply.
-- A command that has been parsed is refused only for a name that's unknown or in use, or for a
-  limit. A refused one changes nothing. An orbit that's accepted has its perigee above the ground,
-  and its apogee within the limit.
+- A command that has been parsed is refused only for a name that's unknown or in use, for a limit,
+  or for a time outside the span. A refused one changes nothing. An orbit that's followed without
+  drag has its perigee above the ground, and its apogee within the limit.
 - A stream opens with the satellite, stations, start and credit that were asked for. No later
   description, and no command for another stream, changes it. A cancel closes it at once.
 - A turn of searching goes to the first of a connection's streams that's waiting for one, which then
@@ -122,20 +160,25 @@ If one of these checks failed, the connection would end, and no wrong line would
   is checked to have its stream's satellite, stations and starting point.
 
 ## What's only tested
-- The astronomy: positions against published SGP4 values (within 25 km for the two orbits tried),
-  directions and shifts against worked examples, the skyline between its points, and that what's
-  above it counts as visible.
-- The two facts that the shortcut rests on, for orbits of every size and dates up to 9999. Whole
-  searches are also compared with trying every second, including passes that last one second.
-- Reading commands, with each field's limits and defaults. Spelling a time or a number, and the
-  other kinds of line.
+- The astronomy: positions without drag against published SGP4 values (within 25 km for the two
+  orbits tried), directions and shifts against worked examples, the skyline between its points, and
+  that what's above it counts as visible.
+- SGP4: within a meter of the published values for five orbits, and of a separate, plain version for
+  five with strong drag. That version also checks the spans, refusals and ranges of 400 sets.
+- The two facts that the shortcut rests on, for orbits of every size and dates up to 9999, and for
+  sets with any drag. Whole searches are also compared with trying every second, including passes
+  that last one second.
+- Reading commands, with each field's limits and defaults, and each column of a set. Which refusal
+  goes first. Spelling a time or a number, and the other kinds of line.
 - Which error a mistyped line gets, that it's sent once, and that the connection stays open. That
   the rest of each answer is printable ASCII too. Which first lines end a connection.
 - That a stream with credit keeps getting turns, that each turn takes its search further, and that
   each answer is sent. Also that opening and canceling streams leaves the others' turns in order.
 - That pointing stays quick while others search. On a single processor, it may wait for a few turns
-  of about a millisecond each. By hand, with 800 connections searching, a call usually took under
-  1 ms, on four processors or on one.
+  of one or two milliseconds each. By hand, with 800 connections searching, a call usually took
+  under 1 ms, on four processors or on one.
+- That pointing stays quick while others load sets. By hand, with 100 connections each sending 256,
+  a call took 1 to 3 ms. A set takes about 2 µs to load, and the slowest that was found took 100.
 - Silent clients, slow readers, closed connections and shutdown.
 - That a full server says `bye full` and drops nobody, and that the largest session fits in the 8 MB
   allowed for it. It takes under 6 MB.
