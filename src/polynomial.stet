@@ -1,5 +1,4 @@
 // A quantity that changes smoothly with time.
-import arrays
 
 // `terms[i]` multiplies the time to the power of i.
 pub data Polynomial<n> { terms: [F64; n] }
@@ -18,7 +17,9 @@ pub fn Polynomial.derivative<n>(self) -> Polynomial<n> {
 
 // Returns a size that it doesn't exceed between `-time` and `time`.
 pub fn Polynomial.limit<n>(self, time: F64) -> F64 {
-  Polynomial { terms: arrays.map(@terms, term => term.abs()) }.at(time.abs())
+  var sum = 0.0
+  for _, term in reverse @terms { sum = sum * time.abs() + term.abs() }
+  sum
 }
 
 expect Polynomial { terms: [1.0, -2.0, 3.0] }.at(10.0) == 281.0
