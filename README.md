@@ -178,7 +178,7 @@ If one of these checks failed, the connection would end, and no wrong line would
   of one or two milliseconds each. By hand, with 800 connections searching, a call usually took
   under 1 ms, on four processors or on one.
 - That pointing stays quick while others load sets. By hand, with 100 connections each sending 256,
-  a call took 1 to 3 ms. A set takes about 2 µs to load, and the slowest that was found took 100.
+  a call took 1 to 4 ms. A set takes about 2 µs to load, and the slowest that was found took 100.
 - Silent clients, slow readers, closed connections and shutdown.
 - That a full server says `bye full` and drops nobody, and that the largest session fits in the 8 MB
   allowed for it. It takes under 6 MB.

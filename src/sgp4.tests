@@ -83,8 +83,8 @@ test "strong drag is followed to within a meter, long before and after the epoch
 const month = 30 * 86_400
 
 // The plain version, which looks at one moment.
-fn has_broken_down(model: Sgp4, way: Way, seconds: Int) -> Bool {
-  mean = model.mean(way.sign * F64(seconds) / 60.0)
+fn has_broken_down(model: Sgp4, way: Way, seconds: Int, ms: Int = 0) -> Bool {
+  mean = model.mean(way.sign * (F64(seconds) + F64(ms) / 1000.0) / 60.0)
   growth = mean.shrink * mean.shrink
   perigee = model.shape.major * growth * (1.0 - max(mean.eccentricity, 1e-6))
   not (-0.001 <= mean.eccentricity < 1.0) or (perigee - 1.0) * 6378.135 < 100.0 or growth > 1.1
@@ -95,7 +95,7 @@ fn check_lifetime(model: Sgp4) {
   for way in Way.all {
     lifetime = model.lifetime(way, month)
     if lifetime < month {
-      expect [0, 1, 2].any(later => has_broken_down(model, way, lifetime + later))
+      expect List.filled_by(1002, ms => ms).any(ms => has_broken_down(model, way, lifetime, ms))
     }
 
     for seconds in 0..lifetime by lifetime / 500 + 1 {
@@ -137,4 +137,11 @@ test "a breakdown counts however brief it is, and a near miss doesn't" {
   model = model_of([10.0, 5.0, 0.0, 45.0, 0.0, 15.5, drag])
   expect model.lifetime(:forward, month) == lifetime
   expect not has_broken_down(model, :forward, 51_660)
+}
+
+test "a breakdown may come and go between two whole seconds" {
+  set = Dragged { height: 6, oval: 1, tilt: 7, strength: 0, is_pushed: true, angles: [0, 51, 166] }
+  model = Sgp4(set.elements(), set.drag())
+  expect model.lifetime(:forward, month) == 557
+  expect [0, 100, 1000].map(ms => has_broken_down(model, :forward, 557, ms)) == [false, true, false]
 }

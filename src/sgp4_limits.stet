@@ -57,17 +57,21 @@ pub table Way | sign: F64 {
 pub fn Sgp4.lifetime(self, way: Way, limit: Seconds) -> Seconds {
   claim result <= limit
 
-  var reached = 0, step = limit
+  // These count milliseconds. With strong drag, a second's slack could make a near miss look like a
+  // breakdown.
+  end = 1000 * limit
+  minutes_per_ms = way.sign / 60_000.0
+  var reached = 0, step = end
   while step > 0 {
-    if @is_sound_between(way.sign * F64(reached) / 60.0, way.sign * F64(reached + step) / 60.0) {
+    if @is_sound_between(F64(reached) * minutes_per_ms, F64(reached + step) * minutes_per_ms) {
       reached += step
-      step = min(2 * step, limit - reached)
+      step = min(2 * step, end - reached)
     } else {
       step /= 2
     }
   }
 
-  reached
+  reached / 1000
 }
 
 // Returns a speed in km/s that the satellite doesn't exceed in the Earth's frame, at any time
