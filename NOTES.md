@@ -7,7 +7,7 @@ None.
 1. When I'm told of a pass, the satellite is above my skyline for every second from rise to set, and
    not in the second before or after. No pass is left out.
 2. My passes arrive in time order, in whole seconds. When I resume a stream with the same
-   descriptions, none is repeated and none is lost.
+   descriptions and the same `ongoing`, none is repeated and none is lost.
 3. A shared window lies inside a pass at both stations.
 4. I'm never sent more passes or windows than I've granted credit for.
 5. My pointing call doesn't wait for a search, whether mine or anyone else's. On a single processor
@@ -23,6 +23,9 @@ None.
     the second after it is outside the span.
 12. A good two-line element set with any one digit changed to another is refused.
 13. Loading sets doesn't hold up anyone's pointing.
+14. The line for a pass or window is the same, whichever of its seconds I ask in.
+15. A stream with `ongoing=yes` gives all that it would give without it, in the same order, and at
+    most one more.
 
 ## Other rules
 - Words are separated by spaces and tabs. A strange byte is any other byte in a line that isn't
@@ -65,8 +68,18 @@ None.
   with `end NAME out_of_time`, and doesn't report a pass that hasn't set by then.
 - A satellite that's exactly on the skyline is hidden. Elevations are geometric, with no refraction.
   If two seconds tie for the peak, it's the earlier.
-- A pass or window that's under way at a stream's start isn't reported. So two stations that always
-  see a geostationary satellite get no window, only notices with `visible=yes`.
+- A pass or window that rose before a stream's start is reported only with `ongoing=yes`, and only
+  if its last second isn't before that start. Even then, it's left out if it rose before its
+  satellite's span or before 1970, as rule 10 requires and as any earlier stream would have done.
+- A pass is reported only once its set is found. So two stations that always see a geostationary
+  satellite get no window, only notices with `visible=yes`, whatever `ongoing` is.
+- There's no limit on how far back `ongoing=yes` looks for a rise, and later passes wait for it.
+  Looking back is searching, so it needs credit, takes turns and sends notices. Their `searched`
+  never goes back, and stands still if the set has been found first.
+- The `resume` of an `open` line is the stream's start. While a pass that was under way is still to
+  be sent, so is that of a notice, until the rise is found, and after that it's the rise.
+- If that pass lasts to the end of the span, the last notice waits for its rise, and is the one that
+  an earlier stream would have ended with. `out_of_time` doesn't wait.
 - A satellite that goes behind a tree and comes out again makes two passes.
 - Progress notices cost no credit. But a stream without credit doesn't search, so it sends none.
 - Pointing doesn't overtake lines that were already sent. A client that grants a lot of credit and
