@@ -7,6 +7,25 @@ import ./view { View, block_size }
 // `rise` and `set` are the first and last visible seconds, and `elevation` is that of the peak.
 pub data Pass { rise: Second, peak: Second, set: Second, elevation: F64 }
 
+// These two add a second at one end. If it ties for the peak, the earlier of the two wins.
+fn Pass.with_next(self, elevation: F64) -> Pass {
+  set = @set + 1
+  if elevation > @elevation {
+    Pass { ..self, peak: set, set, elevation }
+  } else {
+    Pass { ..self, set }
+  }
+}
+
+fn Pass.with_previous(self, elevation: F64) -> Pass {
+  rise = @rise - 1
+  if elevation >= @elevation {
+    Pass { ..self, rise, peak: rise, elevation }
+  } else {
+    Pass { ..self, rise }
+  }
+}
+
 pub spec fn rises_at(target: Target, second: Int) -> Bool {
   target.sees(second) and not target.sees(second - 1)
 }
@@ -69,15 +88,17 @@ pub spec fn is_last_notice(target: Target, from: Second, notice: Progress) -> Bo
 
 type Phase =
   | hidden
-  | skipping  // a pass that rose before the search began
+  | skipping      // a pass that rose before the search began
+  | joined(Pass)  // what's known of such a pass, if it's wanted, until its rise is found
   | following(Pass)
   | found(Pass)
 
-// A search for the first pass that rises at or after `from`. It has looked at the seconds before
-// `next`.
+// A search for the first pass that rises at or after `from`, or with `ongoing`, for the one that's
+// under way then. It has looked at the seconds before `next`.
 pub type Search {
   pub readonly target: Target,
   pub readonly from: Second,
+  pub readonly ongoing: Bool,
   next: Boundary,
   phase: Phase,
 }
@@ -87,23 +108,30 @@ pub type Search {
   claim match @phase {
     :hidden => not @target.sees(@next - 1) or @target.overlooks(@next - 1)
     :skipping => @target.sees(@next - 1)
+    :joined(pass) => pass.set == @next - 1
     :following(pass) => is_pass_so_far(@target, pass) and pass.set == @next - 1
     :found(pass) =>
       is_pass(@target, pass) and pass.set == @next - 1 and @next < @target.orbit().end()
   }
 
-pub fn Search.new(take target: Target, from: Second) -> Search {
+pub fn Search.new(take target: Target, from: Second, ongoing: Bool = false) -> Search {
   proved require target.orbit().start() <= from <= target.orbit().end()
   claim identical(result.target, old target) and result.from == from
 
   is_up = target.clear_elevation(from - 1) is not none
-  Search { target, from, next: from, phase: if is_up { :skipping } else { :hidden } }
+  if ongoing and is_up and target.clear_elevation(from) is some(elevation) {
+    pass = Pass { rise: from, peak: from, set: from, elevation }
+    return Search { target, from, ongoing, next: from + 1, phase: :joined(pass) }
+  }
+
+  Search { target, from, ongoing, next: from, phase: if is_up { :skipping } else { :hidden } }
 }
 
 // Returns where a new search should start to carry on from this one.
 pub fn Search.resume_point(self) -> Boundary {
   match @phase {
     :hidden | :skipping => @next
+    :joined(_) => @from
     :following(pass) | :found(pass) => pass.rise
   }
 }
@@ -125,7 +153,9 @@ pub fn Search.progress(self) -> Progress {
 pub fn Search.is_out_of_time(self) -> Bool {
   claim if result { has_no_pass_left(@target, @from) }
 
-  @next >= @target.orbit().end()
+  // A span's last notice gives the rise of the pass that's left unfinished.
+  needs_rise = @phase is :joined(_) and @target.orbit().span is not none
+  @next >= @target.orbit().end() and not needs_rise
 }
 
 fn Search.is_done(self) -> Bool { @phase is :found(_) or @is_out_of_time() }
@@ -135,7 +165,11 @@ pub fn Search.advance(edit self, effort: Size) {
   claim identical(@target, old @target) and @from == old @from
   claim if effort > 0 { @is_done() or @next > old @next }
 
+  // A joined pass is followed both ways at once, since either end may be years away, or never come.
   var spent = 0
+  while spent < effort / 2 and @look_ahead() { spent += 1 }
+  while spent < effort and @look_back() { spent += 1 }
+
   while spent < effort and not @is_done() {
     block = @next / block_size
     block_end = min((block + 1) * block_size, @target.orbit().end())
@@ -158,6 +192,28 @@ pub fn Search.advance(edit self, effort: Size) {
       }
     }
   }
+}
+
+// Adds the next second to a joined pass. Returns false if there's none to add.
+fn Search.look_ahead(edit self) -> Bool {
+  :joined(pass) = @phase else return false
+  if @next == @target.orbit().end() { return false }
+  elevation = @target.clear_elevation(@next) else return false
+  @phase = :joined(pass.with_next(elevation))
+  @next += 1
+  true
+}
+
+// Looks at the second before what's known of a joined pass. Returns false if there's no such pass.
+fn Search.look_back(edit self) -> Bool {
+  :joined(pass) = @phase else return false
+  @phase = match @target.clear_elevation(pass.rise - 1) {
+    none => :following(pass)
+    some(_) if pass.rise == @target.orbit().start() => :skipping  // It rose too early to be given.
+    some(elevation) => :joined(pass.with_previous(elevation))
+  }
+
+  true
 }
 
 // Moves on to `end`, unless that ends a pass.
@@ -188,11 +244,8 @@ fn Search.pass_over_visible(edit self, elevation: F64) {
   if @phase is :hidden { confirm_hidden(@target, @next - 1) }
   @phase = match @phase {
     :hidden => :following(Pass { rise: @next, peak: @next, set: @next, elevation })
-    :following(pass) if elevation > pass.elevation => {
-      :following(Pass { ..pass, peak: @next, set: @next, elevation })
-    }
-    :following(pass) => :following(Pass { ..pass, set: @next })
-    :skipping | :found(_) => @phase
+    :following(pass) => :following(pass.with_next(elevation))
+    :skipping | :joined(_) | :found(_) => @phase
   }
 
   @next += 1
@@ -220,6 +273,7 @@ pub fn Search.take_pass(edit self) -> Pass? {
   :found(pass) = @phase else return none
   @phase = :skipping
   @from = @next
+  @ongoing = false
   pass
 }
 

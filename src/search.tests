@@ -29,19 +29,22 @@ fn passes_by_search(
   until: Second,
   effort: Size,
   restarts: Bool,
+  ongoing: Bool = false,
 ) -> List<Pass> {
-  var search = Search(target, from), passes = List<Pass>()
+  var search = Search(target, from, ongoing), passes = List<Pass>()
   while search.next < until {
     search.advance(effort)
     if search.take_pass() is some(pass) and pass.set + 1 < until { passes.push(pass) }
-    if restarts and search.resume_point() == search.next { search = Search(target, search.next) }
+    if restarts and search.resume_point() == search.next {
+      search = Search(target, search.next, ongoing)
+    }
   }
 
   passes
 }
 
-fn first_pass(view: View, from: Second) -> Pass {
-  var search = Search(:one(view), from)
+fn first_pass(view: View, from: Second, ongoing: Bool = false) -> Pass {
+  var search = Search(:one(view), from, ongoing)
   search.advance(1_000_000)
   search.take_pass() else panic("no pass")
 }
@@ -214,4 +217,93 @@ test "a pass is reported only if the second after it is in the span" {
     expect view.clear_elevation(last.resume) is not none
     expect view.clear_elevation(last.resume - 1) is none
   }
+}
+
+test "with ongoing, a search finds the passes that haven't set by its start" (
+  setting: Setting,
+  choice: u8,
+  effort: u8,
+  restarts: Bool,
+) {
+  (view, until) = (setting.view(), setting.start + 15_000)
+  passes = passes_by_pointing(view, setting.start + 1, until)
+  if passes.is_empty() { return }
+  chosen = passes[choice % passes.size]
+  for from in [
+    chosen.rise - 1,
+    chosen.rise,
+    chosen.rise + 1,
+    chosen.peak,
+    chosen.set,
+    chosen.set + 1,
+  ] {
+    expect passes_by_search(:one(view), from, until, Int(effort) + 1, restarts, ongoing: true)
+      == passes.filter(pass => pass.set >= from)
+  }
+}
+
+test "with ongoing, each second of a flyover behind a fence gives the right passes and windows" {
+  fence = List.filled_by(180, i => (F64(i) * 2.0, F64(i % 2) * 90.0))
+  fenced = View { orbit: iss(), station: station_at(41.9, 12.5, fence) }
+  target: Target = each(Target.one(fenced), Target.both(iss_from_home(), fenced))
+  (start, until) = (epoch + 9 * 3600 + 25 * 60, epoch + 9 * 3600 + 45 * 60)
+  passes = passes_by_search(target, start, until, 1000, false)
+  expect passes.size > 10 and passes.any(pass => pass.rise == pass.set)
+  for from in start..until {
+    expect passes_by_search(target, from, until, 1000, false, ongoing: true)
+      == passes.filter(pass => pass.set >= from)
+  }
+}
+
+test "a tie for the peak goes to the earlier second, whichever was looked at first" {
+  pass = Pass { rise: 5, peak: 5, set: 5, elevation: 30.0 }
+  expect pass.with_next(30.0) == Pass { ..pass, set: 6 }
+  expect pass.with_previous(30.0) == Pass { ..pass, rise: 4, peak: 4 }
+}
+
+// Returns a view over the equator in which the satellite is climbing, and is first seen at `rise`.
+fn rising_at(orbit: Orbit, rise: Int) -> View {
+  below = orbit.position(F64(rise + 60))
+  longitude = below.y.atan2(below.x).to_degrees()
+  open_sky = View { orbit, station: station_at(0.0, longitude) }
+  elevation = open_sky.clear_elevation(rise) else panic("hidden")
+  View { orbit, station: station_at(0.0, longitude, [(0.0, elevation - 1e-9)]) }
+}
+
+fn equatorial_set() -> Orbit {
+  Orbit.of_set(ElementSet { elements: samples.elements_of(0.0, 0.0, 15.0), drag: 0.0003 })
+}
+
+test "a pass that's under way is left out if it rose before its span, or before 1970" {
+  orbit = each(equatorial_set(), orbit_of(0.0, 0.0, 15.0))
+  rise = orbit.start() + each(-20, -1, 0, 1)
+  view = rising_at(orbit, rise)
+  pass = first_pass(view, orbit.start() + each(0, 1, 2, 60), ongoing: true)
+  expect pass == first_pass(view, orbit.start())
+  expect if rise >= orbit.start() { pass.rise == rise } else { pass.rise > rise + 3600 }
+}
+
+test "a pass that's under way at the end of the span ends as it does for an earlier search" {
+  orbit = equatorial_set()
+  until = orbit.end()
+  view = setting_at(orbit, until - each(0, 1, 2))
+  effort = each(1, 2, 5000)
+  endings = [until - 1000, until - each(2, 3, 60)].map(from => {
+    var search = Search(:one(view), from, ongoing: true), passes = List<Pass>()
+    while not search.is_out_of_time() {
+      search.advance(effort)
+      if search.take_pass() is some(pass) { passes.push(pass) }
+    }
+
+    (passes, search.progress())
+  })
+
+  expect endings[0] == endings[1]
+}
+
+test "a search that runs out of calendar doesn't wait for the rise of a pass that's under way" {
+  always_up = View { orbit: iss(), station: station_at(0.0, 0.0, [(0.0, -90.0)]) }
+  var search = Search(:one(always_up), last_second - each(0, 1, 1000), ongoing: true)
+  search.advance(5000)
+  expect search.is_out_of_time() and search.take_pass() is none
 }
