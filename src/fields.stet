@@ -38,6 +38,16 @@ pub fn Fields.count(edit self, key: Str, high: Int) -> Int {
   fail bad(key, "a whole number from 0 to {high}")
 }
 
+// If the field is left out, returns false.
+pub fn Fields.is_yes(edit self, key: Str) -> Bool {
+  if not @has(key) { return false }
+  match @word(key) {
+    "yes" => true
+    "no" => false
+    else => fail bad(key, "yes or no")
+  }
+}
+
 pub fn Fields.moment(edit self, key: Str) -> Moment {
   time.parse(@word(key)) else fail bad(key, "a time such as 2027-01-09T18:30:00Z")
 }

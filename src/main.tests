@@ -10,6 +10,7 @@ const iss = "satellite iss epoch=2027-01-09T00:00:00Z inclination=51.64 node=200
   + "eccentricity=0.0005 perigee=90 anomaly=270 revs_per_day=15.5\n"
 
 const home = "station home latitude=52 longitude=-1 height=100 skyline=0:5,90:20,180:8,270:2\n"
+const club = "station club latitude=41.9 longitude=12.5 skyline=10\n"
 
 fn with_server(scenario: fn()) {
   scenarios.run(main, settings: ["--listen", "127.0.0.1:8090"], scenario)
@@ -168,7 +169,6 @@ test "a stream may have a billion unspent credits" {
 
 test "a shared window is where two stations' passes overlap, and can be resumed" {
   with_server(() => {
-    club = "station club latitude=41.9 longitude=12.5 skyline=10\n"
     at_home = send("a", iss + home + passes("p", 1)).lines()[3]
     at_club =
       send("a", club + passes("q", 1, "2027-01-09T09:00:00Z").replace("home", "club")).lines()[2]
@@ -835,5 +835,116 @@ test "clients that load sets, search and point at once each get their own answer
       expect lines_of("ok", answer).size == 8 and answer.contains(dragged_pointing)
       expect lines_of("pass", answer).map(line => field(line, "rise")) == ["2027-01-16T08:40:20Z"]
     }
+  })
+}
+
+// The passes and windows from here on are from the ticket that added `ongoing`.
+const first_pass = "pass p rise=2027-01-09T09:30:48Z peak=2027-01-09T09:34:41Z "
+  + "set=2027-01-09T09:36:28Z elevation=30.18 resume=2027-01-09T09:36:29Z"
+
+const second_pass = "pass p rise=2027-01-09T11:06:27Z peak=2027-01-09T11:11:11Z "
+  + "set=2027-01-09T11:13:27Z elevation=77.36 resume=2027-01-09T11:13:28Z"
+
+const mid_pass = "2027-01-09T09:35:00Z"
+
+fn ongoing(call: Str, value: Str = "yes") -> Text { "{call.trim()} ongoing={value}\n" }
+
+test "with ongoing=yes, a stream begins with the pass that's under way, for one credit" {
+  with_server(() => {
+    _ = send("a", iss + home)
+    expect send("a", ongoing(passes("p", 1, mid_pass))).lines()
+      == ["open p resume={mid_pass}", first_pass]
+    expect receive("a") == ""
+    expect send("a", "credit p add=1\n").lines() == [second_pass]
+  })
+}
+
+test "a pass is under way from its rise to its set, and is given once" {
+  with_server(() => {
+    from = "2027-01-09T{each("09:30:47", "09:30:48", "09:30:49", "09:36:28")}Z"
+    expect lines_of("pass", send("a", iss + home + ongoing(passes("p", 2, from))))
+      == [first_pass, second_pass]
+  })
+}
+
+test "a pass that has set is left out, as is one that's under way without ongoing=yes" {
+  with_server(() => {
+    call = each(
+      ongoing(passes("p", 1, "2027-01-09T09:36:29Z")),
+      ongoing(passes("p", 1, mid_pass), "no"),
+      passes("p", 1, mid_pass),
+    )
+    expect lines_of("pass", send("a", iss + home + call)) == [second_pass]
+  })
+}
+
+test "the pass that's under way waits for credit" {
+  with_server(() => {
+    _ = send("a", iss + home)
+    expect send("a", ongoing(passes("p", 0, mid_pass))) == "open p resume={mid_pass}\n"
+    wait(10m)
+    expect send("a", "credit p add=2\n").lines() == [first_pass, second_pass]
+  })
+}
+
+test "a window is under way only while both stations see the satellite" {
+  with_server(() => {
+    (from, window) = each(
+      (
+        "09:36:00",
+        "window w start=2027-01-09T09:33:05Z peak=2027-01-09T09:35:51Z end=2027-01-09T09:36:28Z "
+          + "elevation=23.37 resume=2027-01-09T09:36:29Z",
+      ),
+      (
+        "09:37:00",
+        "window w start=2027-01-09T11:11:22Z peak=2027-01-09T11:13:27Z end=2027-01-09T11:13:27Z "
+          + "elevation=15.55 resume=2027-01-09T11:13:28Z",
+      ),
+    )
+    call = "windows w satellite=iss stations=home,club from=2027-01-09T{from}Z credit=1"
+    expect lines_of("window", send("a", iss + home + club + ongoing(call))) == [window]
+  })
+}
+
+test "no pass is under way while the satellite is behind a tree" {
+  with_server(() => {
+    garden = "station garden latitude=52 longitude=-1 height=100 "
+      + "skyline=0:5,160:5,165:45,185:45,190:5\n"
+    before = "rise=2027-01-09T09:30:43Z peak=2027-01-09T09:33:32Z set=2027-01-09T09:33:32Z "
+      + "elevation=23.80"
+    after = "rise=2027-01-09T09:34:22Z peak=2027-01-09T09:34:41Z set=2027-01-09T09:38:41Z "
+      + "elevation=30.18"
+    (from, pass) = each(("09:32:00", before), ("09:34:00", after), ("09:38:00", after))
+    call = passes("p", 1, "2027-01-09T{from}Z").replace("home", "garden")
+    expect send("a", iss + garden + ongoing(call)).contains("pass p {pass} ")
+  })
+}
+
+test "a pass that has been under way for hours is given whole" {
+  with_server(() => {
+    high = "satellite high epoch=2027-01-09T00:00:00Z inclination=63.4 node=30 eccentricity=0.72 "
+      + "perigee=270 anomaly=0 revs_per_day=2.006\n"
+    call = passes("p", 1, "2027-01-09T11:00:00Z").replace("iss", "high")
+    expect send("a", high + home + ongoing(call)).contains(
+      "rise=2027-01-09T00:52:55Z peak=2027-01-09T06:19:01Z set=2027-01-09T11:08:48Z elevation=44.23"
+    )
+  })
+}
+
+test "a set's pass that's under way is given whole" {
+  with_server(() => {
+    expect send("a", tle_iss + home + ongoing(passes("p", 1, "2027-01-16T08:46:00Z"))).contains(
+      "rise=2027-01-16T08:40:20Z peak=2027-01-16T08:45:07Z set=2027-01-16T08:47:19Z elevation=82.71"
+    )
+  })
+}
+
+test "a bad ongoing opens no stream, and pointing has no such field" {
+  with_server(() => {
+    _ = send("a", iss + home)
+    expect send("a", ongoing(passes("p", 1, mid_pass), each("true", "YES", "1")) + "cancel p\n")
+      == "error p bad_field ongoing must be yes or no\nerror p unknown_stream p isn't open\n"
+    expect send("a", ongoing(point_at(mid_pass)))
+      == "error aim unknown_field ongoing isn't a field of this command\n"
   })
 }

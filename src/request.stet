@@ -22,8 +22,8 @@ pub type Command =
   | satellite(Orbit)
   | station(Station)
   | point(satellite: Text, station: Text, at: Second, hertz: F64)
-  | passes(satellite: Text, station: Text, from: Second, credit: Credit)
-  | windows(satellite: Text, stations: (Text, Text), from: Second, credit: Credit)
+  | passes(satellite: Text, station: Text, from: Second, credit: Credit, ongoing: Bool)
+  | windows(satellite: Text, stations: (Text, Text), from: Second, credit: Credit, ongoing: Bool)
   | credit(Credit)
   | cancel
 
@@ -132,12 +132,14 @@ fn parse_command(verb: Verb, line: [u8], words: [[u8]], now: Moment) -> Command 
       given.word("station"),
       given.second("from", now),
       given.count("credit", max_credit),
+      given.is_yes("ongoing"),
     )
     :windows => :windows(
       given.word("satellite"),
       read_station_pair(edit given),
       given.second("from", now),
       given.count("credit", max_credit),
+      given.is_yes("ongoing"),
     )
     :credit => :credit(given.count("add", max_credit))
     :cancel => :cancel

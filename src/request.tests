@@ -98,6 +98,26 @@ test "a window needs two stations, and a stream a whole number of credits" {
     == "bad_field credit"
 }
 
+test "ongoing is yes or no, and only a stream has it" {
+  start = each("passes p satellite=s station=a", "windows w satellite=s stations=a,b") + " credit=1"
+  expect verdict("{start} ongoing=yes") == "accepted"
+  expect parse("{start} ongoing=no", Moment.epoch()) == parse(start, Moment.epoch())
+  for value in ["true", "YES", "No", "1", "", "y", "yes,no", "yes ongoing=yes"] {
+    expect verdict("{start} ongoing={value}") == "bad_field ongoing"
+  }
+
+  for other in [
+    "satellite a epoch=2027-01-09T00:00:00Z inclination=0 node=0 perigee=0 anomaly=0 "
+      + "eccentricity=0 revs_per_day=2",
+    "station a latitude=0 longitude=0",
+    "point a satellite=s station=h hz=1",
+    "credit p add=1",
+    "cancel p",
+  ] {
+    expect verdict("{other} ongoing=yes") == "unknown_field ongoing"
+  }
+}
+
 test "no line makes the parser panic" (verb: Verb, rest: List<u8>) {
   _ = parse(concat(["{verb.name} a ", rest]), Moment.epoch())
 }
@@ -144,9 +164,9 @@ test "height and skyline default to 0, and a skyline may be below the horizon" {
 test "a stream without a start begins in the current second" {
   now = Moment.from_ms(1_799_452_800_900)
   expect parse("passes p satellite=s station=a credit=2", now)
-    == :command("p", :passes("s", "a", 1_799_452_800, 2))
+    == :command("p", :passes("s", "a", 1_799_452_800, 2, false))
   expect parse("windows w satellite=s stations=a,b credit=2", now)
-    == :command("w", :windows("s", ("a", "b"), 1_799_452_800, 2))
+    == :command("w", :windows("s", ("a", "b"), 1_799_452_800, 2, false))
 }
 
 test "an epoch has to be in 1971 to 9998 only when there's a drag" {

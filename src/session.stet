@@ -107,12 +107,13 @@ fn Session.run(edit self, name: Str, take command: Command) -> Reply? {
       check_span(seen.orbit, at)
       :pointing(name, seen.pointing(at, hertz))
     }
-    :passes(satellite, station, from, credit) => {
-      @open(name, :one(@view_of(satellite, station)), from, credit)
+    :passes(satellite, station, from, credit, ongoing) => {
+      @open(name, :one(@view_of(satellite, station)), from, credit, ongoing)
       :opened(name, from)
     }
-    :windows(satellite, (first, other), from, credit) => {
-      @open(name, :both(@view_of(satellite, first), @view_of(satellite, other)), from, credit)
+    :windows(satellite, (first, other), from, credit, ongoing) => {
+      target: Target = :both(@view_of(satellite, first), @view_of(satellite, other))
+      @open(name, target, from, credit, ongoing)
       :opened(name, from)
     }
     :credit(more) => {
@@ -131,14 +132,21 @@ fn Session.run(edit self, name: Str, take command: Command) -> Reply? {
   }
 }
 
-fn Session.open(edit self, name: Str, take target: Target, from: Second, credit: Credit) {
+fn Session.open(
+  edit self,
+  name: Str,
+  take target: Target,
+  from: Second,
+  credit: Credit,
+  ongoing: Bool,
+) {
   if @streams.has(name) {
     fail Refusal { code: :name_in_use, detail: "{name} is already open" }
   }
 
   check_quota(@streams, name, "streams")
   check_span(target.orbit(), from)
-  @streams[name] = Stream(Search(target, from), credit)
+  @streams[name] = Stream(Search(target, from, ongoing), credit)
   @line.push_back(name)
 }
 

@@ -18,7 +18,13 @@ table Site | latitude: F64 | longitude: F64 {
 }
 
 // What a stream asks for. With a second site, that's windows.
-data Call { satellite: Satellite = :tilted, site: Site = :home, other: Site? = none, day: Day = 0 }
+data Call {
+  satellite: Satellite = :tilted,
+  site: Site = :home,
+  other: Site? = none,
+  day: Day = 0,
+  ongoing: Bool = false,
+}
 
 // A turn is started and finished in separate steps, so that commands can come in between.
 type Step = open(Name, Call, Few) | grant(Name, Few) | cancel(Name) | start | finish
@@ -30,12 +36,13 @@ fn Satellite.orbit(self) -> Orbit { orbit_of(@inclination, 0.0005, 15.5) }
 
 fn Site.station(self) -> Station { station_at(@latitude, @longitude) }
 
-fn Call.from(self) -> Second { epoch + @day * 86_400 }
+// At 09:35 on the first day, the tilted satellite is up at both sites.
+fn Call.from(self) -> Second { epoch + @day * 86_400 + 9 * 3600 + 35 * 60 }
 
 fn Call.command(self, credit: Few) -> Command {
   match @other {
-    some(other) => :windows(@satellite.name, (@site.name, other.name), @from(), credit)
-    none => :passes(@satellite.name, @site.name, @from(), credit)
+    some(other) => :windows(@satellite.name, (@site.name, other.name), @from(), credit, @ongoing)
+    none => :passes(@satellite.name, @site.name, @from(), credit, @ongoing)
   }
 }
 
@@ -66,7 +73,7 @@ fn check(edit model: Map<Text, Expected>, answer: Reply?) {
   }
 
   edit expected = model.get(name) else panic("{name} isn't open")
-  var fresh = Search(expected.call.target(), expected.from)
+  var fresh = Search(expected.call.target(), expected.from, expected.call.ongoing)
   fresh.advance(1_000_000)
   if expected.credit == 0 or fresh.take_pass() != pass { panic("{name} wasn't owed {pass}") }
   if is_window != (expected.call.other is not none) { panic("{name} got the wrong kind of line") }
@@ -119,6 +126,7 @@ fn each_call() -> Call {
     Call { satellite: :polar },
     Call { site: :club },
     Call { other: :club },
+    Call { ongoing: true },
   )
 }
 
@@ -171,8 +179,8 @@ test "a call is refused outside its satellite's span, and opens no stream" {
   at: Second = each(0, from - 1, from, until - 1, until, utc.last_second)
   call: Command = each(
     Command.point("set", "home", at, 1.0),
-    Command.passes("set", "home", at, 1),
-    Command.windows("set", ("home", "club"), at, 1),
+    Command.passes("set", "home", at, 1, each(false, true)),
+    Command.windows("set", ("home", "club"), at, 1, each(false, true)),
   )
 
   var session = with_set()
@@ -189,13 +197,13 @@ test "every other refusal goes ahead of one for the span" {
     ("0", "home", reply.Code.name_in_use),
     ("new", "home", reply.Code.too_many),
   )
-  expect code_of(session.handle(:command(name, :passes("set", station, until, 1)))) == code
+  expect code_of(session.handle(:command(name, :passes("set", station, until, 1, false)))) == code
 }
 
 test "a stream that reaches the end of its span is closed" {
   now = Clock.monotonic()
   var session = with_set()
-  _ = command(edit session, :a, :passes("set", "home", until - 1, 1))
+  _ = command(edit session, :a, :passes("set", "home", until - 1, 1, false))
   search = session.start_turn(now) else panic("no turn")
   expect session.finish_turn(searcher.after_turn(search), now)?.line()
     == "progress a searched=2027-02-08T00:00:00Z visible=no resume=2027-02-08T00:00:00Z\n"

@@ -7,9 +7,9 @@ spec fn Session.can_run(self, name: Text, command: Command) -> Bool {
     :satellite(_) => @satellites.has(name) or @satellites.size < max_names
     :station(_) => @stations.has(name) or @stations.size < max_names
     :point(satellite, station, at, _) => @covers(satellite, at) and @stations.has(station)
-    :passes(satellite, station, from, _) =>
+    :passes(satellite, station, from, _, _) =>
       can_open and @covers(satellite, from) and @stations.has(station)
-    :windows(satellite, (first, other), from, _) =>
+    :windows(satellite, (first, other), from, _, _) =>
       can_open and @covers(satellite, from) and @stations.has(first) and @stations.has(other)
     :credit(more) =>
       @streams.get(name) is some(opened) and opened.credit + more <= stream.max_credit
@@ -49,11 +49,13 @@ spec fn is_carried_out(
       and before.stations.get(station) is some(site)
       and identical(pointing, View { orbit, station: site }.pointing(at, hertz))
       and identical(after, before)
-    :passes(satellite, station, from, credit) => after.has_opened(name, from, credit, answer)
+    :passes(satellite, station, from, credit, ongoing) => after.has_opened(
+      name, from, credit, ongoing, answer,
+    )
       and after.streams[name].search.target is :one(view)
       and before.describes(satellite, station, view)
-    :windows(satellite, (first, other), from, credit) => {
-      after.has_opened(name, from, credit, answer)
+    :windows(satellite, (first, other), from, credit, ongoing) => {
+      after.has_opened(name, from, credit, ongoing, answer)
         and after.streams[name].search.target is :both(first_view, other_view)
         and before.describes(satellite, first, first_view)
         and before.describes(satellite, other, other_view)
@@ -68,12 +70,20 @@ spec fn is_carried_out(
   }
 }
 
-spec fn Session.has_opened(self, name: Text, from: Int, credit: Int, answer: Reply?) -> Bool {
+spec fn Session.has_opened(
+  self,
+  name: Text,
+  from: Int,
+  credit: Int,
+  ongoing: Bool,
+  answer: Reply?,
+) -> Bool {
   answer is some(:opened(named, resume))
     and named == name
     and resume == from
     and @streams.get(name) is some(opened)
     and opened.search.from == from
+    and opened.search.ongoing == ongoing
     and opened.credit == credit
 }
 

@@ -63,6 +63,7 @@ pub fn Stream.time_to_turn(self, now: MonotonicTime) -> Duration {
 // task, where no proof can follow it, so every call checks that it's the right one.
 pub fn Stream.report(edit self, take advanced: Search, now: MonotonicTime) -> Report? {
   require @credit > 0, advanced.from == @search.from, advanced.target == @search.target
+  require advanced.ongoing == @search.ongoing
   claim @search.target == old @search.target and identical(@search.target, old advanced.target)
   claim @history.granted == old @history.granted
   claim if result is some(:found(pass)) {

@@ -50,7 +50,12 @@ test "a notice in the middle of a pass resumes from its rise" {
 test "a stream refuses to take back another stream's search" {
   at_club = Search(:one(View { orbit: iss(), station: station_at(41.9, 12.5) }), epoch)
   own = iss_stream(1).search
-  (returned, is_taken) = each((own, true), (at_club, false), (Search(own.target, epoch + 1), false))
+  (returned, is_taken) = each(
+    (own, true),
+    (at_club, false),
+    (Search(own.target, epoch + 1), false),
+    (Search(own.target, epoch, ongoing: true), false),
+  )
   if not is_taken { sim.allow_panics(1) }
   now = Clock.monotonic()
   was_taken = tasks.isolated(() => {
