@@ -948,3 +948,96 @@ test "a bad ongoing opens no stream, and pointing has no such field" {
       == "error aim unknown_field ongoing isn't a field of this command\n"
   })
 }
+
+fn equatorial(node: Int, revs_per_day: F64) -> Text {
+  "satellite iss epoch=2027-01-09T00:00:00Z inclination=0 node={node} eccentricity=0 perigee=0 "
+    + "anomaly=0 revs_per_day={revs_per_day}\n"
+}
+
+// This pass lasts from 22:12:53 on the 9th until the 14th.
+test "resuming with ongoing=yes neither loses nor repeats a long pass that was under way" {
+  with_server(() => {
+    slow = equatorial(0, 1.1) + clear_home
+    [whole] = lines_of("pass", send_and_listen("a", slow + passes("p", 1), 2s)) else panic("none")
+    from = each("2027-01-09T22:12:54Z", "2027-01-12T00:00:00Z", field(whole, "set"))
+    answer = send_and_listen("b", slow + ongoing(passes("p", 1, from)), 2s)
+    notices = lines_of("progress", answer)
+    expect lines_of("pass", answer) == [whole] and notices.size >= 3
+    expect notices.map(line => second_in(line, "searched")).is_sorted()
+    for notice in notices {
+      expect field(notice, "visible") == "yes"
+      expect [from, field(whole, "rise")].has(field(notice, "resume"))
+    }
+
+    for resume in Set.of(answer.lines()[2..].map(line => field(line, "resume"))) {
+      resumed = send_and_listen("b", "cancel p\n" + ongoing(passes("p", 1, resume)), 2s)
+      expect lines_of("pass", resumed).has(whole) == (resume != field(whole, "resume"))
+    }
+  })
+}
+
+test "with ongoing=yes, a satellite that never sets gives notices, until it's canceled" {
+  with_server(() => {
+    _ = send("a", equatorial(108, 1.0027) + home + club)
+    call = each("passes p station=home", "windows p stations=home,club")
+    answer = send_and_listen("a", ongoing("{call} satellite=iss from={mid_pass} credit=1"), 900ms)
+    notices = answer.lines()[1..]
+    expect notices.size == 4
+    expect notices.all(line => line.ends_with(" visible=yes resume={mid_pass}"))
+    for i in 1..4 {
+      expect second_in(notices[i - 1], "searched") < second_in(notices[i], "searched")
+    }
+
+    expect send_and_listen("a", "cancel p\n", 5s) == "end p canceled\n"
+  })
+}
+
+test "a set that's up for the whole of its span ends as it does without ongoing" {
+  with_server(() => {
+    _ = send("a", equatorial(108, 1.0027).trim() + " drag=0\n" + home)
+    answer = send_and_listen("a", ongoing(passes("p", 1, "2027-02-07T23:00:00Z")), 20s)
+    expect answer.ends_with(ending("p", "yes", "2027-02-08T00:00:00Z"))
+    expect lines_of("pass", answer).is_empty()
+  })
+}
+
+test "a pass or window that's under way until the end of the span is left to be resumed" {
+  with_server(() => {
+    _ = send("a", tle_iss + "station chennai latitude=13 longitude=80.3\n")
+    _ = send("a", "station colombo latitude=6.9 longitude=79.9 skyline=10\n")
+    (call, resume) = each(
+      ("passes s station=chennai", "2027-02-07T23:53:18Z"),
+      ("windows s stations=chennai,colombo", "2027-02-07T23:57:01Z"),
+    )
+    from = each("2027-02-07T23:58:00Z", "2027-02-07T23:59:59Z")
+    expect send("a", ongoing("{call} satellite=iss from={from} credit=1"))
+      == "open s resume={from}\n" + ending("s", "yes", resume)
+  })
+}
+
+test "without from, ongoing=yes is about when the stream opened, however late its credit comes" {
+  with_server(() => {
+    // Whatever the date, this satellite is over the pole at its epoch.
+    now = time.format(Clock.now().round_down(1s))
+    polar = "satellite iss epoch={now} inclination=90 node=0 eccentricity=0 perigee=0 anomaly=90 "
+      + "revs_per_day=15\n"
+    opened = send("a", polar + pole + ongoing("passes p satellite=iss station=pole credit=0"))
+    start = second_in(opened, "resume")
+    wait(20m)
+    pass = send("a", "credit p add=1\n")
+    expect second_in(pass, "rise") < start < second_in(pass, "set") < Clock.now().seconds()
+  })
+}
+
+test "clients that ask with and without ongoing at once each get their own answers" {
+  with_server(() => {
+    answers = simulate(only: [], () => tasks.map_index(3, i => {
+      call = ongoing(passes("p", 1, mid_pass), if i == 1 { "no" } else { "yes" })
+      send("client-{i}", iss + home + call + point)
+    }))
+
+    expect answers.all(answer => answer.contains(pointing))
+    expect answers.map(answer => lines_of("pass", answer))
+      == [[first_pass], [second_pass], [first_pass]]
+  })
+}
