@@ -37,6 +37,7 @@ LONG_SEARCHES = [
     "windows {} satellite=fixed stations=home,home",
 ]
 LONG_SEARCH_OF_SET = "passes {} satellite=set station=everywhere"
+LONG_LOOK_BACK = "passes {} satellite=fixed station=home ongoing=yes"
 LONG_SEARCH_DESCRIPTIONS = [
     "satellite fixed epoch=2027-01-09T00:00:00Z inclination=0 node=108 eccentricity=0"
     " perigee=0 anomaly=0 revs_per_day=1.0027",  # It never sets at home.
@@ -403,7 +404,8 @@ run(pointing_goes_ahead_of_everyones_searches, cpus=1)
 for search in LONG_SEARCHES:
     for cpus in 1, 2:
         run(partial(pointing_stays_quick_while_everyone_runs, search), cpus=cpus)
-run(partial(pointing_stays_quick_while_everyone_runs, LONG_SEARCH_OF_SET), cpus=1)
+for search in LONG_SEARCH_OF_SET, LONG_LOOK_BACK:
+    run(partial(pointing_stays_quick_while_everyone_runs, search), cpus=1)
 for cpus in 1, None:
     run(pointing_stays_quick_while_everyone_loads_sets, cpus=cpus)
 run(a_shutdown_answers_a_file_of_sets_that_has_arrived)
