@@ -35,10 +35,13 @@ pub spec fn none_rises(target: Target, start: Int, end: Int) -> Bool {
   every second in start..end { not rises_at(target, second) or target.overlooks(second) }
 }
 
-// The pass is right as far as it goes, though the satellite may not have set yet.
-spec fn is_pass_so_far(target: Target, pass: Pass) -> Bool {
+pub spec fn stays_up(target: Target, start: Int, end: Int) -> Bool {
+  every second in start..end { target.sees(second) }
+}
+
+// The pass is right as far as it goes, though it may go further at either end.
+spec fn is_part_of_pass(target: Target, pass: Pass) -> Bool {
   pass.rise <= pass.peak <= pass.set
-    and not target.sees(pass.rise - 1)
     and identical(target.clear_elevation(pass.peak), some(pass.elevation))
     and every second in pass.rise..pass.set + 1 {
       // If two seconds tie for the peak, it's the earlier.
@@ -46,6 +49,10 @@ spec fn is_pass_so_far(target: Target, pass: Pass) -> Bool {
         and target.sees(second)
         and not (other > pass.elevation or (second < pass.peak and other == pass.elevation))
     }
+}
+
+spec fn is_pass_so_far(target: Target, pass: Pass) -> Bool {
+  is_part_of_pass(target, pass) and not target.sees(pass.rise - 1)
 }
 
 pub spec fn is_pass(target: Target, pass: Pass) -> Bool {
@@ -59,11 +66,38 @@ pub spec fn is_first_pass(target: Target, from: Second, pass: Pass) -> Bool {
     and not target.overlooks(pass.rise)
 }
 
-// The first pass from here on, if there is one, hasn't set by the end of the satellite's span, or
+// A pass that rose before `from` is still up then, and it didn't rise before the satellite's span,
+// or the calendar.
+pub spec fn can_join(target: Target, from: Int) -> Bool {
+  target.sees(from - 1)
+    and target.sees(from)
+    and not stays_up(target, target.orbit().start() - 1, from)
+}
+
+// The pass that a stream at `from` has to give next.
+pub spec fn is_next_pass(target: Target, from: Second, ongoing: Bool, pass: Pass) -> Bool {
+  if ongoing and can_join(target, from) {
+    is_pass(target, pass) and pass.rise < from <= pass.set
+  } else {
+    is_first_pass(target, from, pass)
+  }
+}
+
+// A stream that starts at `resume` instead of `from` misses nothing.
+pub spec fn is_resume_point(target: Target, from: Second, ongoing: Bool, resume: Int) -> Bool {
+  if ongoing and can_join(target, from) {
+    resume == from
+      or (resume < from and rises_at(target, resume) and stays_up(target, resume, from))
+  } else {
+    from <= resume and none_rises(target, from, resume)
+  }
+}
+
+// The next pass from here on, if there is one, hasn't set by the end of the satellite's span, or
 // of the calendar.
-pub spec fn has_no_pass_left(target: Target, from: Second) -> Bool {
+pub spec fn has_no_pass_left(target: Target, from: Second, ongoing: Bool) -> Bool {
   every pass: Pass {
-    not is_first_pass(target, from, pass) or pass.set + 1 >= target.orbit().end()
+    not is_next_pass(target, from, ongoing, pass) or pass.set + 1 >= target.orbit().end()
   }
 }
 
@@ -74,15 +108,14 @@ pub spec fn is_inside_span(target: Target, pass: Pass) -> Bool {
 
 // The notice is about the span's last second. It resumes from the rise of the pass that's left
 // unfinished, or from the span's end if there's none.
-pub spec fn is_last_notice(target: Target, from: Second, notice: Progress) -> Bool {
+pub spec fn is_last_notice(target: Target, from: Second, ongoing: Bool, notice: Progress) -> Bool {
   target.orbit().span is some(span)
     and notice.searched == span.until
     and (notice.is_visible == target.sees(span.until - 1) or target.overlooks(span.until - 1))
-    and from <= notice.resume <= span.until
-    and none_rises(target, from, notice.resume)
+    and span.from <= notice.resume <= span.until
+    and is_resume_point(target, from, ongoing, notice.resume)
     and if notice.resume < span.until {
-      rises_at(target, notice.resume)
-        and every second in notice.resume..span.until { target.sees(second) }
+      rises_at(target, notice.resume) and stays_up(target, notice.resume, span.until)
     }
 }
 
@@ -102,13 +135,24 @@ pub type Search {
   next: Boundary,
   phase: Phase,
 }
-  claim @target.orbit().start() <= @from <= @resume_point() <= @next <= @target.orbit().end()
-  claim none_rises(@target, @from, @resume_point())
-  claim if @phase is :following(pass) | :found(pass) { not @target.overlooks(pass.rise) }
+  claim @target.orbit().start() <= @from <= @next <= @target.orbit().end()
+  claim @target.orbit().start() <= @resume_point() <= @next
+  claim is_resume_point(@target, @from, @ongoing, @resume_point())
+  claim if @phase is :following(pass) | :found(pass) {
+    if pass.rise < @from { @from <= pass.set } else { not @target.overlooks(pass.rise) }
+  }
+
+  // A pass that's wanted isn't skipped.
+  claim if @ongoing and can_join(@target, @from) { @phase is :joined(_) or @resume_point() < @from }
+
   claim match @phase {
     :hidden => not @target.sees(@next - 1) or @target.overlooks(@next - 1)
-    :skipping => @target.sees(@next - 1)
-    :joined(pass) => pass.set == @next - 1
+    :skipping => stays_up(@target, @from - 1, @next)
+    :joined(pass) => @ongoing
+      and is_part_of_pass(@target, pass)
+      and @target.sees(@from - 1)
+      and @target.orbit().start() <= pass.rise <= @from <= pass.set
+      and pass.set == @next - 1
     :following(pass) => is_pass_so_far(@target, pass) and pass.set == @next - 1
     :found(pass) =>
       is_pass(@target, pass) and pass.set == @next - 1 and @next < @target.orbit().end()
@@ -116,7 +160,8 @@ pub type Search {
 
 pub fn Search.new(take target: Target, from: Second, ongoing: Bool = false) -> Search {
   proved require target.orbit().start() <= from <= target.orbit().end()
-  claim identical(result.target, old target) and result.from == from
+  proved require if ongoing { from < target.orbit().end() }
+  claim identical(result.target, old target) and result.from == from and result.ongoing == ongoing
 
   is_up = target.clear_elevation(from - 1) is not none
   if ongoing and is_up and target.clear_elevation(from) is some(elevation) {
@@ -143,34 +188,60 @@ pub fn Search.progress(self) -> Progress {
   require @next <= last_second
   claim result.resume == @resume_point() and result.searched == @next
   claim result.is_visible == @target.sees(@next - 1) or @target.overlooks(@next - 1)
-  claim if @target.orbit().span is some(span) and @next == span.until {
-    is_last_notice(@target, @from, result)
+  claim if @target.orbit().span is not none and @is_out_of_time() {
+    is_last_notice(@target, @from, @ongoing, result)
   }
 
   Progress { searched: @next, is_visible: @phase is not :hidden, resume: @resume_point() }
 }
 
 pub fn Search.is_out_of_time(self) -> Bool {
-  claim if result { has_no_pass_left(@target, @from) }
+  claim if result { has_no_pass_left(@target, @from, @ongoing) }
 
   // A span's last notice gives the rise of the pass that's left unfinished.
   needs_rise = @phase is :joined(_) and @target.orbit().span is not none
   @next >= @target.orbit().end() and not needs_rise
 }
 
+pub spec fn Search.has_goal_of(self, other: Search) -> Bool {
+  identical(@target, other.target) and @from == other.from and @ongoing == other.ongoing
+}
+
+// The most seconds that there may still be to look back at.
+spec fn Search.left_behind(self) -> Int {
+  if @phase is :joined(pass) { pass.rise - @target.orbit().start() + 1 } else { 0 }
+}
+
+spec fn Search.has_gone_beyond(self, other: Search) -> Bool {
+  @next > other.next or @left_behind() < other.left_behind()
+}
+
 fn Search.is_done(self) -> Bool { @phase is :found(_) or @is_out_of_time() }
 
 // Searches until it finds the pass, or has worked out about `effort` positions of the satellite.
 pub fn Search.advance(edit self, effort: Size) {
-  claim identical(@target, old @target) and @from == old @from
-  claim if effort > 0 { @is_done() or @next > old @next }
+  claim @has_goal_of(old self)
+  claim if effort > 0 { @is_done() or @has_gone_beyond(old self) }
 
   // A joined pass is followed both ways at once, since either end may be years away, or never come.
   var spent = 0
-  while spent < effort / 2 and @look_ahead() { spent += 1 }
-  while spent < effort and @look_back() { spent += 1 }
+  while spent < effort / 2 and @look_ahead() {
+    invariant @next == old @next + spent and @left_behind() == (old self).left_behind()
+
+    spent += 1
+  }
+
+  while spent < effort and @look_back() {
+    invariant @next >= old @next and @left_behind() <= (old self).left_behind()
+    invariant spent == 0 or @has_gone_beyond(old self)
+
+    spent += 1
+  }
 
   while spent < effort and not @is_done() {
+    invariant @next >= old @next and (spent == 0 or @is_done() or @has_gone_beyond(old self))
+    invariant spent >= effort or @phase is not :joined(_)
+
     block = @next / block_size
     block_end = min((block + 1) * block_size, @target.orbit().end())
     spent += 1
@@ -196,6 +267,9 @@ pub fn Search.advance(edit self, effort: Size) {
 
 // Adds the next second to a joined pass. Returns false if there's none to add.
 fn Search.look_ahead(edit self) -> Bool {
+  claim @has_goal_of(old self) and @left_behind() == (old self).left_behind()
+  claim if result { @next == old @next + 1 } else { identical(self, old self) }
+
   :joined(pass) = @phase else return false
   if @next == @target.orbit().end() { return false }
   elevation = @target.clear_elevation(@next) else return false
@@ -206,6 +280,10 @@ fn Search.look_ahead(edit self) -> Bool {
 
 // Looks at the second before what's known of a joined pass. Returns false if there's no such pass.
 fn Search.look_back(edit self) -> Bool {
+  claim @has_goal_of(old self) and @next == old @next
+  claim result == (old @phase is :joined(_))
+  claim if result { @left_behind() < (old self).left_behind() } else { identical(self, old self) }
+
   :joined(pass) = @phase else return false
   @phase = match @target.clear_elevation(pass.rise - 1) {
     none => :following(pass)
@@ -218,12 +296,13 @@ fn Search.look_back(edit self) -> Bool {
 
 // Moves on to `end`, unless that ends a pass.
 fn Search.pass_over_hidden(edit self, end: Boundary) {
+  proved require @phase is not :joined(_)
   proved require not @is_done() and @next < end <= @target.orbit().end()
   proved require every second in @next..end {
     not @target.sees(second) or @target.overlooks(second)
   }
 
-  claim identical(@target, old @target) and @from == old @from
+  claim @has_goal_of(old self) and @phase is not :joined(_)
   claim @next == if @phase is :found(_) { old @next } else { end }
 
   if @phase is :following(pass) {
@@ -237,9 +316,10 @@ fn Search.pass_over_hidden(edit self, end: Boundary) {
 
 // Moves on by one second.
 fn Search.pass_over_visible(edit self, elevation: F64) {
+  proved require @phase is not :joined(_)
   proved require not @is_done() and @target.sees(@next) and not @target.overlooks(@next)
   proved require identical(@target.clear_elevation(@next), some(elevation))
-  claim identical(@target, old @target) and @from == old @from and @next == old @next + 1
+  claim @has_goal_of(old self) and @phase is not :joined(_) and @next == old @next + 1
 
   if @phase is :hidden { confirm_hidden(@target, @next - 1) }
   @phase = match @phase {
@@ -264,7 +344,9 @@ pub fn Search.take_pass(edit self) -> Pass? {
   claim (result is not none) == (old @phase is :found(_))
   claim identical(@target, old @target)
   claim match result {
-    some(pass) => is_first_pass(@target, old @from, pass) and @from == pass.set + 1
+    some(pass) => is_next_pass(@target, old @from, old @ongoing, pass)
+      and @from == pass.set + 1
+      and not @ongoing
     none => identical(self, old self)
   }
 
@@ -280,14 +362,50 @@ pub fn Search.take_pass(edit self) -> Pass? {
 // A new search from the resume point is looking for the very pass that this one is.
 pub proof fn resuming_changes_nothing(search: Search, resume: Second, pass: Pass) {
   require resume == search.resume_point()
-  claim is_first_pass(search.target, resume, pass)
-    == is_first_pass(search.target, search.from, pass)
+  claim if not search.ongoing {
+    is_first_pass(search.target, resume, pass) == is_first_pass(search.target, search.from, pass)
+  }
+
+  // So is one with `ongoing`, unless this search was told to skip a pass. That covers every search
+  // after a stream's first, since those start in the hidden second after a pass.
+  claim if (search.ongoing or not search.target.sees(search.from))
+      and not (search.target.overlooks(resume - 1) or search.target.overlooks(resume)) {
+    is_next_pass(search.target, resume, true, pass)
+      == is_next_pass(search.target, search.from, search.ongoing, pass)
+  }
 }
 
 // So however the work was divided, the two find the same rise and set.
 pub proof fn only_one_pass_is_first(target: Target, from: Second, one: Pass, other: Pass) {
   require is_first_pass(target, from, one), is_first_pass(target, from, other)
   claim one.rise == other.rise and one.set == other.set
+}
+
+// With `ongoing`, every second of a pass gives that pass, with the same peak and elevation.
+pub proof fn any_second_gives_the_same_pass(target: Target, pass: Pass, from: Second, given: Pass) {
+  require is_pass(target, pass), target.orbit().start() <= pass.rise <= from <= pass.set
+  require is_next_pass(target, from, true, given)
+  claim given == pass or (from == pass.rise and target.overlooks(from))
+}
+
+// The first pass with `ongoing` is the first without it, or else it's one that's under way, and the
+// first without it comes next.
+pub proof fn ongoing_adds_at_most_one(
+  target: Target,
+  from: Second,
+  given: Pass,
+  after: Second,
+  other: Pass,
+) {
+  require is_next_pass(target, from, true, given), after == given.set + 1
+  claim is_first_pass(target, from, given)
+    or (given.rise < from <= given.set
+      and is_first_pass(target, after, other) == is_first_pass(target, from, other))
+}
+
+pub proof fn ongoing_changes_nothing_while_hidden(target: Target, from: Second, pass: Pass) {
+  require not target.sees(from)
+  claim is_next_pass(target, from, true, pass) == is_first_pass(target, from, pass)
 }
 
 // The only way to lose a pass is for the shortcut to call the block that it rises in blank.

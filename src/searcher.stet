@@ -60,7 +60,7 @@ fn take_turn(search: Search) -> Search? {
 }
 
 pub fn after_turn(search: Search) -> Search {
-  claim identical(result.target, search.target) and result.from == search.from
+  claim result.has_goal_of(search)
 
   var advanced = search
   advanced.advance(effort_per_turn)

@@ -33,7 +33,7 @@ pub type Stream {
   }
 
   // A stream that's resumed from here can't repeat one either.
-  claim every pass in @history.sent { pass.set < @search.from }
+  claim every pass in @history.sent { pass.set < @search.from and not @search.ongoing }
 
 pub fn Stream.new(take search: Search, credit: Credit) -> Stream {
   claim identical(result.search, old search) and result.credit == credit
@@ -64,15 +64,23 @@ pub fn Stream.time_to_turn(self, now: MonotonicTime) -> Duration {
 pub fn Stream.report(edit self, take advanced: Search, now: MonotonicTime) -> Report? {
   require @credit > 0, advanced.from == @search.from, advanced.target == @search.target
   require advanced.ongoing == @search.ongoing
+
+  spec target = old advanced.target
+  spec from = old @search.from
+  spec ongoing = old @search.ongoing
   claim @search.target == old @search.target and identical(@search.target, old advanced.target)
   claim @history.granted == old @history.granted
+  claim @credit == old @credit - if result is some(:found(_)) { 1 } else { 0 }
   claim if result is some(:found(pass)) {
-    search.is_first_pass(@search.target, old @search.from, pass)
-      and search.is_inside_span(@search.target, pass)
+    search.is_next_pass(target, from, ongoing, pass)
+      and search.is_inside_span(target, pass)
       and @search.from == pass.set + 1
+      and not @search.ongoing
       and identical(@history.sent, old @history.sent + [pass])
   } else {
-    @search.from == old @search.from and identical(@history.sent, old @history.sent)
+    @search.from == from
+      and @search.ongoing == ongoing
+      and identical(@history.sent, old @history.sent)
   }
 
   // A stream can't stay silent, since the count of silent turns has a limit.
@@ -80,18 +88,15 @@ pub fn Stream.report(edit self, take advanced: Search, now: MonotonicTime) -> Re
 
   // Resuming from a notice neither repeats a pass nor skips one.
   claim if result is some(:progress(progress)) {
-    @search.from <= progress.resume
-      and search.none_rises(@search.target, @search.from, progress.resume)
+    search.is_resume_point(target, from, ongoing, progress.resume)
   }
 
   claim if result is some(:out_of_time | :out_of_span(_)) {
-    search.has_no_pass_left(@search.target, @search.from)
+    search.has_no_pass_left(target, from, ongoing)
   }
 
   claim if result is some(:out_of_time) { @search.target.orbit().span is none }
-  claim if result is some(:out_of_span(last)) {
-    search.is_last_notice(@search.target, @search.from, last)
-  }
+  claim if result is some(:out_of_span(last)) { search.is_last_notice(target, from, ongoing, last) }
 
   @search = advanced
   if @search.take_pass() is some(pass) {
