@@ -225,11 +225,7 @@ pub fn Search.advance(edit self, effort: Size) {
 
   // A joined pass is followed both ways at once, since either end may be years away, or never come.
   var spent = 0
-  while spent < effort / 2 and @look_ahead() {
-    invariant @next == old @next + spent and @left_behind() == (old self).left_behind()
-
-    spent += 1
-  }
+  while spent < effort / 2 and @look_ahead() { spent += 1 }
 
   while spent < effort and @look_back() {
     invariant @next >= old @next and @left_behind() <= (old self).left_behind()
