@@ -39,8 +39,8 @@ are optional, and `from` and `at` default to now.
 | `tle NAME` | `LINE1 LINE2` | `ok NAME from=TIME until=TIME` |
 | `station NAME` | `latitude longitude [height] [skyline]` | `ok` |
 | `point NAME` | `satellite station hz [at]` | `pointing` |
-| `passes NAME` | `satellite station credit [from]` | `open`, then `pass` and `progress` lines |
-| `windows NAME` | `satellite stations credit [from]` | `open`, then `window` and `progress` lines |
+| `passes NAME` | `satellite station credit [from] [ongoing]` | `open`, then `pass` and `progress` lines |
+| `windows NAME` | `satellite stations credit [from] [ongoing]` | `open`, then `window` and `progress` lines |
 | `credit NAME` | `add` | none |
 | `cancel NAME` | | `end NAME canceled` |
 
@@ -60,8 +60,8 @@ are optional, and `from` and `at` default to now.
   nothing, as in `progress p searched=TIME visible=no resume=TIME`. With `visible=yes`, the
   satellite is up and hasn't set yet, as a geostationary one never does.
 - **To resume a stream,** describe the satellite and stations as before, and open it with `from` set
-  to the last `resume` that you received. That's exact only with the same set. A newer one moves
-  each pass a little, so one near the resume point may be repeated or missed.
+  to the last `resume` that you received, and the same `ongoing`. That's exact only with the same
+  set. A newer one moves each pass a little, so one near the resume point may be repeated or missed.
 - **Pointing goes ahead of all searches,** but not of lines that were already sent. So grant only as
   much credit as you're ready to read.
 
@@ -76,6 +76,22 @@ Before the server closes a connection it sends `bye` and one of `not_a_command` 
 line), `line_too_long`, `idle`, `full` or `shutting_down`. There's no `bye` for a client that begins
 with HTTP, TLS or STUN, that has stopped reading, or that has closed its sending side and had all
 that it asked for. NOTES.md has the limits.
+
+## The pass that's up right now
+`ongoing` is `yes` or `no`, and defaults to `no`. With `ongoing=yes`, a stream begins with the pass
+or window that's under way at `from`, as it is in every second from its rise to its set. You get the
+whole pass, with its real rise and peak, for one credit. Leave out `from` to ask about now.
+
+    > passes up satellite=iss station=home from=2027-01-09T09:35:00Z credit=2 ongoing=yes
+    < open up resume=2027-01-09T09:35:00Z
+    < pass up rise=2027-01-09T09:30:48Z peak=2027-01-09T09:34:41Z set=2027-01-09T09:36:28Z elevation=30.18 resume=2027-01-09T09:36:29Z
+    < pass up rise=2027-01-09T11:06:27Z peak=2027-01-09T11:11:11Z set=2027-01-09T11:13:27Z elevation=77.36 resume=2027-01-09T11:13:28Z
+
+- If nothing is under way, the field makes no difference. That includes a moment when the satellite
+  is behind a tree, or when only one of a window's stations sees it.
+- A pass that rose before its set's span, or before 1970, is still left out.
+- A long pass takes about a second for each four days of its length, with notices meanwhile. A
+  satellite that never sets gives only notices.
 
 ## Two-line element sets
 Send both lines as they're published, 69 characters each, with spaces or tabs around them.
@@ -97,7 +113,7 @@ connection. A connection may have 256 of them.
   epoch. It stops sooner if SGP4 breaks down, as it does when the satellite comes down. An `at` or
   `from` outside the span gets `out_of_span`.
 - **A stream ends at `until`,** with a last notice and then `end NAME out_of_span`. It reports a
-  pass or window only if the second after it is in the span. If one that rose during the stream is
+  pass or window only if the second after it is in the span. If one that it would have reported is
   left unfinished, the notice's `resume` is its rise.
 
 ## What's proved
@@ -113,6 +129,13 @@ that it will be sent, or how soon, and they don't rule out a panic, which would 
   that same exception, a search that starts from a resume point looks for the very pass that the
   first one would have found next, and a stream ends with `out_of_time` or `out_of_span` only if no
   pass is left that sets in time.
+- With `ongoing=yes`, a stream that starts in any second of a pass or window begins with that one,
+  with the same rise, peak, set and elevation, provided that it rose in its span and in 1970 or
+  later. Next comes the one that would have come first without the field, and from there on it's an
+  ordinary stream. If the satellite is hidden at the start, the field doesn't change which is first.
+  As above, the exception is a pass whose rise the shortcut is wrong about.
+- Resuming with `ongoing=yes` neither loses nor repeats the pass that was under way, unless the
+  shortcut is wrong about the resume point or the second before it.
 - A stream's passes and windows are in time order and never overlap. Each costs one credit, and
   there are never more of them than the credit that was granted.
 - Both stations see the satellite throughout a shared window, and any pass at either station that
@@ -142,8 +165,8 @@ skipped for a set whose limit is over 200 km/s.
 - A command that has been parsed is refused only for a name that's unknown or in use, for a limit,
   or for a time outside the span. A refused one changes nothing. An orbit that's followed without
   drag has its perigee above the ground, and its apogee within the limit.
-- A stream opens with the satellite, stations, start and credit that were asked for. No later
-  description, and no command for another stream, changes it. A cancel closes it at once.
+- A stream opens with the satellite, stations, start, credit and `ongoing` that were asked for. No
+  later description, and no command for another stream, changes it. A cancel closes it at once.
 - A turn of searching goes to the first of a connection's streams that's waiting for one, which then
   goes to the back. It works on that stream's own search. What it finds is reported under that
   stream's name, as a pass or a window as was asked, and only while the stream is open.
@@ -157,7 +180,7 @@ If one of these checks failed, the connection would end, and no wrong line would
 - The satellite is hidden in the second before a pass and the second after. The search looks at both
   for every pass, even where the shortcut skipped them.
 - A search goes to another task for its turn, where no proof follows it. So each one that comes back
-  is checked to have its stream's satellite, stations and starting point.
+  is checked to have its stream's satellite, stations, starting point and `ongoing`.
 
 ## What's only tested
 - The astronomy: positions without drag against published SGP4 values (within 25 km for the two
@@ -168,6 +191,8 @@ If one of these checks failed, the connection would end, and no wrong line would
 - The two facts that the shortcut rests on, for orbits of every size and dates up to 9999, and for
   sets with any drag. Whole searches are also compared with trying every second, including passes
   that last one second.
+- That a stream with `ongoing=yes` gets through a long pass (36 days is the longest tried), and
+  keeps giving notices if the satellite never sets.
 - Reading commands, with each field's limits and defaults, and each column of a set. Which refusal
   goes first. Spelling a time or a number, and the other kinds of line.
 - Which error a mistyped line gets, that it's sent once, and that the connection stays open. That
