@@ -117,39 +117,68 @@ connection. A connection may have 256 of them.
   left unfinished, the notice's `resume` is its rise.
 
 ## What's proved
-The proofs take as given where the satellite is in each second, and whether that's above a station's
-skyline, which is what "visible" means. They show that what a stream sends is right. They don't show
-that it will be sent, or how soon, and they don't rule out a panic, which would end that connection.
+The proofs show that what a stream sends is right. They don't show that it will be sent, or how
+soon, and they don't rule out a panic, which would end that connection. Three things are left to
+tests, in all of the rules below:
+- **The astronomy.** The proofs take as given where the satellite is in each whole second, and
+  whether that's above a station's skyline, which is what "visible" means.
+- **The text.** That a command's fields are read as you meant them, and that times and numbers are
+  spelled rightly in the answer.
+- **The shortcut,** by which a search skips time when the satellite is far below the skyline. If it
+  were wrong, a pass could be missed, a resumed stream could differ from the first, and a notice's
+  `visible` could be wrong. The end of this section says what it rests on.
 
-**Passes and windows**
+**Passes and windows.** What's said of a pass goes for a window too.
 - The satellite is visible in every second of a pass. No second of it is higher than its peak, and
-  no earlier one is as high. One that's exactly on the skyline isn't visible, and pointing agrees
-  with searching about that.
-- No pass is left out, unless the shortcut below is wrong about the second in which it rises. With
-  that same exception, a search that starts from a resume point looks for the very pass that the
-  first one would have found next, and a stream ends with `out_of_time` or `out_of_span` only if no
-  pass is left that sets in time.
-- With `ongoing=yes`, a stream that starts in any second of a pass or window begins with that one,
-  with the same rise, peak, set and elevation, provided that it rose in its span and in 1970 or
-  later. Next comes the one that would have come first without the field, and from there on it's an
-  ordinary stream. If the satellite is hidden at the start, the field doesn't change which is first.
-  As above, the exception is a pass whose rise the shortcut is wrong about.
-- Resuming with `ongoing=yes` neither loses nor repeats the pass that was under way, unless the
-  shortcut is wrong about the resume point or the second before it.
-- A stream's passes and windows are in time order and never overlap. Each costs one credit, and
-  there are never more of them than the credit that was granted.
-- Both stations see the satellite throughout a shared window, and any pass at either station that
-  overlaps the window contains it. Its elevation is the lower of the two.
+  no earlier one is as high.
+- A satellite that's exactly on the skyline isn't visible. Pointing and searching agree on when it's
+  visible.
+- No pass that rises at or after a stream's start is left out. A stream ends with `out_of_span` or
+  `out_of_time` only if no pass is left that's over before the span or the calendar ends.
+- A stream's passes are in time order and never overlap. Each costs one credit, and there are never
+  more of them than the credit that was granted.
+- A stream that's resumed with the same descriptions and the same `ongoing` begins with the very
+  pass that the first would have given next.
+- With `ongoing=yes`, a stream that starts in any second of a pass begins with that pass, with the
+  same rise, peak, set and elevation. But the pass isn't given if it rose before its span or before
+  1970, or if it lasts to the end of the span or the calendar.
+- `ongoing=yes` adds at most that one pass, and none if the satellite is hidden at the start. The
+  rest are those that would have come without it.
+- Both stations see the satellite throughout a window, and any pass at either station that overlaps
+  the window contains it. Its elevation is the lower of the two.
 
 **Sets**
 - Every set has a span, which has its epoch in it and goes at most 30 days to each side. That it's
   no shorter than it should be, and stops before a breakdown, is only tested.
 - No pointing, pass or window is outside its satellite's span, and nor is the second after a pass or
   window.
-- A stream that ends with `out_of_span` has a last notice whose `searched` is `until`. Its `resume`
-  is `until`, or the rise of a pass that lasts to the end of the span. Unless the shortcut is wrong,
-  resuming there skips no pass, and its `visible` is right about the span's last second.
-- If two lines are accepted as a set, they aren't with any one digit changed to another.
+- A stream that ends with `out_of_span` has a last notice. Its `searched` is `until`, and its
+  `visible` is about the span's last second. Its `resume` skips no pass, and is either `until` or
+  the rise of a pass that lasts to the end of the span.
+- If two lines are accepted as a set, then changing any one of their digits gets them refused.
+
+**Commands**
+- Parsing a line never panics, whatever its bytes, and the name in the answer is one word of
+  printable ASCII. A line with a byte that's neither printable ASCII nor a tab is never carried out.
+- A refused line changes nothing.
+- If a command is well formed and its orbit is possible, it's refused only for a name that's unknown
+  or in use, for a limit, or for a time outside the span. That good commands and real orbits get
+  that far is only tested.
+- An orbit that's followed without drag has its perigee above the ground, and its apogee within the
+  limit.
+- A stream opens with the satellite, stations, start, credit and `ongoing` that were asked for. No
+  later description, and no command for another stream, changes it. A cancel closes it at once.
+- In an `open`, `pass`, `window` or `progress` line, each time is under its own key.
+
+**Taking turns.** A search is done in turns of about a millisecond each.
+- A connection's streams wait in line. A turn goes to the first that's ready for one, which then
+  goes to the back.
+- A turn works on that stream's own search. What it finds is reported under that stream's name, as a
+  pass or a window as was asked, and only while the stream is open.
+- A stream has a result or a notice at least once in 20 of its own turns. That's no limit on time,
+  since it waits for the turns of other streams and connections.
+- The task that answers commands never searches, or waits in line for a turn. That pointing is
+  therefore quick is only tested.
 
 **The shortcut.** A search skips a block of 64 seconds if the satellite is too far below the skyline
 to reach it. That's proved never to skip a visible second, rounding included, given two facts that
@@ -157,23 +186,6 @@ are only tested: the satellite keeps to the speed limit that's worked out for it
 whatever is over 100 m below the skyline's lowest elevation is hidden. The proof also needs
 positions, speeds and directions to be of ordinary sizes, which the same tests check. No block is
 skipped for a set whose limit is over 200 km/s.
-
-**Commands and streams**
-- Parsing a line never panics, whatever its bytes, and the name that it gives for the answer is one
-  word of printable ASCII. It refuses any line with a byte that's neither printable ASCII nor a tab.
-  A line that it refuses changes nothing, and that refusal is the reply.
-- A command that has been parsed is refused only for a name that's unknown or in use, for a limit,
-  or for a time outside the span. A refused one changes nothing. An orbit that's followed without
-  drag has its perigee above the ground, and its apogee within the limit.
-- A stream opens with the satellite, stations, start, credit and `ongoing` that were asked for. No
-  later description, and no command for another stream, changes it. A cancel closes it at once.
-- A turn of searching goes to the first of a connection's streams that's waiting for one, which then
-  goes to the back. It works on that stream's own search. What it finds is reported under that
-  stream's name, as a pass or a window as was asked, and only while the stream is open.
-- A stream of either kind has a result or a notice at least once in 20 of its turns.
-- In an `open`, `pass`, `window` or `progress` line, each time is under its own key.
-- The task that answers commands never searches, or waits in line for a turn. That pointing is
-  therefore quick is only tested.
 
 ## What's checked as it runs
 If one of these checks failed, the connection would end, and no wrong line would be sent.
