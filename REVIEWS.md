@@ -44,3 +44,60 @@ README.md's.
    If a file has a satellite twice, the later lines win, even when their epoch is older.
 
 The lack of a Sun and Moon for slow sets wasn't measured, since there was nothing to compare with.
+
+## 2027-01-09, of 14e062a
+**One bug, of delay.** No wrong or lost answer was found. All of this was tried on the built server.
+
+### Bug: with four processors, pointing waits for other clients' searches that find passes quickly
+**Input.** Start a new server on four processors. Connect 800 clients, and have each describe
+README.md's `iss`, without drag, and `home`. Then have each send this line for N from 0 to 255, and
+read all that comes back:
+
+    passes pN satellite=iss station=home from=2027-01-09T09:30:00Z credit=100
+
+One more client has the same descriptions, and no stream. A second later, it starts to send this
+ten times a second, for three seconds:
+
+    point aim satellite=iss station=home hz=145800000 at=2027-01-09T09:31:48Z
+
+Then it sends README.md's `tle iss` line 120 times, as a file of sets, and points once more.
+
+**The right answer** is a pointing in about a millisecond, however many are searching. SPEC.md gives
+pointing priority over searches. NOTES.md's rule 5 says that it doesn't wait for anyone's, and allows
+a few milliseconds only on a single processor.
+
+**What it did.** The wait grew with the number of clients that were searching. The first two rows
+are of five runs each, and the others of two.
+
+| Searching clients | Processors | Median wait to point | 120 sets, then a pointing |
+|-|-|-|-|
+| 800 | 4 | **30 to 44 ms** | **3.7 to 4.4 s** |
+| 100 | 4 | **9 to 11 ms** | **0.9 to 1.0 s** |
+| 800 | 1 | 0.3 ms | 1 ms |
+| 800, at `latitude=90 longitude=0`, where they find nothing | 4 | 0.3 to 0.4 ms | 1 ms |
+
+In the slow runs, the server kept only one of its processors busy. The worst that was seen was a
+median of 121 ms, with 1,300 clients on three processors. It also happened in some runs with one
+stream for each client, of an equatorial satellite at a station on the equator. It didn't happen with
+`from=2027-01-09T00:00:00Z`, nor with 200 clients that each followed 120 different sets.
+
+### What else was tried
+- 12,000 sessions cut into random pieces, with padded lines, both line endings, an unfinished last
+  line and a closed sending side. Each got every answer, and exactly the passes that it had credit for.
+- Streams of passes and windows, with and without `ongoing`, resumed across some 250 restarts by
+  SIGKILL, SIGTERM and SIGINT. None repeated or lost a line. A server stopped for 66 s dropped nobody.
+- 40,000 connections reset or closed while searching left no memory, socket or work behind. A session
+  whose streams kept 512 replaced skylines took under 6.5 MB.
+- 20,000 sets, with every kind of padding and epochs in 1971 to 2056, each gave the same answer and
+  pointing as the same numbers given to `satellite`.
+
+### For the owner to decide
+README.md or NOTES.md allows each of these.
+
+1. **Other clients' commands can delay pointing.** While 100 clients sent stations, damaged sets or
+   pointing calls without a pause, a call took 6 to 8 ms. With good sets it took 1 ms.
+2. **Slow sets drift for want of a Sun and Moon.** Two orbits of about 12 hours, with eccentricities
+   of 0.6 and 0.72, were integrated with and without them, apart from the server. Seen from `home`,
+   the difference was about 0.2 degrees after a week, and 0.9 at the end of a span.
+3. **A set that's marked as fitted to another model is used as SGP4, with no warning.** README.md's
+   `tle iss` line is accepted with a 4 (SGP4-XP) in column 63, once its check digit is put right.
