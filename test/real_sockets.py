@@ -1,26 +1,18 @@
 #!/usr/bin/env python3
 # Runs the built server, for what a simulation can't show: real sockets, threads and time.
-# It takes the program's path from PROGRAM, and a free port from PORT.
 import fcntl
 import os
-import resource
 import select
 import signal
 import socket
 import statistics
 import struct
-import subprocess
 import termios
 import time
 from functools import partial
 
-PORT = int(os.environ["PORT"])
-DESCRIPTIONS = [
-    "satellite iss epoch=2027-01-09T00:00:00Z inclination=51.64 node=200 eccentricity=0.0005"
-    " perigee=90 anomaly=270 revs_per_day=15.5",
-    "station home latitude=52 longitude=-1",
-    "station pole latitude=90 longitude=0",  # The ISS never rises here.
-]
+from harness import DESCRIPTIONS, Client, median_time, run, time_of, wait_until_idle
+
 MEGABYTES = 64  # a limit on the server's memory that a few connections can fill
 POINT = "point aim satellite=iss station=home hz=145800000"
 SET = DESCRIPTIONS[0] + " drag=0.0003"
@@ -51,32 +43,6 @@ def passes(name, station, credit):
     return f"passes {name} satellite=iss station={station} from=2027-01-09T00:00:00Z credit={credit}"
 
 
-class Client:
-    def __init__(self, descriptions=DESCRIPTIONS):
-        self.socket = socket.create_connection(("127.0.0.1", PORT), timeout=60)
-        self.socket.setsockopt(socket.IPPROTO_TCP, socket.TCP_NODELAY, 1)
-        self.lines = self.socket.makefile("r")
-        self.send(*descriptions)
-        assert [self.read()[0] for _ in descriptions] == ["ok"] * len(descriptions)
-
-    def send(self, *lines):
-        self.socket.sendall("".join(line + "\n" for line in lines).encode())
-
-    def read(self):
-        words = self.lines.readline().split()
-        assert words, "the server closed the connection"
-        return words
-
-    def read_until(self, kind):
-        while (words := self.read())[0] != kind:
-            assert words[0] != "error", words
-        return words
-
-    def close(self):
-        self.lines.close()
-        self.socket.close()
-
-
 def try_to_join(name="home"):
     """Returns a new client, or None if the server says that it's full and closes the connection."""
     client = Client(descriptions=[])
@@ -88,30 +54,6 @@ def try_to_join(name="home"):
     assert answer == ["bye", "full"] and client.lines.read() == "", answer
     client.close()
     return None
-
-
-def wait_until_idle(server):
-    """Waits for a second in which the server uses no processor time."""
-    def ticks():
-        with open(f"/proc/{server.pid}/stat") as stat:
-            return sum(map(int, stat.read().rpartition(")")[2].split()[11:13]))
-
-    for _ in range(60):
-        before = ticks()
-        time.sleep(1)
-        if ticks() == before:
-            return
-    raise AssertionError("the server is still working")
-
-
-def time_of(action):
-    start = time.monotonic()
-    action()
-    return time.monotonic() - start
-
-
-def median_time(count, action):
-    return statistics.median(time_of(action) for _ in range(count))
 
 
 def time_for_all_to_point(clients):
@@ -361,33 +303,6 @@ def a_full_server_turns_a_newcomer_away_and_drops_nobody(_server):
     assert leaver.lines.read() == ""
     leaver.close()
     assert try_to_join() is not None
-
-
-def run(check, cores=None, cpus=None, files=None, megabytes=None):
-    """`cores` is how many the server is told to use, and `cpus` how many it really has."""
-    def restrict():
-        os.sched_setaffinity(0, allowed)
-        if files:
-            resource.setrlimit(resource.RLIMIT_NOFILE, (files, files))
-
-    command = [os.environ["PROGRAM"], "--listen", f"127.0.0.1:{PORT}"]
-    environment = os.environ | ({"STET_CORES": str(cores)} if cores else {})
-    if megabytes:
-        environment["STET_MEMORY"] = f"{megabytes}M"
-    allowed = sorted(os.sched_getaffinity(0))[:cpus]
-    with subprocess.Popen(
-        command,
-        stdout=subprocess.PIPE,
-        env=environment,
-        preexec_fn=restrict,
-    ) as server:
-        try:
-            assert server.stdout.readline().startswith(b"listening"), "the server didn't start"
-            _still_connected = check(server)
-            server.terminate()
-            assert server.wait(10) == 0, "the server didn't stop cleanly"
-        finally:
-            server.kill()
 
 
 run(a_client_that_has_finished_sending_gets_what_it_has_credit_for)

@@ -1,0 +1,93 @@
+# Starts the built server, and talks to it, for the scripts that import this.
+# It takes the program's path from PROGRAM, and a free port from PORT.
+import os
+import resource
+import socket
+import statistics
+import subprocess
+import time
+
+PORT = int(os.environ["PORT"])
+DESCRIPTIONS = [
+    "satellite iss epoch=2027-01-09T00:00:00Z inclination=51.64 node=200 eccentricity=0.0005"
+    " perigee=90 anomaly=270 revs_per_day=15.5",
+    "station home latitude=52 longitude=-1",
+    "station pole latitude=90 longitude=0",  # The ISS never rises here.
+]
+
+
+class Client:
+    def __init__(self, descriptions=DESCRIPTIONS):
+        self.socket = socket.create_connection(("127.0.0.1", PORT), timeout=60)
+        self.socket.setsockopt(socket.IPPROTO_TCP, socket.TCP_NODELAY, 1)
+        self.lines = self.socket.makefile("r")
+        self.send(*descriptions)
+        assert [self.read()[0] for _ in descriptions] == ["ok"] * len(descriptions)
+
+    def send(self, *lines):
+        self.socket.sendall("".join(line + "\n" for line in lines).encode())
+
+    def read(self):
+        words = self.lines.readline().split()
+        assert words, "the server closed the connection"
+        return words
+
+    def read_until(self, kind):
+        while (words := self.read())[0] != kind:
+            assert words[0] != "error", words
+        return words
+
+    def close(self):
+        self.lines.close()
+        self.socket.close()
+
+
+def wait_until_idle(server):
+    """Waits for a second in which the server uses no processor time."""
+    def ticks():
+        with open(f"/proc/{server.pid}/stat") as stat:
+            return sum(map(int, stat.read().rpartition(")")[2].split()[11:13]))
+
+    for _ in range(60):
+        before = ticks()
+        time.sleep(1)
+        if ticks() == before:
+            return
+    raise AssertionError("the server is still working")
+
+
+def time_of(action):
+    start = time.monotonic()
+    action()
+    return time.monotonic() - start
+
+
+def median_time(count, action):
+    return statistics.median(time_of(action) for _ in range(count))
+
+
+def run(check, cores=None, cpus=None, files=None, megabytes=None):
+    """`cores` is how many the server is told to use, and `cpus` how many it really has."""
+    def restrict():
+        os.sched_setaffinity(0, allowed)
+        if files:
+            resource.setrlimit(resource.RLIMIT_NOFILE, (files, files))
+
+    command = [os.environ["PROGRAM"], "--listen", f"127.0.0.1:{PORT}"]
+    environment = os.environ | ({"STET_CORES": str(cores)} if cores else {})
+    if megabytes:
+        environment["STET_MEMORY"] = f"{megabytes}M"
+    allowed = sorted(os.sched_getaffinity(0))[:cpus]
+    with subprocess.Popen(
+        command,
+        stdout=subprocess.PIPE,
+        env=environment,
+        preexec_fn=restrict,
+    ) as server:
+        try:
+            assert server.stdout.readline().startswith(b"listening"), "the server didn't start"
+            _still_connected = check(server)
+            server.terminate()
+            assert server.wait(10) == 0, "the server didn't stop cleanly"
+        finally:
+            server.kill()
