@@ -217,6 +217,29 @@ def pointing_stays_quick_while_everyone_runs(search, _server):
     return crowd
 
 
+def pointing_stays_quick_while_everyone_finds_passes(_server):
+    crowd = [Client() for _ in range(800)]
+    bystander = Client()
+    call = "satellite=iss station=home from=2027-01-09T09:30:00Z credit=100"
+    for client in crowd:
+        client.send(*(f"passes p{i} {call}" for i in range(256)))
+    for client in crowd:
+        client.read_until("pass")
+
+    def time_to_point(after=()):
+        time.sleep(0.01)  # This lets the server go back to searching.
+        return time_of(lambda: (bystander.send(*after, POINT), bystander.read_until("pointing")))
+
+    pointing_time = statistics.median(time_to_point() for _ in range(21))
+    loading_time = statistics.median(time_to_point(after=[SET] * 120) for _ in range(3))
+    bystander.send(passes("p", "home", 0))
+    round_time = median_time(
+        5, lambda: (bystander.send("credit p add=1"), bystander.read_until("pass"))
+    )
+    assert pointing_time * 5 < round_time, (pointing_time, round_time)
+    assert loading_time * 5 < round_time, (loading_time, round_time)
+
+
 def pointing_stays_quick_while_everyone_loads_sets(server):
     crowd = [Client() for _ in range(100)]
     bystander = Client()
@@ -321,6 +344,7 @@ for search in LONG_SEARCHES:
         run(partial(pointing_stays_quick_while_everyone_runs, search), cpus=cpus)
 for search in LONG_SEARCH_OF_SET, LONG_LOOK_BACK:
     run(partial(pointing_stays_quick_while_everyone_runs, search), cpus=1)
+run(pointing_stays_quick_while_everyone_finds_passes)
 for cpus in 1, None:
     run(pointing_stays_quick_while_everyone_loads_sets, cpus=cpus)
 run(a_shutdown_answers_a_file_of_sets_that_has_arrived)
