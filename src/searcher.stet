@@ -16,6 +16,8 @@ pub shared port Turns = Semaphore
 // one at a time, with commands answered in between.
 pub fn new_turns() -> Semaphore { Semaphore.new(max(cores.count() - 1, 1)) }
 
+pub fn has_one_core() -> Bool { cores.count() == 1 }
+
 // Each connection has its own, through which its two tasks pass one search back and forth.
 pub shared port Handoff = Desk { submit, take_submitted, finish, is_finished, take_finished }
 
@@ -55,7 +57,7 @@ fn take_turn(search: Search) -> Search? {
   // With one processor, `compute` runs on this thread and a turn is too short to be paused. So
   // without this wait, one turn would follow another while commands sat unread. A sleep of 0s isn't
   // enough, as it lets only a few connections go first.
-  if cores.count() == 1 and tasks.sleep(1us) is not :woke { return none }
+  if has_one_core() and tasks.sleep(1us) is not :woke { return none }
   cores.compute(() => after_turn(search))
 }
 

@@ -27,6 +27,10 @@ pub const options: listener.Options = listener.Options {
 type NotACommand {}
 
 pub fn handle_connection(edit connection: listener.Connection) {
+  // No task of a connection searches, unless there's no other core to do it. They all share
+  // the thread that answers commands.
+  claim before search.Search.advance { searcher.has_one_core returned true }
+
   changed = tasks.Notify.new()
   with Handoff = Desk(changed) {
     tasks.cancel_when(
