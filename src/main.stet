@@ -6,7 +6,8 @@ import cli
 import net
 import tasks
 import server/listener
-import ./searcher { Turns }
+import server/mailbox
+import ./searcher { Deliveries, Inbox, Turns }
 import ./talk
 
 data Options is cli.Cli {
@@ -16,15 +17,19 @@ data Options is cli.Cli {
 // The exit code is 2 for a bad option, and 1 for any other failure.
 fn main() {
   Options { listen: address } = cli.read<Options>("pass-streams")
-  with Turns = searcher.new_turns() {
-    has_listened = listener.serve(
-      address.host,
-      address.port,
-      talk.options,
-      port => Console.line("listening on {address.line_with_port(port)}"),
-      connection => talk.handle_connection(edit connection),
-      talk.send_goodbye,
-    )
-    if not has_listened { tasks.quit(1) }
+  with Turns = searcher.new_turns(), Deliveries = searcher.new_deliveries(), Inbox = mailbox.new() {
+    searcher.with_helpers(() => serve(address))
   }
+}
+
+fn serve(address: net.Address) {
+  has_listened = listener.serve(
+    address.host,
+    address.port,
+    talk.options,
+    port => Console.line("listening on {address.line_with_port(port)}"),
+    connection => talk.handle_connection(edit connection),
+    talk.send_goodbye,
+  )
+  if not has_listened { tasks.quit(1) }
 }
