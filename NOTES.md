@@ -10,8 +10,9 @@ None.
    descriptions and the same `ongoing`, none is repeated and none is lost.
 3. A shared window lies inside a pass at both stations.
 4. I'm never sent more passes or windows than I've granted credit for.
-5. My pointing call doesn't wait for a search, whether mine or anyone else's. On a single processor
-   it may wait a few milliseconds, however many are searching.
+5. My pointing call doesn't wait for a search, whether mine or anyone else's, and whether it finds
+   many passes or none. It usually takes a millisecond or less, however many are searching. On a
+   single processor it may sometimes wait a few.
 6. A satellite that never rises gives me progress notices, and I can cancel any stream. Once it's
    canceled, I hear no more of it.
 7. Once I've sent a line that begins with a verb, no line within the length limit closes my
@@ -85,7 +86,8 @@ None.
 - Pointing doesn't overtake lines that were already sent. A client that grants a lot of credit and
   reads slowly may find some 3,000 lines ahead of its answer.
 - A pointing call waits for its own connection's earlier lines, including a file of sets.
-- Connections take equal turns at searching, and a connection's streams share its turns.
+- Connections take turns at searching, and a connection's streams share its turns. Turns that find
+  passes in under 0.1 ms are run together, so a connection may get several for another's one.
 - A connection with no open stream is closed after a minute of silence, and a blank line keeps it
   open. One with a stream may be silent for any time, but is closed if its unread output fills
   the network's buffers for a minute.

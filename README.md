@@ -170,15 +170,16 @@ tests, in all of the rules below:
   later description, and no command for another stream, changes it. A cancel closes it at once.
 - In an `open`, `pass`, `window` or `progress` line, each time is under its own key.
 
-**Taking turns.** A search is done in turns of about a millisecond each.
+**Taking turns.** A search is done in turns of about a millisecond at most.
 - A connection's streams wait in line. A turn goes to the first that's ready for one, which then
   goes to the back.
 - A turn works on that stream's own search. What it finds is reported under that stream's name, as a
   pass or a window as was asked, and only while the stream is open.
 - A stream has a result or a notice at least once in 20 of its own turns. That's no limit on time,
   since it waits for the turns of other streams and connections.
-- The task that answers commands never searches, or waits in line for a turn. That pointing is
-  therefore quick is only tested.
+- The task that answers commands never searches, or waits in line for a turn. Nor does any other
+  task of a connection search, unless there's only one processor. That pointing is therefore quick
+  is only tested.
 
 **The shortcut.** A search skips a block of 64 seconds if the satellite is too far below the skyline
 to reach it. That's proved never to skip a visible second, rounding included, given two facts that
@@ -211,9 +212,12 @@ If one of these checks failed, the connection would end, and no wrong line would
   the rest of each answer is printable ASCII too. Which first lines end a connection.
 - That a stream with credit keeps getting turns, that each turn takes its search further, and that
   each answer is sent. Also that opening and canceling streams leaves the others' turns in order.
-- That pointing stays quick while others search. On a single processor, it may wait for a few turns
-  of one or two milliseconds each. By hand, with 800 connections searching, a call usually took
-  under 1 ms, on four processors or on one.
+- That turns which go to another thread together give the same lines, in the same order, as they
+  would one by one, whatever commands come meanwhile.
+- That pointing stays quick while others search, whether they find many passes or none. On a single
+  processor, it may wait for a few turns of one or two milliseconds each. slow/pointing.py times it
+  with up to 800 connections searching, on four, two and one processors. On a quiet machine, a call
+  usually took under 0.4 ms.
 - That pointing stays quick while others load sets. By hand, with 100 connections each sending 256,
   a call took 1 to 4 ms. A set takes about 2 µs to load, and the slowest that was found took 100.
 - Silent clients, slow readers, closed connections and shutdown.

@@ -129,7 +129,7 @@ type Phase =
 // A search for the first pass that rises at or after `from`, or with `ongoing`, for the one that's
 // under way then. It has looked at the seconds before `next`.
 pub type Search {
-  pub readonly target: Target,
+  pub readonly target: Frozen<Target>,  // shared, since a search is copied for every turn
   pub readonly from: Second,
   pub readonly ongoing: Bool,
   next: Boundary,
@@ -166,10 +166,16 @@ pub fn Search.new(take target: Target, from: Second, ongoing: Bool = false) -> S
   is_up = target.clear_elevation(from - 1) is not none
   if ongoing and is_up and target.clear_elevation(from) is some(elevation) {
     pass = Pass { rise: from, peak: from, set: from, elevation }
-    return Search { target, from, ongoing, next: from + 1, phase: :joined(pass) }
+    return Search { target: Frozen.of(target), from, ongoing, next: from + 1, phase: :joined(pass) }
   }
 
-  Search { target, from, ongoing, next: from, phase: if is_up { :skipping } else { :hidden } }
+  Search {
+    target: Frozen.of(target),
+    from,
+    ongoing,
+    next: from,
+    phase: if is_up { :skipping } else { :hidden },
+  }
 }
 
 // Returns where a new search should start to carry on from this one.

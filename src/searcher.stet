@@ -5,11 +5,12 @@ import cores
 import semaphore { Semaphore }
 import tasks
 import server/mailbox { Mailbox }
-import ./search { Search }
+import ./job { Job, Outcome }
 
-// A turn takes about a millisecond, so searches share the threads finely, and little work is
-// wasted by a cancel.
-const effort_per_turn = 5000
+// How long a job may go on starting turns. Long jobs lose less time on their way between the
+// threads, but they would keep other connections waiting.
+const time_when_alone = 2ms
+const time_among_others = 100us
 
 // This keeps the helpers supplied with work while the main thread is busy with something else.
 const permits_per_helper = 8
@@ -24,8 +25,8 @@ pub shared port Deliveries = Semaphore
 
 pub fn new_deliveries() -> Semaphore { Semaphore.new(1) }
 
-// The reply is none if the search panicked.
-pub locked port Inbox = Mailbox<Search, Search?>
+// A request is a job and its time. The reply is none if the job panicked.
+pub locked port Inbox = Mailbox<(Job, Duration), List<Outcome>?>
 
 locked port Helpers = cores.Crew<Int>
 
@@ -53,64 +54,57 @@ pub fn with_helpers(body: concurrent fn()) {
 }
 
 fn help() {
-  while mailbox.receive(Inbox) is some((ticket, search)) {
-    Inbox.reply(ticket, tasks.isolated(() => after_turn(search)) catch _ { none })
+  while mailbox.receive(Inbox) is some((ticket, (work, time))) {
+    Inbox.reply(ticket, tasks.isolated(() => work.run(time)) catch _ { none })
   }
 }
 
-// Each connection has its own, through which its two tasks pass one search back and forth.
+// Each connection has its own, through which its two tasks pass one job back and forth.
 pub shared port Handoff = Desk { submit, take_submitted, finish, is_finished, take_finished }
 
-// `changed` is woken when a search is submitted or finished.
-pub type Desk { changed: tasks.Notify, submitted: Search? = none, finished: Search? = none }
+// `changed` is woken when a job is submitted or finished.
+pub type Desk { changed: tasks.Notify, submitted: Job? = none, finished: List<Outcome>? = none }
 
 pub fn Desk.new(changed: tasks.Notify) -> Desk { Desk { changed } }
 
-pub fn Desk.submit(edit self, take search: Search) {
-  @submitted = search
+pub fn Desk.submit(edit self, take work: Job) {
+  @submitted = work
   @changed.wake_all()
 }
 
-pub fn Desk.take_submitted(edit self) -> Search? { @submitted.take() }
+pub fn Desk.take_submitted(edit self) -> Job? { @submitted.take() }
 
-pub fn Desk.finish(edit self, take search: Search) {
-  @finished = search
+pub fn Desk.finish(edit self, take outcomes: List<Outcome>) {
+  @finished = outcomes
   @changed.wake_all()
 }
 
 pub fn Desk.is_finished(self) -> Bool { @finished is not none }
 
-pub fn Desk.take_finished(edit self) -> Search? { @finished.take() }
+pub fn Desk.take_finished(edit self) -> List<Outcome>? { @finished.take() }
 
-// Gives each submitted search a turn, until the connection ends.
+// Has each submitted job done, until the connection ends.
 pub fn run(changed: tasks.Notify) {
-  while changed.wait_for_item(() => Handoff.take_submitted()) is :ok(search) {
-    semaphore.with_permit(Turns, () => deliver(take_turn(search))) catch _ {
+  while changed.wait_for_item(() => Handoff.take_submitted()) is :ok(work) {
+    time = if Turns.is_idle() { time_when_alone } else { time_among_others }
+    semaphore.with_permit(Turns, () => deliver(get_done(work, time))) catch _ {
       return  // It fails only if this task is canceled, or the helpers have stopped.
     }
   }
 }
 
-fn take_turn(search: Search) -> Search {
+pub fn get_done(work: Job, time: Duration) -> List<Outcome> {
   // A helper would have to share that core, and the system would let it run for longer than this.
-  if has_one_core() { return after_turn(search) }
-  mailbox.call(Inbox, search, is_read_only: true) else panic("a search panicked")
+  if has_one_core() { return work.run(time_among_others) }
+  mailbox.call(Inbox, (work, time), is_read_only: true) else panic("a search panicked")
 }
 
-fn deliver(advanced: Search) {
+fn deliver(outcomes: List<Outcome>) {
   semaphore.with_permit(Deliveries, () => {
-    Handoff.finish(advanced)
+    Handoff.finish(outcomes)
 
     // Commands are read during this wait. Without it, one result could follow another while they
     // sat unread. A sleep of 0s isn't enough, as it lets only a few connections go first.
     _ = tasks.sleep(1us)
   })
-}
-
-pub fn after_turn(search: Search) -> Search {
-  claim result.has_goal_of(search)
-
-  var advanced = search
-  advanced.advance(effort_per_turn)
-  advanced
 }

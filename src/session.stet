@@ -198,6 +198,45 @@ pub fn Session.start_turn(edit self, now: MonotonicTime) -> Search? {
   none
 }
 
+// Starts the next turn only if it would be given exactly this search. Returns whether it did.
+pub fn Session.start_turn_of(edit self, search: Search, now: MonotonicTime) -> Bool {
+  claim identical(@streams, old @streams)
+  claim if result { @turn is :taken(name) and @streams[name].search == search }
+
+  for passed, name in @line {
+    invariant every earlier in 0..passed { not @wants_turn(@line.items()[earlier], now) }
+
+    if @streams[name].time_to_turn(now) == 0s {
+      return @streams[name].search == search and @start_turn(now) is not none
+    }
+  }
+
+  false
+}
+
+// Returns a copy with no descriptions, and with only the stream whose turn it is and the next
+// `count` that are ready for one. If no turn has been started, it's empty.
+pub fn Session.with_next_streams(self, count: Size, now: MonotonicTime) -> Session {
+  proved require count < max_names
+
+  :taken(holder) = @turn else return Session()
+  var streams = Map<Text, Stream>(), line = Deque<Text>()
+  for name in @line {
+    invariant streams.size <= line.size <= count
+    invariant every other: Text { line.items().has(other) == streams.has(other) }
+
+    if line.size == count { break }
+    if name != holder and @streams[name].time_to_turn(now) == 0s {
+      streams[name] = @streams[name]
+      line.push_back(name)
+    }
+  }
+
+  streams[holder] = @streams[holder]
+  line.push_back(holder)
+  Session { streams, line, turn: @turn }
+}
+
 // Returns how long it is until `start_turn` has something to do, if nothing else happens.
 pub fn Session.time_to_turn(self, now: MonotonicTime) -> Duration {
   // A connection never sleeps past a stream's turn.

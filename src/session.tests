@@ -1,6 +1,6 @@
 import ./elements { ElementSet }
+import ./job
 import ./samples { epoch, iss, orbit_of, station_at }
-import ./searcher
 import ./utc { Second }
 
 type Name = a | b | c
@@ -106,7 +106,7 @@ fn play(steps: [Step]) {
         running = search
       }
       :finish => if running.take() is some(search) {
-        check(edit model, session.finish_turn(searcher.after_turn(search), now))
+        check(edit model, session.finish_turn(job.after_turn(search), now))
       }
     }
   }
@@ -155,7 +155,7 @@ test "streams take turns in order, past one without credit and one that's cancel
   _ = session.handle(:command("a", :cancel))
   while session.start_turn(now) is some(search) {
     if session.turn is :taken(name) { order += name }
-    _ = session.finish_turn(searcher.after_turn(search), now)
+    _ = session.finish_turn(job.after_turn(search), now)
   }
 
   expect order == "bdebdebde"
@@ -205,7 +205,7 @@ test "a stream that reaches the end of its span is closed" {
   var session = with_set()
   _ = command(edit session, :a, :passes("set", "home", until - 1, 1, false))
   search = session.start_turn(now) else panic("no turn")
-  expect session.finish_turn(searcher.after_turn(search), now)?.line()
+  expect session.finish_turn(job.after_turn(search), now)?.line()
     == "progress a searched=2027-02-08T00:00:00Z visible=no resume=2027-02-08T00:00:00Z\n"
       + "end a out_of_span\n"
   expect not session.has_streams()

@@ -3,6 +3,7 @@
 import net
 import tasks
 import server/listener
+import ./job
 import ./other_protocols
 import ./reply { Reply }
 import ./request
@@ -42,8 +43,8 @@ pub fn handle_connection(edit connection: listener.Connection) {
   }
 }
 
-// Only this task writes to the client, and it starts a turn only after it has sent the last one's
-// result. So a client that stops reading also stops its searches.
+// Only this task writes to the client, and it starts a job only after it has sent the last one's
+// results. So a client that stops reading also stops its searches.
 fn serve(edit connection: listener.Connection, changed: tasks.Notify) {
   // The task that answers commands never searches, or waits for the right to.
   claim search.Search.advance never called
@@ -86,20 +87,20 @@ fn answer_commands(
   loop {
     connection.mark_idle()  // A shutdown doesn't wait for a connection that is between requests.
     if listener.is_draining() {
-      // Streams are open-ended, so a shutdown starts no more turns. The read ends the connection
+      // Streams are open-ended, so a shutdown starts no more jobs. The read ends the connection
       // once all that has arrived is answered.
       answer_line(edit connection, edit client)
     } else if client.has_streams() {
       // There's no idle timeout here, since a client may wait hours before it wants another pass.
-      timeout = start_turn(edit client)
+      timeout = start_job(edit client)
       _ = connection.wait_for_more_input_or(changed, timeout, () => Handoff.is_finished())
     } else {
       wait_for_input(edit connection, changed)
     }
 
-    // The commands that have arrived go ahead of the turn's result.
+    // The commands that have arrived go ahead of the job's results.
     while has_line(connection.buffered()) { answer_line(edit connection, edit client) }
-    finish_turn(edit connection, edit client)
+    finish_job(edit connection, edit client)
   }
 }
 
@@ -112,24 +113,25 @@ fn use_up_credit(
 ) {
   while client.has_credit() and not tasks.is_canceled() {
     connection.flush()
-    _ = changed.wait_until(start_turn(edit client), () => Handoff.is_finished())
+    _ = changed.wait_until(start_job(edit client), () => Handoff.is_finished())
     if listener.is_draining() { fail listener.EndReason.draining }
-    finish_turn(edit connection, edit client)
+    finish_job(edit connection, edit client)
   }
 }
 
-// Starts a turn if one is due, and returns how long to wait before trying again.
-fn start_turn(edit client: Session) -> Duration {
+// Starts a job if a turn is due, and returns how long to wait before trying again.
+fn start_job(edit client: Session) -> Duration {
   now = Clock.monotonic()
-  if client.start_turn(now) is some(search) { Handoff.submit(search) }
+  if job.start(edit client, now) is some(work) { Handoff.submit(work) }
   client.time_to_turn(now)
 }
 
-// Sends the turn's result, if it's ready.
-fn finish_turn(edit connection: listener.Connection, edit client: Session) {
-  if Handoff.take_finished() is some(search) {
-    send(edit connection, client.finish_turn(search, Clock.monotonic()))
-  }
+// Sends the job's results, if they're ready.
+fn finish_job(edit connection: listener.Connection, edit client: Session) {
+  outcomes = Handoff.take_finished() else return
+  replies = job.finish(edit client, outcomes, Clock.monotonic())
+  connection.send(replies.map(reply => reply.line()).join(""))
+  connection.mark_idle()
 }
 
 fn wait_for_input(edit connection: listener.Connection, changed: tasks.Notify) {
