@@ -536,6 +536,19 @@ test "a silent client is disconnected after a minute" {
   })
 }
 
+test "a pause of 59 minutes doesn't lose a file of sets" {
+  with_server(() => {
+    sets = List.filled_by(120, i => tle_iss.replace("iss", "s{i}"))
+    expect send("a", sets.join("") + iss + home + pole).count("ok ") == 123
+    wait(59m)
+    expect send("a", point) == pointing
+    wait(59m + 58s)
+    expect receive("a") == ""
+    wait(2s)
+    expect receive("a") == "bye idle\n"
+  })
+}
+
 test "a client that has sent no command is disconnected after a minute of silence too" {
   with_server(() => {
     expect send("a", "\n") == ""
