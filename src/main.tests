@@ -549,6 +549,52 @@ test "a pause of 59 minutes doesn't lose a file of sets" {
   })
 }
 
+type Deed = satellite | set | station | bad_station | bad_set | open | cancel | blank
+
+fn Deed.line(self) -> Text {
+  match self {
+    :satellite => iss
+    :set => tle_iss
+    :station => home
+    :bad_station => "station x latitude=91 longitude=0\n"
+    :bad_set => "tle iss {iss_line_1}\n"
+    :open => passes("p", 0)
+    :cancel => "cancel p\n"
+    :blank => "\n"
+  }
+}
+
+// Before each line, the client is silent for nearly as long as it may be.
+fn check_silences(deeds: [Deed]) {
+  with_server(() => {
+    var allowed = 1m, has_stream = false
+    expect receive("a") == ""
+    for deed in deeds {
+      wait(if has_stream { 3h } else { allowed - 2s })
+      answer = send("a", deed.line())
+      expect not answer.contains("bye")
+      if answer.starts_with("ok ") { allowed = 1h }
+      if answer.starts_with("open ") { has_stream = true }
+      if answer.starts_with("end ") { has_stream = false }
+    }
+
+    wait(allowed - 3s)
+    expect receive("a") == ""
+    wait(3s)
+    expect receive("a") == if has_stream { "" } else { "bye idle\n" }
+  })
+}
+
+test "a client may be silent for a minute, an hour with a description, and always with a stream" (
+  deeds: List<Deed>,
+) {
+  check_silences(deeds)
+}
+
+test "any one description earns the hour, and a refused one doesn't" {
+  check_silences(each([], [each(Deed.all)], [:station, :set, :open, :blank, :cancel, :blank]))
+}
+
 test "a client that has sent no command is disconnected after a minute of silence too" {
   with_server(() => {
     expect send("a", "\n") == ""
