@@ -88,11 +88,12 @@ None.
 - A pointing call waits for its own connection's earlier lines, including a file of sets.
 - Connections take turns at searching, and a connection's streams share its turns. Turns that find
   passes in under 0.1 ms are run together, so a connection may get several for another's one.
-- A connection with no open stream is closed after a minute of silence, and a blank line keeps it
-  open. One with a stream may be silent for any time, but is closed if its unread output fills
-  the network's buffers for a minute.
-- A full server says `bye full` to a newcomer, and drops nobody. So a silent client with a stream
-  keeps its place.
+- A connection with no open stream is closed after an hour of silence if it has a satellite or a
+  station, and otherwise after a minute. A blank line starts the wait again. One with a stream may
+  be silent for any time. Any is closed if its unread output fills the network's buffers for a
+  minute.
+- A full server says `bye full` to a newcomer, and drops nobody. So a silent client keeps its
+  place for as long as it may be silent.
 - A client that closes its sending side still gets what it has credit for. A last line without a
   line ending is ignored.
 - A shutdown answers the commands that have arrived, and doesn't wait for streams. It waits about

@@ -101,7 +101,7 @@ Send both lines as they're published, 69 characters each, with spaces or tabs ar
 
 This sends a whole downloaded file, with or without title lines, and names each satellite by its
 catalog number. Then it passes on what you type, since satellites last only as long as their
-connection. A connection may have 256 of them.
+connection. A connection may have 256 of them, and you may then pause for up to an hour.
 
     { tr -d '\r' < amateur.txt | awk '/^1 / { one = $0 } /^2 / { print "tle", $2, one, $0 }'; cat; } |
       nc 127.0.0.1 7373

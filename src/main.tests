@@ -526,10 +526,10 @@ test "a connection may have 256 stations, and can still replace one" {
   })
 }
 
-test "a silent client is disconnected after a minute" {
+test "a silent client with a station is disconnected after an hour" {
   with_server(() => {
     expect send("a", home + each("", point[..20])) == "ok home\n"
-    wait(58s)
+    wait(59m + 58s)
     expect receive("a") == ""
     wait(2s)
     expect receive("a") == "bye idle\n"
@@ -595,7 +595,7 @@ test "any one description earns the hour, and a refused one doesn't" {
   check_silences(each([], [each(Deed.all)], [:station, :set, :open, :blank, :cancel, :blank]))
 }
 
-test "a client that has sent no command is disconnected after a minute of silence too" {
+test "a client that has sent no command is disconnected after a minute of silence" {
   with_server(() => {
     expect send("a", "\n") == ""
     wait(58s)
@@ -611,7 +611,7 @@ test "a blank line keeps a connection open" {
   with_server(() => {
     _ = send("a", iss + home)
     for _ in 0..3 {
-      wait(58s)
+      wait(59m + 58s)
       expect send("a", "\n") == ""
     }
 
@@ -619,12 +619,12 @@ test "a blank line keeps a connection open" {
   })
 }
 
-test "the minute of silence starts again when the last stream is canceled" {
+test "the hour of silence starts again when the last stream is canceled" {
   with_server(() => {
     _ = send("a", iss + home + passes("p", 0))
-    wait(5m)
+    wait(5h)
     expect send("a", "cancel p\n") == "end p canceled\n"
-    wait(58s)
+    wait(59m + 58s)
     expect receive("a") == ""
     wait(3s)
     expect receive("a") == "bye idle\n"
@@ -634,7 +634,7 @@ test "the minute of silence starts again when the last stream is canceled" {
 test "a client with a stream may be silent in the middle of a command" {
   with_server(() => {
     _ = send("a", iss + home + passes("p", 0) + point[..20])
-    wait(5m)
+    wait(5h)
     expect send("a", point[20..]) == pointing
   })
 }

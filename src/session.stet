@@ -32,6 +32,10 @@ pub type Session {
 
 pub fn Session.new() -> Session { Session {} }
 
+pub fn Session.has_descriptions(self) -> Bool {
+  not (@satellites.is_empty() and @stations.is_empty())
+}
+
 pub fn Session.has_streams(self) -> Bool { not @streams.is_empty() }
 
 pub fn Session.has_credit(self) -> Bool { @streams.any((_, opened) => opened.credit > 0) }

@@ -12,7 +12,10 @@ import ./searcher { Desk, Handoff }
 import ./session { Session }
 
 const max_line_size = 8192  // A skyline of 360 points fits, with six decimals in each number.
-const max_silence = 1m      // of a client that has no stream
+
+// These are for a client that has no stream.
+const max_silence = 1m
+const max_silence_with_descriptions = 1h
 
 pub const options: listener.Options = listener.Options {
   // This would cut off a client with a stream too, so `wait_for_input` times the silence instead.
@@ -65,7 +68,7 @@ fn read_first_command(edit connection: listener.Connection, changed: tasks.Notif
   loop {
     connection.mark_idle()
     while not has_line(connection.buffered()) and not listener.is_draining() {
-      wait_for_input(edit connection, changed)
+      wait_for_input(edit connection, changed, max_silence)
       if is_at_start and other_protocols.is_opening(connection.buffered()) {
         fail listener.EndReason.closed
       }
@@ -94,8 +97,10 @@ fn answer_commands(
       // There's no idle timeout here, since a client may wait hours before it wants another pass.
       timeout = start_job(edit client)
       _ = connection.wait_for_more_input_or(changed, timeout, () => Handoff.is_finished())
+    } else if client.has_descriptions() {
+      wait_for_input(edit connection, changed, max_silence_with_descriptions)
     } else {
-      wait_for_input(edit connection, changed)
+      wait_for_input(edit connection, changed, max_silence)
     }
 
     // The commands that have arrived go ahead of the job's results.
@@ -134,8 +139,8 @@ fn finish_job(edit connection: listener.Connection, edit client: Session) {
   connection.mark_idle()
 }
 
-fn wait_for_input(edit connection: listener.Connection, changed: tasks.Notify) {
-  if connection.wait_for_more_input_or(changed, max_silence, () => false) is :timed_out {
+fn wait_for_input(edit connection: listener.Connection, changed: tasks.Notify, timeout: Duration) {
+  if connection.wait_for_more_input_or(changed, timeout, () => false) is :timed_out {
     fail listener.EndReason.idle
   }
 }
