@@ -865,6 +865,22 @@ test "a damaged set is refused, and leaves the one before it" {
   })
 }
 
+fn tle_iss_ending(columns: Str) -> Text { tle_iss.replace("30000-3 0  9994", columns) }
+
+test "a set that's marked for another model is refused, and one with no mark isn't" {
+  with_server(() => {
+    _ = send("a", iss + home + pole)
+    marked = tle_iss_ending(each("30000-3 4  9998", "30000-3 2  9996", "30000-3 X  9994"))
+    expect send("a", marked + point)
+      == "error iss bad_tle line 1 must have 0 or a space in column 63, which names its model\n"
+        + pointing
+
+    expect send("a", tle_iss_ending("30000-3    9994") + point)
+      == "ok iss {iss_span}\npointing aim at=2027-01-09T09:31:48Z azimuth=212.85 elevation=10.40 "
+        + "range_km=1460.8 shift_hz=2932 visible=yes\n"
+  })
+}
+
 test "sets and other satellites share their names and their limit" {
   with_server(() => {
     lines =
