@@ -13,6 +13,9 @@ data Line { number: Int, text: [u8] } where text.size == line_size
 pub fn parse(text: [u8]) -> ElementSet {
   claim if succeeds { has_right_check_digits(text) }
 
+  // A set that's marked for another model is never used.
+  claim if succeeds { text.get(text.skip(0, separators) + 62) is some('0' | ' ') }
+
   first_start = text.skip(0, separators)
   first = read_line(1, text[first_start..])
   second_start = text.skip(first_start + line_size, separators)
