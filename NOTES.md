@@ -27,6 +27,7 @@ None.
 14. The line for a pass or window is the same, whichever of its seconds I ask in.
 15. A stream with `ongoing=yes` gives all that it would give without it, in the same order, and at
     most one more.
+16. A set that's marked for another model is never used.
 
 ## Other rules
 - Words are separated by spaces and tabs. A strange byte is any other byte in a line that isn't
@@ -52,8 +53,9 @@ None.
 - A set's B* is from -1 to 1, and its epoch is in 1971 to 9998, in UTC. In a line, the years 57 to
   99 are 19xx, and the first day of a year is day 1.
 - `bad_tle` comes after the three answers to mistyped lines. It's for a wrong length, leading digit
-  or check digit, anything after the second line, catalog numbers that differ as text, and an epoch,
-  element or B* that's unreadable or out of range. The other columns are ignored.
+  or check digit in either line, and then for the model in column 63. After those, it's for anything
+  after the second line, catalog numbers that differ as text, and an epoch, element or B* that's
+  unreadable or out of range. The other columns are ignored.
 - A number in a line may have spaces for its leading zeros or its plus signs, but can't be blank.
 - A set follows SGP4 if its revolutions a day, as given, are over 6.4. A slower one never breaks
   down, so its span is always 30 days on each side of its epoch.

@@ -20,6 +20,10 @@ pub fn parse(text: [u8]) -> ElementSet {
   first = read_line(1, text[first_start..])
   second_start = text.skip(first_start + line_size, separators)
   second = read_line(2, text[second_start..])
+  if first.text[62] is not '0' | ' ' {
+    fail bad(1, "must have 0 or a space in column 63, which names its model")
+  }
+
   if text.skip(second_start + line_size, separators) < text.size {
     fail bad(2, "must have nothing after it")
   }

@@ -59,10 +59,36 @@ test verdict {
 expect verdict(edited(each(1, 2), each(3, 7), each("A", " ")))
   == "line 2 must have line 1's catalog number"
 
+const other_model = "line 1 must have 0 or a space in column 63, which names its model"
+
+test "column 63 has to be 0 or a space, for a fast orbit or a slow one" {
+  line_2 = edited(2, 53, each("15.72125391", " 1.00273000"))[line_size..]
+  for mark in "\t".char_list() + List.filled_by(95, i => Char(u8(32 + i))) {
+    expect verdict(edited(1, 63, "{mark}")[..line_size] + line_2)
+      == if mark is '0' | ' ' { "accepted" } else { other_model }
+  }
+}
+
+test "only a wrong length, leading digit or check digit is reported ahead of the model" {
+  marked = edited(1, 63, "4")[..line_size]
+  (text, expected) = each(
+    ("{marked}7 {second}", "line 1 must have 69 characters"),
+    ("{marked[..68]}x {second}", "line 1 has the wrong check digit"),
+    (marked, "line 2 is missing"),
+    ("{marked} {marked}", "line 2 must begin with 2"),
+    ("{marked} {second[..68]}", "line 2 must have 69 characters"),
+    ("{marked} {second[..68]}8", "line 2 has the wrong check digit"),
+    ("{marked} {second} x=1", other_model),
+    (marked + edited(2, 3, "A")[line_size..], other_model),
+    (edited(1, 54, " 20000+1 4"), other_model),
+  )
+  expect verdict(text) == expected
+}
+
 test "the other columns are ignored" {
   (number, columns) = each(
     (1, [2, 33, 53] + List.filled_by(11, i => 8 + i) + List.filled_by(19, i => 34 + i)),
-    (1, List.filled_by(7, i => 62 + i)),
+    (1, [62] + List.filled_by(5, i => 64 + i)),
     (2, [2, 8, 17, 26, 34, 43, 52] + List.filled_by(5, i => 64 + i)),
   )
   for column in columns {
