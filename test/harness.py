@@ -42,16 +42,17 @@ class Client:
         self.socket.close()
 
 
+def ticks_used(server):
+    with open(f"/proc/{server.pid}/stat") as stat:
+        return sum(map(int, stat.read().rpartition(")")[2].split()[11:13]))
+
+
 def wait_until_idle(server):
     """Waits for a second in which the server uses no processor time."""
-    def ticks():
-        with open(f"/proc/{server.pid}/stat") as stat:
-            return sum(map(int, stat.read().rpartition(")")[2].split()[11:13]))
-
     for _ in range(60):
-        before = ticks()
+        before = ticks_used(server)
         time.sleep(1)
-        if ticks() == before:
+        if ticks_used(server) == before:
             return
     raise AssertionError("the server is still working")
 
