@@ -28,6 +28,8 @@ None.
 15. A stream with `ongoing=yes` gives all that it would give without it, in the same order, and at
     most one more.
 16. A set that's marked for another model is never used.
+17. Within five seconds of closing my socket, I cost the server nothing. If I've closed only my
+    sending side and still read, I lose nothing.
 
 ## Other rules
 - Words are separated by spaces and tabs. A strange byte is any other byte in a line that isn't
@@ -96,8 +98,9 @@ None.
   minute.
 - A full server says `bye full` to a newcomer, and drops nobody. So a silent client keeps its
   place for as long as it may be silent.
-- A client that closes its sending side still gets what it has credit for. A last line without a
-  line ending is ignored.
+- A client that closes its sending side still gets what it has credit for. Whenever it has been sent
+  nothing for a second, it gets an extra notice for one of its streams with credit, whose `searched`
+  may not have moved. A last line without a line ending is ignored.
 - A shutdown answers the commands that have arrived, and doesn't wait for streams. It waits about
   three seconds for a client that's slow to read, has sent half a command, or keeps sending.
 - The server allows 8 MB for each connection when it works out how many fit in memory, and the

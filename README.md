@@ -58,7 +58,8 @@ are optional, and `from` and `at` default to now.
   is when the lower of the two elevations is highest. Each uses one credit.
 - **Progress** is free, and comes up to four times a second while a stream has credit and finds
   nothing, as in `progress p searched=TIME visible=no resume=TIME`. With `visible=yes`, the
-  satellite is up and hasn't set yet, as a geostationary one never does.
+  satellite is up and hasn't set yet, as a geostationary one never does. If you close your sending
+  side, you may get one more notice a second, which is how the server learns whether you've gone.
 - **To resume a stream,** describe the satellite and stations as before, and open it with `from` set
   to the last `resume` that you received, and the same `ongoing`. That's exact only with the same
   set. A newer one moves each pass a little, so one near the resume point may be repeated or missed.
@@ -223,7 +224,8 @@ If one of these checks failed, the connection would end, and no wrong line would
   usually took under 0.4 ms.
 - That pointing stays quick while others load sets. By hand, with 100 connections each sending 256,
   a call took 1 to 4 ms. A set takes about 2 µs to load, and the slowest that was found took 100.
-- Silent clients, slow readers, closed connections and shutdown.
+- Silent clients, slow readers and shutdown. That a client which closes its socket loses its place
+  and its searches within five seconds, and one which closes only its sending side loses nothing.
 - That a full server says `bye full` and drops nobody, and that the largest session fits in the 8 MB
   allowed for it. It takes under 6 MB.
 

@@ -286,6 +286,28 @@ pub fn Session.finish_turn(edit self, take advanced: Search, now: MonotonicTime)
   }
 }
 
+// Returns a progress notice for a stream with credit, without waiting for it to search any further.
+// There's none for a stream whose next turn will end it.
+pub fn Session.notice(self) -> Reply? {
+  claim match result {
+    some(:progress(name, progress)) => @streams.get(name) is some(opened)
+      and opened.credit > 0
+      and search.is_resume_point(
+        opened.search.target, opened.search.from, opened.search.ongoing, progress.resume,
+      )
+    some(_) => false
+    none => every _, opened in @streams { opened.credit == 0 or opened.search.is_out_of_time() }
+  }
+
+  for name, opened in @streams {
+    if opened.credit > 0 and not opened.search.is_out_of_time() {
+      return :progress(name, opened.search.progress())
+    }
+  }
+
+  none
+}
+
 fn not_open(name: Str) -> Refusal {
   Refusal { code: :unknown_stream, detail: "{name} isn't open" }
 }

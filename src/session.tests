@@ -210,3 +210,15 @@ test "a stream that reaches the end of its span is closed" {
       + "end a out_of_span\n"
   expect not session.has_streams()
 }
+
+test "a notice can be had at any time, for a stream that has credit and somewhere to go" {
+  var session = described()
+  _ = session.handle(:command("all", :station(station_at(52.0, -1.0, [(0.0, -90.0)]))))
+  _ = command(edit session, :a, Call {}.command(0))
+  _ = command(edit session, :b, :passes("tilted", "all", utc.last_second, 1, true))
+  expect session.notice() is none
+
+  _ = command(edit session, :c, Call { ongoing: true }.command(1))
+  expect session.notice()?.line()
+    == "progress c searched=2027-01-09T09:35:01Z visible=yes resume=2027-01-09T09:35:00Z\n"
+}

@@ -17,6 +17,8 @@ const max_line_size = 8192  // A skyline of 360 points fits, with six decimals i
 const max_silence = 1m
 const max_silence_with_descriptions = 1h
 
+const max_gap = 1s  // between the lines to a client that has closed its sending side
+
 pub const options: listener.Options = listener.Options {
   // This would cut off a client with a stream too, so `wait_for_input` times the silence instead.
   read_timeout: forever,
@@ -105,22 +107,30 @@ fn answer_commands(
 
     // The commands that have arrived go ahead of the job's results.
     while has_line(connection.buffered()) { answer_line(edit connection, edit client) }
-    finish_job(edit connection, edit client)
+    _ = finish_job(edit connection, edit client)
   }
 }
 
 // A client that has closed its sending side, as one in a shell pipeline does, may still be reading.
-// If it isn't, a write soon fails, since a stream with credit is never silent for long.
+// Only writing can tell, and it's the second write to a client that has gone that fails. The
+// streams may have nothing to say for minutes, so notices fill the gaps.
 fn use_up_credit(
   edit connection: listener.Connection,
   edit client: Session,
   changed: tasks.Notify,
 ) {
+  var notice_due = Clock.monotonic() + max_gap
   while client.has_credit() and not tasks.is_canceled() {
     connection.flush()
-    _ = changed.wait_until(start_job(edit client), () => Handoff.is_finished())
+    timeout = min(start_job(edit client), max(notice_due - Clock.monotonic(), 0s))
+    _ = changed.wait_until(timeout, () => Handoff.is_finished())
     if listener.is_draining() { fail listener.EndReason.draining }
-    finish_job(edit connection, edit client)
+
+    has_sent = finish_job(edit connection, edit client)
+    if has_sent or Clock.monotonic() >= notice_due {
+      if not has_sent { send(edit connection, client.notice()) }
+      notice_due = Clock.monotonic() + max_gap
+    }
   }
 }
 
@@ -131,12 +141,13 @@ fn start_job(edit client: Session) -> Duration {
   client.time_to_turn(now)
 }
 
-// Sends the job's results, if they're ready.
-fn finish_job(edit connection: listener.Connection, edit client: Session) {
-  outcomes = Handoff.take_finished() else return
+// Sends the job's results, if they're ready. Returns whether there was anything to send.
+fn finish_job(edit connection: listener.Connection, edit client: Session) -> Bool {
+  outcomes = Handoff.take_finished() else return false
   replies = job.finish(edit client, outcomes, Clock.monotonic())
   connection.send(replies.map(reply => reply.line()).join(""))
   connection.mark_idle()
+  not replies.is_empty()
 }
 
 fn wait_for_input(edit connection: listener.Connection, changed: tasks.Notify, timeout: Duration) {
