@@ -310,6 +310,30 @@ test "a refused command leaves the connection open" {
   })
 }
 
+test "a refusal gives a skyline's ranges, and says when a name or key is empty" {
+  with_server(() => {
+    _ = send("a", iss + home + pole)
+    station = "station x latitude=52 longitude=-1 skyline="
+    azimuths = "skyline must have azimuths from 0 to under 360, with north written as 0"
+    elevations = "skyline must have elevations from -90 to 90"
+    (line, refusal) = each(
+      (station + "0:5,180:8,360:5", "x bad_field {azimuths}"),
+      (station + "0:5,180:91", "x bad_field {elevations}"),
+      (station + "91", "x bad_field {elevations}"),
+      (
+        "windows w satellite=iss stations=home, credit=1",
+        "w unknown_station a station's name is empty",
+      ),
+      (
+        "passes p satellite= station=home credit=1",
+        "p unknown_satellite a satellite's name is empty",
+      ),
+      (point.trim() + " =1", "aim unknown_field a field's key is empty"),
+    )
+    expect send("a", line + "\n") == "error {refusal}\n"
+  })
+}
+
 const zurich = "station Zürich latitude=47.37 longitude=8.54\n"
 
 const bad_name =
