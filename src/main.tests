@@ -334,6 +334,41 @@ test "a refusal gives a skyline's ranges, and says when a name or key is empty" 
   })
 }
 
+fn says_it_is_empty(answer: Str) -> Bool {
+  answer.starts_with("error ") and answer.ends_with(" is empty\n") and not answer.contains("  ")
+}
+
+test "wherever a name is empty, the refusal says so" {
+  with_server(() => {
+    _ = send("a", iss + home + pole)
+    (satellite, station) = (each("iss", ""), each("home", ""))
+    for call in [
+      "point aim hz=1 station={station}",
+      "passes p credit=0 station={station}",
+      "windows v credit=0 stations={station},pole",
+      "windows w credit=0 stations=pole,{station}",
+    ] {
+      answer = send("a", "{call} satellite={satellite}\n")
+      expect says_it_is_empty(answer) == (satellite == "" or station == "")
+    }
+
+    for names in ["", ",", ",,", "home,pole,", "home,,pole"] {
+      expect says_it_is_empty(send("a", "windows x satellite=iss stations={names} credit=0\n"))
+    }
+  })
+}
+
+test "wherever a key is empty, the refusal says so" {
+  with_server(() => {
+    windows = "windows w satellite=iss stations=home,pole credit=0"
+    (fields, code) = each(("=", "unknown_field"), ("==1", "unknown_field"), ("=1 =2", "bad_field"))
+    for command in [iss, home, point, passes("p", 0), windows, "credit p add=0", "cancel p"] {
+      answer = send("a", "{command.trim()} {fields}\n")
+      expect says_it_is_empty(answer) and answer.words().get(2) == code
+    }
+  })
+}
+
 const zurich = "station Zürich latitude=47.37 longitude=8.54\n"
 
 const bad_name =

@@ -74,6 +74,24 @@ test "a skyline is one elevation or a list of points" {
     == "bad_field skyline"
 }
 
+type Degrees = Int where -400 <= it <= 400
+
+test "a skyline's refusal gives the range of the first number that's outside its own" (
+  points: List<(Degrees, Degrees)>,
+) {
+  outline = points.map(((azimuth, elevation)) => "{azimuth}:{elevation}").join(",")
+  told = match parse("station a latitude=0 longitude=0 skyline={outline}", Moment.epoch()) {
+    :command(_, _) => ""
+    :refused(_, refusal) => refusal.detail
+  }
+
+  wrong =
+    points.first_where(((azimuth, elevation)) => azimuth is not 0..=359 or elevation.abs() > 90)
+  expect told.contains("from 0 to under 360")
+    == (wrong is some((azimuth, _)) and azimuth is not 0..=359)
+  expect told.contains("from -90 to 90") == (wrong is some((azimuth, _)) and azimuth is 0..=359)
+}
+
 test "a satellite has to stay in orbit" {
   start = "satellite a epoch=2027-01-09T03:04:05.678Z inclination=0 node=0 perigee=0 anomaly=0"
   expect verdict("{start} eccentricity=0.7 revs_per_day=2") == "accepted"
