@@ -43,6 +43,9 @@ None.
      second word if that's a good name, and otherwise `-`.
   2. The name is missing or bad: `error - bad_name`, which says that names are ASCII.
   3. A later word has a strange byte: `error NAME bad_field`, which says that fields are ASCII.
+- A refusal for a name or key that's empty says so, and has the code that any other unknown or
+  repeated one would. A skyline's refusal is about its first fault, and gives the range of an
+  azimuth or elevation that's outside it.
 - Satellites, stations and streams belong to their connection, and end with it. Each of the three
   kinds has its own names.
 - Describing a name again replaces it for later calls. An open stream keeps what it was opened with,

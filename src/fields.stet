@@ -11,7 +11,7 @@ pub fn Fields.parse(words: [Str]) -> Fields {
   for word in words {
     (key, rest) = word.cut('=')
     value = rest else fail bad(word, "written as key=value")
-    if unread.has(key) { fail bad(key, "given only once") }
+    if unread.has(key) { fail about_key(:bad_field, key, "must be given only once") }
     unread[key] = value
   }
 
@@ -20,6 +20,14 @@ pub fn Fields.parse(words: [Str]) -> Fields {
 
 pub fn bad(key: Str, expected: Str) -> Refusal {
   Refusal { code: :bad_field, detail: "{key} must be {expected}" }
+}
+
+// For a key of the client's own, which may be empty.
+fn about_key(code: reply.Code, key: Str, problem: Str) -> Refusal {
+  Refusal {
+    code,
+    detail: if key.is_empty() { "a field's key is empty" } else { "{key} {problem}" },
+  }
 }
 
 pub fn Fields.has(self, key: Str) -> Bool { @unread.has(key) }
@@ -61,6 +69,6 @@ pub fn Fields.second(edit self, key: Str, now: Moment) -> Second {
 // Refuses any field that's left, so that a misspelled skyline isn't taken for a clear one.
 pub fn Fields.finish(self) {
   if @unread.keys().first() is some(key) {
-    fail Refusal { code: :unknown_field, detail: "{key} isn't a field of this command" }
+    fail about_key(:unknown_field, key, "isn't a field of this command")
   }
 }

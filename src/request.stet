@@ -151,8 +151,13 @@ fn parse_command(verb: Verb, line: [u8], words: [[u8]], now: Moment) -> Command 
 }
 
 fn read_station_pair(edit given: Fields) -> (Text, Text) {
-  names = given.word("stations")
-  [first, other] = names.split(',').list() else fail bad("stations", "two names, as in home,club")
+  text = given.word("stations")
+  names = text.split(',').list()
+  [first, other] = names else {
+    hint = if names.has("") { ", but a name is empty" } else { "" }
+    fail bad("stations", "two names, as in home,club{hint}")
+  }
+
   (first, other)
 }
 
@@ -193,28 +198,50 @@ fn read_station(edit given: Fields) -> Station {
   latitude = given.number("latitude", -90.0, 90.0)
   longitude = given.number("longitude", -180.0, 180.0)
   height = if given.has("height") { given.number("height", -1000.0, 100_000.0) } else { 0.0 }
-  outline = if given.has("skyline") { read_skyline(edit given) } else { Skyline.flat(0.0) }
+  outline = if given.has("skyline") {
+    parse_skyline(given.word("skyline"))
+  } else {
+    Skyline.flat(0.0)
+  }
+
   Station(latitude, longitude, height, outline)
 }
 
-fn read_skyline(edit given: Fields) -> Skyline {
-  parse_skyline(given.word("skyline")) else fail bad(
-    "skyline",
-    "an elevation, or up to {skyline.max_points} pairs such as 0:5,90:20 with different azimuths",
-  )
-}
-
 // Reads one elevation, as in "10", or points, as in "0:5,90:20,180:8".
-fn parse_skyline(text: Str) -> Skyline? {
-  if text.to_float() is some(elevation) { return Skyline.flat(try Elevation.of(elevation)) }
+fn parse_skyline(text: Str) -> Skyline {
+  if text.to_float() is some(elevation) { return Skyline.flat(checked_elevation(elevation)) }
   var points = List<Point>()
   for pair in text.split(',') {
-    (azimuth, elevation) = pair.cut(':')
+    (azimuth, elevation) = parse_pair(pair) else fail bad_skyline()
     points.push(Point {
-      azimuth: try Azimuth.of(try azimuth.to_float()),
-      elevation: try Elevation.of(try (try elevation).to_float()),
+      azimuth: checked_azimuth(azimuth),
+      elevation: checked_elevation(elevation),
     })
   }
 
-  Skyline.through(points)
+  Skyline.through(points) else fail bad_skyline()
+}
+
+fn parse_pair(text: Str) -> (F64, F64)? {
+  (first, other) = text.cut(':')
+  (try first.to_float(), try (try other).to_float())
+}
+
+fn checked_azimuth(degrees: F64) -> Azimuth {
+  Azimuth.of(degrees) else fail Refusal {
+    code: :bad_field,
+    detail: "skyline must have azimuths from 0 to under 360, with north written as 0",
+  }
+}
+
+fn checked_elevation(degrees: F64) -> Elevation {
+  Elevation.of(degrees)
+    else fail Refusal { code: :bad_field, detail: "skyline must have elevations from -90 to 90" }
+}
+
+fn bad_skyline() -> Refusal {
+  bad(
+    "skyline",
+    "an elevation, or up to {skyline.max_points} pairs such as 0:5,90:20 with different azimuths",
+  )
 }

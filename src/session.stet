@@ -313,12 +313,15 @@ fn not_open(name: Str) -> Refusal {
 }
 
 fn Session.view_of(self, satellite_name: Str, station_name: Str) -> View {
-  orbit = @satellites.get(satellite_name) else fail undefined(:unknown_satellite, satellite_name)
-  station = @stations.get(station_name) else fail undefined(:unknown_station, station_name)
+  orbit = @satellites.get(satellite_name)
+    else fail undefined(:unknown_satellite, "satellite", satellite_name)
+  station =
+    @stations.get(station_name) else fail undefined(:unknown_station, "station", station_name)
   View { orbit, station }
 }
 
-fn undefined(code: reply.Code, name: Str) -> Refusal {
+fn undefined(code: reply.Code, kind: Str, name: Str) -> Refusal {
+  if name.is_empty() { return Refusal { code, detail: "a {kind}'s name is empty" } }
   Refusal { code, detail: "{name} hasn't been described on this connection" }
 }
 
