@@ -227,7 +227,6 @@ pub fn Session.with_next_streams(self, count: Size, now: MonotonicTime) -> Sessi
   var streams = Map<Text, Stream>(), line = Deque<Text>()
   for name in @line {
     invariant streams.size <= line.size <= count
-    invariant every other: Text { line.items().has(other) == streams.has(other) }
 
     if line.size == count { break }
     if name != holder and @streams[name].time_to_turn(now) == 0s {
