@@ -355,8 +355,9 @@ pub fn Search.take_pass(edit self) -> Pass? {
   claim if result is some(pass) { is_inside_span(@target, pass) }
 
   :found(pass) = @phase else return none
-  @phase = :skipping
   @from = @next
+  @next += 1  // It's that hidden second which showed that the pass had set.
+  @phase = :hidden
   @ongoing = false
   pass
 }

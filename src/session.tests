@@ -222,3 +222,14 @@ test "a notice can be had at any time, for a stream that has credit and somewher
   expect session.notice()?.line()
     == "progress c searched=2027-01-09T09:35:01Z visible=yes resume=2027-01-09T09:35:00Z\n"
 }
+
+test "a notice that comes straight after a pass says that the satellite has set" {
+  now = Clock.monotonic()
+  var session = described()
+  _ = command(edit session, :a, Call { ongoing: true }.command(2))
+  search = session.start_turn(now) else panic("no turn")
+  some(:pass(_, pass)) = session.finish_turn(job.after_turn(search), now) else panic("no pass")
+  expect session.notice() is some(:progress(_, notice))
+    and not notice.is_visible
+    and notice.resume > pass.set
+}
