@@ -107,8 +107,8 @@ connection. A connection may have 256 of them, and you may then pause for up to 
     { tr -d '\r' < amateur.txt | awk '/^1 / { one = $0 } /^2 / { print "tle", $2, one, $0 }'; cat; } |
       nc 127.0.0.1 7373
 
-- **Column 63 of line 1 must be `0` or a space,** whatever the orbit. It names the model that the set
-  was fitted to, so anything else, such as 4 for SGP4-XP, gets `bad_tle`.
+- **Column 63 of line 1 must be `0` or a space,** whatever the orbit. It names the model that the
+  set was fitted to, so anything else, such as 4 for SGP4-XP, gets `bad_tle`.
 - **Only a set of over 6.4 revolutions a day gets drag.** It follows near-Earth SGP4 (the 2006
   revision, with WGS-72). A slower one, such as a geostationary or Molniya orbit, follows the same
   model as a satellite without `drag`, which has no Sun or Moon either.

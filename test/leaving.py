@@ -98,7 +98,8 @@ def a_client_that_only_stops_sending_loses_nothing(_server):
     while time.monotonic() < start + 10 or len(passes) < 2:
         kind, name, *fields = client.read()
         if kind == "progress":
-            assert [field.partition("=")[0] for field in fields] == ["searched", "visible", "resume"]
+            keys = [field.partition("=")[0] for field in fields]
+            assert keys == ["searched", "visible", "resume"], fields
             assert fields[0] >= searched.get(name, ""), (name, fields)
             searched[name] = fields[0]
         else:
