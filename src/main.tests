@@ -3,14 +3,13 @@
 import tasks
 import time
 import server/scenarios { checkpoint, send_sigterm, wait, write_bytes, write_bytes_until }
+import ./scenes/fixtures {
+  bad_name, clear_club, clear_home, club, dragged_iss, first_pass, fixed, home, hopeless, iss,
+  iss_line_1, iss_line_2, iss_span, low_line_1, low_line_2, ongoing, passes, point, pointing, pole,
+  second_pass, slow, tle_iss, unknown_command, zurich,
+}
 
 with scenarios
-
-const iss = "satellite iss epoch=2027-01-09T00:00:00Z inclination=51.64 node=200 "
-  + "eccentricity=0.0005 perigee=90 anomaly=270 revs_per_day=15.5\n"
-
-const home = "station home latitude=52 longitude=-1 height=100 skyline=0:5,90:20,180:8,270:2\n"
-const club = "station club latitude=41.9 longitude=12.5 skyline=10\n"
 
 fn with_server(scenario: fn()) {
   scenarios.run(main, settings: ["--listen", "127.0.0.1:8090"], scenario)
@@ -22,7 +21,16 @@ fn send(connection: Str, text: [u8]) -> Text {
   write_bytes(connection, text, 1s).bytes().utf8_lossy()
 }
 
+// Like `send`, but reads on through pauses.
+fn send_and_listen(connection: Str, text: Str, duration: Duration) -> Text {
+  write_bytes_until(connection, text, duration, _ => false).bytes().utf8_lossy()
+}
+
 fn receive(connection: Str) -> Text { send(connection, "") }
+
+fn lines_of(kind: Str, text: Str) -> List<Text> {
+  text.lines().filter(line => line.starts_with("{kind} ")).map(line => copy line)
+}
 
 fn field(line: Str, key: Str) -> Text {
   line.words().filter_map(word => word.strip_prefix("{key}=")).first()
@@ -33,16 +41,13 @@ fn second_in(line: Str, key: Str) -> Int {
   time.parse(field(line, key))?.seconds() else panic("not a time")
 }
 
-// The expected angles and times in this file came from a separate program, which worked in a frame
-// that doesn't turn and tried every second.
-const point = "point aim satellite=iss station=home at=2027-01-09T09:31:48Z hz=145800000\n"
-
-const pointing = "pointing aim at=2027-01-09T09:31:48Z azimuth=212.82 elevation=10.68 "
-  + "range_km=1457.9 shift_hz=2923 visible=yes\n"
+fn is_one_printable_line(answer: Str) -> Bool {
+  answer.strip_suffix("\n") is some(line) and line.bytes.all(byte => byte is ' '..='~')
+}
 
 test "a pointing call gives the direction and the shift" {
   with_server(() => {
-    expect send("a", iss + home + point) == "ok iss\nok home\n" + pointing
+    expect send("a", iss + home + point()) == "ok iss\nok home\n" + pointing
   })
 }
 
@@ -51,7 +56,7 @@ test "pointing says that the satellite is visible from its rise to its set" {
     // It's above the horizon in all four of these seconds, so it's the trees that hide it.
     (at, visible) =
       each(("09:30:47", "no"), ("09:30:48", "yes"), ("09:36:28", "yes"), ("09:36:29", "no"))
-    answer = send("a", iss + home + point.replace("09:31:48", at))
+    answer = send("a", iss + home + point("2027-01-09T{at}Z"))
     expect field(answer, "visible") == visible
   })
 }
@@ -68,30 +73,17 @@ test "a pointing call without a time is about the current second" {
 test "one client's satellites and stations aren't another's" {
   with_server(() => {
     _ = send("a", iss + home)
-    expect send("b", point)
+    expect send("b", point())
       == "error aim unknown_satellite iss hasn't been described on this connection\n"
-    expect send("b", iss + point).starts_with("ok iss\nerror aim unknown_station home ")
+    expect send("b", iss + point()).starts_with("ok iss\nerror aim unknown_station home ")
   })
-}
-
-fn passes(name: Str, credit: Int, from: Str = "2027-01-09T00:00:00Z") -> Text {
-  "passes {name} satellite=iss station=home from={from} credit={credit}\n"
-}
-
-fn lines_of(kind: Str, text: Str) -> List<Text> {
-  text.lines().filter(line => line.starts_with("{kind} ")).map(line => copy line)
 }
 
 test "passes arrive as credit is granted" {
   with_server(() => {
     _ = send("a", iss + home)
     expect send("a", passes("p", 0)) == "open p resume=2027-01-09T00:00:00Z\n"
-    expect send("a", "credit p add=2\n").lines() == [
-      "pass p rise=2027-01-09T09:30:48Z peak=2027-01-09T09:34:41Z set=2027-01-09T09:36:28Z "
-        + "elevation=30.18 resume=2027-01-09T09:36:29Z",
-      "pass p rise=2027-01-09T11:06:27Z peak=2027-01-09T11:11:11Z set=2027-01-09T11:13:27Z "
-        + "elevation=77.36 resume=2027-01-09T11:13:28Z",
-    ]
+    expect send("a", "credit p add=2\n").lines() == [first_pass, second_pass]
 
     wait(9m)
     expect receive("a") == ""
@@ -120,7 +112,7 @@ test "a stream that's resumed on a new connection carries on where it stopped" {
 test "a pointing call goes ahead of the searches that were asked for before it" {
   with_server(() => {
     _ = send("a", iss + home)
-    answer = simulate(only: [], () => send("a", passes("p", 2) + passes("q", 2) + point))
+    answer = simulate(only: [], () => send("a", passes("p", 2) + passes("q", 2) + point()))
     expect answer.lines()[2] + "\n" == pointing
     expect lines_of("pass", answer).map(line => line[..6])
       == ["pass p", "pass q", "pass p", "pass q"]
@@ -130,7 +122,7 @@ test "a pointing call goes ahead of the searches that were asked for before it" 
 test "clients that search, point and cancel at once each get their own answers" {
   with_server(() => {
     answers = simulate(only: [], () => tasks.map_index(3, i => {
-      send("client-{i}", iss + home + passes("p", 9) + "cancel p\n" + passes("p", i + 1) + point)
+      send("client-{i}", iss + home + passes("p", 9) + "cancel p\n" + passes("p", i + 1) + point())
     }))
 
     for i, answer in answers {
@@ -144,16 +136,16 @@ test "a stream keeps the satellite that it was opened with, and its name" {
   with_server(() => {
     _ = send("a", iss + home + passes("p", 0) + iss.replace("node=200", "node=20"))
     expect send("a", passes("p", 5)) == "error p name_in_use p is already open\n"
-    expect field(send("a", "credit p add=1\n"), "rise") == "2027-01-09T09:30:48Z"
+    expect send("a", "credit p add=1\n").lines() == [first_pass]
   })
 }
 
 test "describing a name again changes later calls, and each kind has its own names" {
   with_server(() => {
     _ = send("a", iss.replace("node=200", "node=20") + home.replace("latitude=52", "latitude=5"))
-    expect send("a", iss + home + point) == "ok iss\nok home\n" + pointing
+    expect send("a", iss + home + point()) == "ok iss\nok home\n" + pointing
 
-    answer = send("a", "station iss latitude=0 longitude=0\n" + passes("home", 0) + point)
+    answer = send("a", "station iss latitude=0 longitude=0\n" + passes("home", 0) + point())
     expect answer == "ok iss\nopen home resume=2027-01-09T00:00:00Z\n" + pointing
   })
 }
@@ -170,8 +162,7 @@ test "a stream may have a billion unspent credits" {
 test "a shared window is where two stations' passes overlap, and can be resumed" {
   with_server(() => {
     at_home = send("a", iss + home + passes("p", 1)).lines()[3]
-    at_club =
-      send("a", club + passes("q", 1, "2027-01-09T09:00:00Z").replace("home", "club")).lines()[2]
+    at_club = send("a", club + passes("q", 1, "2027-01-09T09:00:00Z", station: "club")).lines()[2]
 
     call = "windows w satellite=iss stations=home,club"
     windows = lines_of("window", send("a", "{call} from=2027-01-09T00:00:00Z credit=3\n"))
@@ -183,19 +174,11 @@ test "a shared window is where two stations' passes overlap, and can be resumed"
   })
 }
 
-// These have no skylines.
-const clear_home = "station home latitude=52 longitude=-1\n"
-const clear_club = "station club latitude=41.9 longitude=12.5\n"
-
 test "streams with the same start each get their own satellite's passes at their own station" {
   with_server(() => {
     _ = send("a", iss + iss.replace("iss", "twin").replace("node=200", "node=20"))
     _ = send("a", clear_home + clear_club)
-    calls = [
-      passes("p", 1),
-      passes("q", 1).replace("home", "club"),
-      passes("r", 1).replace("iss", "twin"),
-    ]
+    calls = [passes("p", 1), passes("q", 1, station: "club"), passes("r", 1, satellite: "twin")]
     together = lines_of("pass", simulate(only: [], () => send("a", calls.join(""))))
     _ = send("a", "cancel p\ncancel q\ncancel r\n")
     alone = calls.flat_map(call => lines_of("pass", send("a", call)))
@@ -215,15 +198,6 @@ test "a window peaks when the lower of the two elevations is highest" {
     expect field(window, "start") == "2027-01-09T07:55:02Z"
     expect field(window, "peak") == "2027-01-09T07:58:48Z"
   })
-}
-
-// The ISS never rises here.
-const pole = "station pole latitude=90 longitude=0\n"
-const hopeless = "passes h satellite=iss station=pole from=2027-01-09T00:00:00Z credit=1\n"
-
-// Like `send`, but reads on through pauses.
-fn send_and_listen(connection: Str, text: Str, duration: Duration) -> Text {
-  write_bytes_until(connection, text, duration, _ => false).bytes().utf8_lossy()
 }
 
 test "a satellite that never rises gives a few notices a second, until it's canceled" {
@@ -257,23 +231,20 @@ test "a search for windows that finds none gives notices too, until it's cancele
 
 test "a satellite that never sets gives notices that say so" {
   with_server(() => {
-    fixed = "satellite iss epoch=2027-01-09T00:00:00Z inclination=0 node=108 eccentricity=0 "
-      + "perigee=0 anomaly=0 revs_per_day=1.0027\n"
-    answer = send("a", fixed + home + passes("p", 1))
+    answer = send("a", fixed + home + passes("p", 1, satellite: "fixed"))
     expect lines_of("progress", answer).map(line => field(line, "visible")) == ["yes"]
   })
 }
 
 test "resuming from a notice in the middle of a long pass doesn't lose the pass" {
   with_server(() => {
-    slow = "satellite iss epoch=2027-01-09T00:00:00Z inclination=0 node=0 eccentricity=0 "
-      + "perigee=0 anomaly=0 revs_per_day=1.1\n"
-    whole = send_and_listen("a", slow + clear_home + passes("p", 1), 2s)
+    whole = send_and_listen("a", slow + clear_home + passes("p", 1, satellite: "slow"), 2s)
     notice = lines_of("progress", whole)[0]
     expect notice
       == "progress p searched=2027-01-11T00:55:28Z visible=yes resume=2027-01-09T22:12:53Z"
 
-    resumed = send_and_listen("b", slow + clear_home + passes("p", 1, field(notice, "resume")), 2s)
+    call = passes("p", 1, field(notice, "resume"), satellite: "slow")
+    resumed = send_and_listen("b", slow + clear_home + call, 2s)
     expect lines_of("pass", resumed).map(line => field(line, "rise")) == ["2027-01-09T22:12:53Z"]
     expect lines_of("pass", resumed) == lines_of("pass", whole)
   })
@@ -282,7 +253,7 @@ test "resuming from a notice in the middle of a long pass doesn't lose the pass"
 test "a hopeless stream holds up neither another stream nor a pointing call" {
   with_server(() => {
     expect lines_of("progress", send("a", iss + home + pole + hopeless)).size == 1
-    answer = send("a", passes("p", 30) + point)
+    answer = send("a", passes("p", 30) + point())
     expect answer.lines()[1] + "\n" == pointing
     expect lines_of("pass", answer).size == 30
   })
@@ -297,8 +268,8 @@ test "a stream ends when the calendar does" {
 
 test "half a command doesn't hold back a stream" {
   with_server(() => {
-    expect lines_of("pass", send("a", iss + home + passes("p", 3) + point[..20])).size == 3
-    expect send("a", point[20..]) == pointing
+    expect lines_of("pass", send("a", iss + home + passes("p", 3) + point()[..20])).size == 3
+    expect send("a", point()[20..]) == pointing
   })
 }
 
@@ -328,7 +299,7 @@ test "a refusal gives a skyline's ranges, and says when a name or key is empty" 
         "passes p satellite= station=home credit=1",
         "p unknown_satellite a satellite's name is empty",
       ),
-      (point.trim() + " =1", "aim unknown_field a field's key is empty"),
+      (point().trim() + " =1", "aim unknown_field a field's key is empty"),
     )
     expect send("a", line + "\n") == "error {refusal}\n"
   })
@@ -362,21 +333,11 @@ test "wherever a key is empty, the refusal says so" {
   with_server(() => {
     windows = "windows w satellite=iss stations=home,pole credit=0"
     (fields, code) = each(("=", "unknown_field"), ("==1", "unknown_field"), ("=1 =2", "bad_field"))
-    for command in [iss, home, point, passes("p", 0), windows, "credit p add=0", "cancel p"] {
+    for command in [iss, home, point(), passes("p", 0), windows, "credit p add=0", "cancel p"] {
       answer = send("a", "{command.trim()} {fields}\n")
       expect says_it_is_empty(answer) and answer.words().get(2) == code
     }
   })
-}
-
-const zurich = "station Zürich latitude=47.37 longitude=8.54\n"
-
-const bad_name =
-  "error - bad_name the second word must be a name of up to 64 ASCII characters, without = or ,\n"
-
-fn unknown_command(name: Str) -> Text {
-  "error {name} unknown_command the first word must be one of "
-    + "satellite, station, point, passes, windows, credit, cancel, tle\n"
 }
 
 test "a mistyped line is refused, and costs no satellite, station or stream" {
@@ -397,10 +358,8 @@ test "a mistyped line is refused, and costs no satellite, station or stream" {
       expect send("a", line) == unknown_command("-")
     }
 
-    expect send("a", "credit p add=1\n")
-      == "pass p rise=2027-01-09T09:30:48Z peak=2027-01-09T09:34:41Z set=2027-01-09T09:36:28Z "
-        + "elevation=30.18 resume=2027-01-09T09:36:29Z\n"
-    expect send("a", point) == pointing
+    expect send("a", "credit p add=1\n") == first_pass + "\n"
+    expect send("a", point()) == pointing
   })
 }
 
@@ -426,10 +385,6 @@ fn Slip.line(self) -> List<u8> {
   concat([command[..at], [@byte], command[at..], "\r\n"])
 }
 
-fn is_one_printable_line(answer: Str) -> Bool {
-  answer.strip_suffix("\n") is some(line) and line.bytes.all(byte => byte is ' '..='~')
-}
-
 test "a strange byte anywhere in a command gets one error, and changes nothing" (
   slips: List<Slip>,
 ) {
@@ -440,9 +395,8 @@ test "a strange byte anywhere in a command gets one error, and changes nothing" 
       expect answer.starts_with("error ") and is_one_printable_line(answer)
     }
 
-    expect send("a", point + "cancel q\n") == pointing + "error q unknown_stream q isn't open\n"
-    expect send("a", "credit p add=1\n").lines().map(line => field(line, "rise"))
-      == ["2027-01-09T09:30:48Z"]
+    expect send("a", point() + "cancel q\n") == pointing + "error q unknown_stream q isn't open\n"
+    expect send("a", "credit p add=1\n").lines() == [first_pass]
   })
 }
 
@@ -465,7 +419,7 @@ test "no bytes are repeated unless they're printable, or close the connection" (
       expect is_one_printable_line(send("a", concat([start, rest.map(byte => u8(byte)), "\n"])))
     }
 
-    expect send("a", point) == pointing
+    expect send("a", point()) == pointing
   })
 }
 
@@ -479,7 +433,7 @@ test "the longest line of any one byte leaves the connection open" {
       expect answer.starts_with("error ") and is_one_printable_line(answer)
     }
 
-    expect send("a", point) == pointing
+    expect send("a", point()) == pointing
   })
 }
 
@@ -587,7 +541,7 @@ test "a connection may have 256 stations, and can still replace one" {
 
 test "a silent client with a station is disconnected after an hour" {
   with_server(() => {
-    expect send("a", home + each("", point[..20])) == "ok home\n"
+    expect send("a", home + each("", point()[..20])) == "ok home\n"
     wait(59m + 58s)
     expect receive("a") == ""
     wait(2s)
@@ -600,7 +554,7 @@ test "a pause of 59 minutes doesn't lose a file of sets" {
     sets = List.filled_by(120, i => tle_iss.replace("iss", "s{i}"))
     expect send("a", sets.join("") + iss + home + pole).count("ok ") == 123
     wait(59m)
-    expect send("a", point) == pointing
+    expect send("a", point()) == pointing
     wait(59m + 58s)
     expect receive("a") == ""
     wait(2s)
@@ -658,7 +612,7 @@ test "a client that has sent no command is disconnected after a minute of silenc
   with_server(() => {
     expect send("a", "\n") == ""
     wait(58s)
-    expect send("a", each("\n", point[..20])) == ""
+    expect send("a", each("\n", point()[..20])) == ""
     wait(57s)  // Listening for an answer that doesn't come takes a second too.
     expect receive("a") == ""
     wait(2s)
@@ -674,7 +628,7 @@ test "a blank line keeps a connection open" {
       expect send("a", "\n") == ""
     }
 
-    expect send("a", point) == pointing
+    expect send("a", point()) == pointing
   })
 }
 
@@ -692,9 +646,9 @@ test "the hour of silence starts again when the last stream is canceled" {
 
 test "a client with a stream may be silent in the middle of a command" {
   with_server(() => {
-    _ = send("a", iss + home + passes("p", 0) + point[..20])
+    _ = send("a", iss + home + passes("p", 0) + point()[..20])
     wait(5h)
-    expect send("a", point[20..]) == pointing
+    expect send("a", point()[20..]) == pointing
   })
 }
 
@@ -713,7 +667,7 @@ test "a shutdown answers the commands that have arrived" {
     _ = send("a", iss + home)
     if each(false, true) { _ = send("a", pole + hopeless) }
     count = each(1, 500)
-    early = write_bytes("a", point.repeat(count), 0s).bytes().utf8_lossy()
+    early = write_bytes("a", point().repeat(count), 0s).bytes().utf8_lossy()
     send_sigterm()
     answer = early + send_and_listen("a", "", 5s)
     expect lines_of("pointing", answer).size == count
@@ -745,17 +699,7 @@ test "a shutdown answers a first command, and doesn't wait for one" {
   })
 }
 
-// The numbers from here on are from the ticket that added sets, which had an independent SGP4.
-const dragged_iss = iss.trim() + " drag=0.0003\n"
-const iss_line_1 = "1 25544U 98067A   27009.00000000  .00000000  00000-0  30000-3 0  9994"
-const iss_line_2 = "2 25544  51.6400 200.0000 0005000  90.0000 270.0000 15.50000000  1005"
-const tle_iss = "tle iss {iss_line_1} {iss_line_2}\n"
-const iss_span = "from=2026-12-10T00:00:00Z until=2027-02-08T00:00:00Z"
 const week_later = "2027-01-16T08:00:00Z"
-
-fn point_at(at: Str) -> Text {
-  "point aim satellite=iss station=home at={at} hz=145800000\n"
-}
 
 const dragged_pointing = "pointing aim at=2027-01-16T08:43:00Z azimuth=260.08 elevation=20.89 "
   + "range_km=995.8 shift_hz=3134 visible=yes\n"
@@ -768,7 +712,7 @@ test "a set is answered with its span, and is followed with its drag" {
       "pass p rise=2027-01-16T08:40:20Z peak=2027-01-16T08:45:07Z set=2027-01-16T08:47:19Z "
         + "elevation=82.71 resume=2027-01-16T08:47:20Z",
     ]
-    expect send("a", point_at("2027-01-16T08:43:00Z")) == dragged_pointing
+    expect send("a", point("2027-01-16T08:43:00Z")) == dragged_pointing
   })
 }
 
@@ -779,7 +723,7 @@ test "a satellite without drag has no span, even if it replaces a set" {
     expect send("a", passes("p", 1, week_later)).contains(
       "rise=2027-01-16T08:41:10Z peak=2027-01-16T08:46:00Z set=2027-01-16T08:48:15Z elevation=83.35"
     )
-    expect send("a", point_at("2040-01-01T00:00:00Z")).starts_with("pointing aim ")
+    expect send("a", point("2040-01-01T00:00:00Z")).starts_with("pointing aim ")
     expect send("a", dragged_iss.replace("0.0003", "1.5"))
       == "error iss bad_field drag must be a number from -1 to 1\n"
   })
@@ -789,15 +733,19 @@ test "a span includes its first second, and not its until" {
   with_server(() => {
     _ = send("a", tle_iss + home)
     for at in ["2026-12-10T00:00:00Z", "2027-02-07T23:59:59Z"] {
-      expect send("a", point_at(at)).starts_with("pointing aim at={at} ")
+      expect send("a", point(at)).starts_with("pointing aim at={at} ")
     }
 
     for at in ["2026-12-09T23:59:59Z", "2027-02-08T00:00:00Z"] {
       refusal = "out_of_span the satellite's span is {iss_span}\n"
-      expect send("a", point_at(at) + passes("p", 1, at)) == "error aim {refusal}error p {refusal}"
+      expect send("a", point(at) + passes("p", 1, at)) == "error aim {refusal}error p {refusal}"
     }
   })
 }
+
+// The set is up at both of these when its span ends.
+const chennai = "station chennai latitude=13 longitude=80.3\n"
+const colombo = "station colombo latitude=6.9 longitude=79.9 skyline=10\n"
 
 fn ending(name: Str, visible: Str, resume: Str) -> Text {
   "progress {name} searched=2027-02-08T00:00:00Z visible={visible} resume={resume}\n"
@@ -822,8 +770,7 @@ test "a stream with credit ends at its set's until, whatever its name has come t
 
 test "a pass or window that's unfinished at the end of the span is left to be resumed" {
   with_server(() => {
-    _ = send("a", tle_iss + "station chennai latitude=13 longitude=80.3\n")
-    _ = send("a", "station colombo latitude=6.9 longitude=79.9 skyline=10\n")
+    _ = send("a", tle_iss + chennai + colombo)
     (call, from, resume) = each(
       ("passes s station=chennai", "2027-02-07T23:00:00Z", "2027-02-07T23:53:18Z"),
       ("windows s stations=chennai,colombo", "2027-02-07T23:00:00Z", "2027-02-07T23:57:01Z"),
@@ -847,7 +794,7 @@ test "an old set can be used in its own time, but not now" {
   with_server(() => {
     old_set = "tle old 1 25544U 98067A   08264.51782528 -.00002182  00000-0 -11606-4 0  2927\t"
       + "2 25544  51.6416 247.4627 0006703 130.5360 325.0288 15.72125391563537\n"
-    expect send("a", old_set + "station club latitude=41.9 longitude=12.5 skyline=10\n")
+    expect send("a", old_set + club)
       == "ok old from=2008-08-21T12:25:40Z until=2008-10-20T12:25:40Z\nok club\n"
 
     call = "satellite=old station=club"
@@ -861,17 +808,14 @@ test "an old set can be used in its own time, but not now" {
   })
 }
 
-const low_line_2 = "2 99001  97.4000  40.0000 0010000 120.0000 240.0000 16.00000000  1003"
-
 // Its mean perigee goes below 100 km at 22:55:20.
 test "the span of a satellite that's coming down stops short, and so does its stream" {
   with_server(() => {
-    line_1 = "1 99001U 24001A   27009.00000000  .00000000  00000-0  10000-2 0  9997"
     until = "2027-01-29T22:53:19Z"
-    expect send("a", "tle low {line_1} {low_line_2}\n" + home)
+    expect send("a", "tle low {low_line_1} {low_line_2}\n" + home)
       == "ok low from=2026-12-10T00:00:00Z until={until}\nok home\n"
 
-    answer = send("a", passes("p", 1000).replace("=iss", "=low"))
+    answer = send("a", passes("p", 1000, satellite: "low"))
     expect lines_of("pass", answer).size > 40
     expect answer.ends_with(
       "progress p searched={until} visible=no resume={until}\nend p out_of_span\n"
@@ -917,7 +861,7 @@ test "a damaged set is refused, and leaves the one before it" {
     ] {
       answer = send("a", line)
       expect answer.starts_with("error iss {refusal}") and is_one_printable_line(answer)
-      expect send("a", point_at("2027-01-16T08:43:00Z")) == dragged_pointing
+      expect send("a", point("2027-01-16T08:43:00Z")) == dragged_pointing
     }
 
     expect send("a", iss_line_2 + "\n") == unknown_command("25544")
@@ -930,11 +874,11 @@ test "a set that's marked for another model is refused, and one with no mark isn
   with_server(() => {
     _ = send("a", iss + home + pole)
     marked = tle_iss_ending(each("30000-3 4  9998", "30000-3 2  9996", "30000-3 X  9994"))
-    expect send("a", marked + point)
+    expect send("a", marked + point())
       == "error iss bad_tle line 1 must have 0 or a space in column 63, which names its model\n"
         + pointing
 
-    expect send("a", tle_iss_ending("30000-3    9994") + point)
+    expect send("a", tle_iss_ending("30000-3    9994") + point())
       == "ok iss {iss_span}\npointing aim at=2027-01-09T09:31:48Z azimuth=212.85 elevation=10.40 "
         + "range_km=1460.8 shift_hz=2932 visible=yes\n"
   })
@@ -961,7 +905,7 @@ test "clients that load sets, search and point at once each get their own answer
   with_server(() => {
     answers = simulate(only: [], () => tasks.map_index(3, i => {
       others = dragged_iss.replace("node=200", "node={i}").repeat(3)
-      calls = passes("p", 1, week_later) + point_at("2027-01-16T08:43:00Z")
+      calls = passes("p", 1, week_later) + point("2027-01-16T08:43:00Z")
       send("client-{i}", home + others + tle_iss + calls + others)
     }))
 
@@ -972,16 +916,7 @@ test "clients that load sets, search and point at once each get their own answer
   })
 }
 
-// The passes and windows from here on are from the ticket that added `ongoing`.
-const first_pass = "pass p rise=2027-01-09T09:30:48Z peak=2027-01-09T09:34:41Z "
-  + "set=2027-01-09T09:36:28Z elevation=30.18 resume=2027-01-09T09:36:29Z"
-
-const second_pass = "pass p rise=2027-01-09T11:06:27Z peak=2027-01-09T11:11:11Z "
-  + "set=2027-01-09T11:13:27Z elevation=77.36 resume=2027-01-09T11:13:28Z"
-
 const mid_pass = "2027-01-09T09:35:00Z"
-
-fn ongoing(call: Str, value: Str = "yes") -> Text { "{call.trim()} ongoing={value}\n" }
 
 test "with ongoing=yes, a stream begins with the pass that's under way, for one credit" {
   with_server(() => {
@@ -1049,7 +984,7 @@ test "no pass is under way while the satellite is behind a tree" {
     after = "rise=2027-01-09T09:34:22Z peak=2027-01-09T09:34:41Z set=2027-01-09T09:38:41Z "
       + "elevation=30.18"
     (from, pass) = each(("09:32:00", before), ("09:34:00", after), ("09:38:00", after))
-    call = passes("p", 1, "2027-01-09T{from}Z").replace("home", "garden")
+    call = passes("p", 1, "2027-01-09T{from}Z", station: "garden")
     expect send("a", iss + garden + ongoing(call)).contains("pass p {pass} ")
   })
 }
@@ -1058,7 +993,7 @@ test "a pass that has been under way for hours is given whole" {
   with_server(() => {
     high = "satellite high epoch=2027-01-09T00:00:00Z inclination=63.4 node=30 eccentricity=0.72 "
       + "perigee=270 anomaly=0 revs_per_day=2.006\n"
-    call = passes("p", 1, "2027-01-09T11:00:00Z").replace("iss", "high")
+    call = passes("p", 1, "2027-01-09T11:00:00Z", satellite: "high")
     expect send("a", high + home + ongoing(call)).contains(
       "rise=2027-01-09T00:52:55Z peak=2027-01-09T06:19:01Z set=2027-01-09T11:08:48Z elevation=44.23"
     )
@@ -1078,23 +1013,18 @@ test "a bad ongoing opens no stream, and pointing has no such field" {
     _ = send("a", iss + home)
     expect send("a", ongoing(passes("p", 1, mid_pass), each("true", "YES", "1")) + "cancel p\n")
       == "error p bad_field ongoing must be yes or no\nerror p unknown_stream p isn't open\n"
-    expect send("a", ongoing(point_at(mid_pass)))
+    expect send("a", ongoing(point(mid_pass)))
       == "error aim unknown_field ongoing isn't a field of this command\n"
   })
 }
 
-fn equatorial(node: Int, revs_per_day: F64) -> Text {
-  "satellite iss epoch=2027-01-09T00:00:00Z inclination=0 node={node} eccentricity=0 perigee=0 "
-    + "anomaly=0 revs_per_day={revs_per_day}\n"
-}
-
-// This pass lasts from 22:12:53 on the 9th until the 14th.
 test "resuming with ongoing=yes neither loses nor repeats a long pass that was under way" {
   with_server(() => {
-    slow = equatorial(0, 1.1) + clear_home
-    [whole] = lines_of("pass", send_and_listen("a", slow + passes("p", 1), 2s)) else panic("none")
+    earlier = send_and_listen("a", slow + clear_home + passes("p", 1, satellite: "slow"), 2s)
+    [whole] = lines_of("pass", earlier) else panic("none")
     from = each("2027-01-09T22:12:54Z", "2027-01-12T00:00:00Z", field(whole, "set"))
-    answer = send_and_listen("b", slow + ongoing(passes("p", 1, from)), 2s)
+    call = ongoing(passes("p", 1, from, satellite: "slow"))
+    answer = send_and_listen("b", slow + clear_home + call, 2s)
     notices = lines_of("progress", answer)
     expect lines_of("pass", answer) == [whole] and notices.size >= 3
     expect notices.map(line => second_in(line, "searched")).is_sorted()
@@ -1104,7 +1034,8 @@ test "resuming with ongoing=yes neither loses nor repeats a long pass that was u
     }
 
     for resume in Set.of(answer.lines()[2..].map(line => field(line, "resume"))) {
-      resumed = send_and_listen("b", "cancel p\n" + ongoing(passes("p", 1, resume)), 2s)
+      again = ongoing(passes("p", 1, resume, satellite: "slow"))
+      resumed = send_and_listen("b", "cancel p\n" + again, 2s)
       expect lines_of("pass", resumed).has(whole) == (resume != field(whole, "resume"))
     }
   })
@@ -1112,9 +1043,9 @@ test "resuming with ongoing=yes neither loses nor repeats a long pass that was u
 
 test "with ongoing=yes, a satellite that never sets gives notices, until it's canceled" {
   with_server(() => {
-    _ = send("a", equatorial(108, 1.0027) + home + club)
+    _ = send("a", fixed + home + club)
     call = each("passes p station=home", "windows p stations=home,club")
-    answer = send_and_listen("a", ongoing("{call} satellite=iss from={mid_pass} credit=1"), 900ms)
+    answer = send_and_listen("a", ongoing("{call} satellite=fixed from={mid_pass} credit=1"), 900ms)
     notices = answer.lines()[1..]
     expect notices.size == 4
     expect notices.all(line => line.ends_with(" visible=yes resume={mid_pass}"))
@@ -1128,8 +1059,9 @@ test "with ongoing=yes, a satellite that never sets gives notices, until it's ca
 
 test "a set that's up for the whole of its span ends as it does without ongoing" {
   with_server(() => {
-    _ = send("a", equatorial(108, 1.0027).trim() + " drag=0\n" + home)
-    answer = send_and_listen("a", ongoing(passes("p", 1, "2027-02-07T23:00:00Z")), 20s)
+    _ = send("a", fixed.trim() + " drag=0\n" + home)
+    call = ongoing(passes("p", 1, "2027-02-07T23:00:00Z", satellite: "fixed"))
+    answer = send_and_listen("a", call, 20s)
     expect answer.ends_with(ending("p", "yes", "2027-02-08T00:00:00Z"))
     expect lines_of("pass", answer).is_empty()
   })
@@ -1137,8 +1069,7 @@ test "a set that's up for the whole of its span ends as it does without ongoing"
 
 test "a pass or window that's under way until the end of the span is left to be resumed" {
   with_server(() => {
-    _ = send("a", tle_iss + "station chennai latitude=13 longitude=80.3\n")
-    _ = send("a", "station colombo latitude=6.9 longitude=79.9 skyline=10\n")
+    _ = send("a", tle_iss + chennai + colombo)
     (call, resume) = each(
       ("passes s station=chennai", "2027-02-07T23:53:18Z"),
       ("windows s stations=chennai,colombo", "2027-02-07T23:57:01Z"),
@@ -1167,7 +1098,7 @@ test "clients that ask with and without ongoing at once each get their own answe
   with_server(() => {
     answers = simulate(only: [], () => tasks.map_index(3, i => {
       call = ongoing(passes("p", 1, mid_pass), if i == 1 { "no" } else { "yes" })
-      send("client-{i}", iss + home + call + point)
+      send("client-{i}", iss + home + call + point())
     }))
 
     expect answers.all(answer => answer.contains(pointing))
