@@ -4,70 +4,45 @@ import tasks
 import time
 import server/scenarios { checkpoint, send_sigterm, wait, write_bytes, write_bytes_until }
 import ./scenes/fixtures {
-  bad_name, clear_club, clear_home, club, dragged_iss, first_pass, fixed, home, hopeless, iss,
-  iss_line_1, iss_line_2, iss_span, low_line_1, low_line_2, ongoing, passes, point, pointing, pole,
-  second_pass, slow, tle_iss, unknown_command, zurich,
+  bad_name, clear_home, club, dragged_iss, first_pass, fixed, home, hopeless, iss, iss_line_1,
+  iss_line_2, iss_span, low_line_1, low_line_2, ongoing, passes, point, pointing, pole, second_pass,
+  slow, tle_iss, unknown_command, zurich,
 }
 
 with scenarios
 
-fn with_server(scenario: fn()) {
+pub fn with_server(scenario: fn()) {
   scenarios.run(main, settings: ["--listen", "127.0.0.1:8090"], scenario)
 }
 
 // Sends text on the named connection, which stays open, and returns what arrives within a second,
 // up to the first pause of 100 ms.
-fn send(connection: Str, text: [u8]) -> Text {
+pub fn send(connection: Str, text: [u8]) -> Text {
   write_bytes(connection, text, 1s).bytes().utf8_lossy()
 }
 
 // Like `send`, but reads on through pauses.
-fn send_and_listen(connection: Str, text: Str, duration: Duration) -> Text {
+pub fn send_and_listen(connection: Str, text: Str, duration: Duration) -> Text {
   write_bytes_until(connection, text, duration, _ => false).bytes().utf8_lossy()
 }
 
-fn receive(connection: Str) -> Text { send(connection, "") }
+pub fn receive(connection: Str) -> Text { send(connection, "") }
 
-fn lines_of(kind: Str, text: Str) -> List<Text> {
+pub fn lines_of(kind: Str, text: Str) -> List<Text> {
   text.lines().filter(line => line.starts_with("{kind} ")).map(line => copy line)
 }
 
-fn field(line: Str, key: Str) -> Text {
+pub fn field(line: Str, key: Str) -> Text {
   line.words().filter_map(word => word.strip_prefix("{key}=")).first()
     else panic("no {key}: {line}")
 }
 
-fn second_in(line: Str, key: Str) -> Int {
+pub fn second_in(line: Str, key: Str) -> Int {
   time.parse(field(line, key))?.seconds() else panic("not a time")
 }
 
 fn is_one_printable_line(answer: Str) -> Bool {
   answer.strip_suffix("\n") is some(line) and line.bytes.all(byte => byte is ' '..='~')
-}
-
-test "a pointing call gives the direction and the shift" {
-  with_server(() => {
-    expect send("a", iss + home + point()) == "ok iss\nok home\n" + pointing
-  })
-}
-
-test "pointing says that the satellite is visible from its rise to its set" {
-  with_server(() => {
-    // It's above the horizon in all four of these seconds, so it's the trees that hide it.
-    (at, visible) =
-      each(("09:30:47", "no"), ("09:30:48", "yes"), ("09:36:28", "yes"), ("09:36:29", "no"))
-    answer = send("a", iss + home + point("2027-01-09T{at}Z"))
-    expect field(answer, "visible") == visible
-  })
-}
-
-test "a pointing call without a time is about the current second" {
-  with_server(() => {
-    _ = send("a", iss + home)
-    before = Clock.now().seconds()
-    answer = send("a", "point aim satellite=iss station=home hz=145800000\n")
-    expect before <= second_in(answer, "at") <= Clock.now().seconds()
-  })
 }
 
 test "one client's satellites and stations aren't another's" {
@@ -76,59 +51,6 @@ test "one client's satellites and stations aren't another's" {
     expect send("b", point())
       == "error aim unknown_satellite iss hasn't been described on this connection\n"
     expect send("b", iss + point()).starts_with("ok iss\nerror aim unknown_station home ")
-  })
-}
-
-test "passes arrive as credit is granted" {
-  with_server(() => {
-    _ = send("a", iss + home)
-    expect send("a", passes("p", 0)) == "open p resume=2027-01-09T00:00:00Z\n"
-    expect send("a", "credit p add=2\n").lines() == [first_pass, second_pass]
-
-    wait(9m)
-    expect receive("a") == ""
-    expect send("a", "credit p add=1\n").lines().map(line => field(line, "rise"))
-      == ["2027-01-09T12:43:01Z"]
-    expect send("a", "cancel p\n") == "end p canceled\n"
-    expect send("a", "credit p add=1\ncancel p\n")
-      == "error p unknown_stream p isn't open\n".repeat(2)
-  })
-}
-
-test "a stream that's resumed on a new connection carries on where it stopped" {
-  with_server(() => {
-    whole = lines_of("pass", send("a", iss + home + passes("p", 6)))
-    var pieces = List<Text>(), resume = "2027-01-09T00:00:00Z"
-    for count in [1, 3, 2] {
-      pieces += lines_of("pass", send("b", iss + home + passes("p", count, resume)))
-      resume = field(pieces[pieces.size - 1], "resume")
-      scenarios.close("b")
-    }
-
-    expect whole.size == 6 and pieces == whole
-  })
-}
-
-test "a pointing call goes ahead of the searches that were asked for before it" {
-  with_server(() => {
-    _ = send("a", iss + home)
-    answer = simulate(only: [], () => send("a", passes("p", 2) + passes("q", 2) + point()))
-    expect answer.lines()[2] + "\n" == pointing
-    expect lines_of("pass", answer).map(line => line[..6])
-      == ["pass p", "pass q", "pass p", "pass q"]
-  })
-}
-
-test "clients that search, point and cancel at once each get their own answers" {
-  with_server(() => {
-    answers = simulate(only: [], () => tasks.map_index(3, i => {
-      send("client-{i}", iss + home + passes("p", 9) + "cancel p\n" + passes("p", i + 1) + point())
-    }))
-
-    for i, answer in answers {
-      expect answer.contains(pointing)
-      expect lines_of("pass", answer) == lines_of("pass", answers[2])[..i + 1]
-    }
   })
 }
 
@@ -147,122 +69,6 @@ test "describing a name again changes later calls, and each kind has its own nam
 
     answer = send("a", "station iss latitude=0 longitude=0\n" + passes("home", 0) + point())
     expect answer == "ok iss\nopen home resume=2027-01-09T00:00:00Z\n" + pointing
-  })
-}
-
-test "a stream may have a billion unspent credits" {
-  with_server(() => {
-    _ = send("a", iss + pole)
-    answer = send("a", hopeless + "credit h add=999999999\ncredit h add=1\ncancel h\n")
-    expect answer.lines()[1..]
-      == ["error h too_many a stream may have 1000000000 credits", "end h canceled"]
-  })
-}
-
-test "a shared window is where two stations' passes overlap, and can be resumed" {
-  with_server(() => {
-    at_home = send("a", iss + home + passes("p", 1)).lines()[3]
-    at_club = send("a", club + passes("q", 1, "2027-01-09T09:00:00Z", station: "club")).lines()[2]
-
-    call = "windows w satellite=iss stations=home,club"
-    windows = lines_of("window", send("a", "{call} from=2027-01-09T00:00:00Z credit=3\n"))
-    expect field(windows[0], "start") == field(at_club, "rise")
-    expect field(windows[0], "end") == field(at_home, "set")
-
-    resumed = send("a", "cancel w\n{call} from={field(windows[0], "resume")} credit=2\n")
-    expect windows.size == 3 and lines_of("window", resumed) == windows[1..]
-  })
-}
-
-test "streams with the same start each get their own satellite's passes at their own station" {
-  with_server(() => {
-    _ = send("a", iss + iss.replace("iss", "twin").replace("node=200", "node=20"))
-    _ = send("a", clear_home + clear_club)
-    calls = [passes("p", 1), passes("q", 1, station: "club"), passes("r", 1, satellite: "twin")]
-    together = lines_of("pass", simulate(only: [], () => send("a", calls.join(""))))
-    _ = send("a", "cancel p\ncancel q\ncancel r\n")
-    alone = calls.flat_map(call => lines_of("pass", send("a", call)))
-
-    expect alone.size == 3 and together.sorted() == alone
-    expect field(alone[0], "rise") == "2027-01-09T07:55:02Z"
-    expect field(alone[1], "rise") == "2027-01-09T06:18:36Z"
-  })
-}
-
-test "a window peaks when the lower of the two elevations is highest" {
-  with_server(() => {
-    call = "windows w satellite=iss stations={each("home,club", "club,home")}"
-    answer =
-      send("a", iss + clear_home + clear_club + "{call} from=2027-01-09T00:00:00Z credit=1\n")
-    [window] = lines_of("window", answer) else panic("{answer}")
-    expect field(window, "start") == "2027-01-09T07:55:02Z"
-    expect field(window, "peak") == "2027-01-09T07:58:48Z"
-  })
-}
-
-test "a satellite that never rises gives a few notices a second, until it's canceled" {
-  with_server(() => {
-    _ = send("a", iss + pole)
-    notices = send_and_listen("a", hopeless, 900ms).lines()[1..]
-    expect notices.size == 4
-    expect notices[0]
-      == "progress h searched=2027-03-24T01:46:40Z visible=no resume=2027-03-24T01:46:40Z"
-    for i in 1..4 {
-      expect second_in(notices[i - 1], "resume") < second_in(notices[i], "resume")
-    }
-
-    expect send_and_listen("a", "cancel h\n", 5s) == "end h canceled\n"
-  })
-}
-
-test "a search for windows that finds none gives notices too, until it's canceled" {
-  with_server(() => {
-    _ = send("a", iss + clear_home + "station far latitude=-35 longitude=150\n")
-    call = "windows w satellite=iss stations=home,far from=2027-01-09T00:00:00Z credit=1\n"
-    notices = send_and_listen("a", call, 900ms).lines()[1..]
-    expect notices.size == 4 and notices.all(line => line.starts_with("progress w "))
-    for i in 1..4 {
-      expect second_in(notices[i - 1], "resume") < second_in(notices[i], "resume")
-    }
-
-    expect send_and_listen("a", "cancel w\n", 5s) == "end w canceled\n"
-  })
-}
-
-test "a satellite that never sets gives notices that say so" {
-  with_server(() => {
-    answer = send("a", fixed + home + passes("p", 1, satellite: "fixed"))
-    expect lines_of("progress", answer).map(line => field(line, "visible")) == ["yes"]
-  })
-}
-
-test "resuming from a notice in the middle of a long pass doesn't lose the pass" {
-  with_server(() => {
-    whole = send_and_listen("a", slow + clear_home + passes("p", 1, satellite: "slow"), 2s)
-    notice = lines_of("progress", whole)[0]
-    expect notice
-      == "progress p searched=2027-01-11T00:55:28Z visible=yes resume=2027-01-09T22:12:53Z"
-
-    call = passes("p", 1, field(notice, "resume"), satellite: "slow")
-    resumed = send_and_listen("b", slow + clear_home + call, 2s)
-    expect lines_of("pass", resumed).map(line => field(line, "rise")) == ["2027-01-09T22:12:53Z"]
-    expect lines_of("pass", resumed) == lines_of("pass", whole)
-  })
-}
-
-test "a hopeless stream holds up neither another stream nor a pointing call" {
-  with_server(() => {
-    expect lines_of("progress", send("a", iss + home + pole + hopeless)).size == 1
-    answer = send("a", passes("p", 30) + point())
-    expect answer.lines()[1] + "\n" == pointing
-    expect lines_of("pass", answer).size == 30
-  })
-}
-
-test "a stream ends when the calendar does" {
-  with_server(() => {
-    answer = send("a", iss + home + passes("p", 99, "9999-12-31T00:00:00Z"))
-    expect lines_of("pass", answer).size > 0 and answer.ends_with("end p out_of_time\n")
   })
 }
 
