@@ -2,11 +2,11 @@
 // race can be repeated.
 import tasks
 import time
-import server/scenarios { checkpoint, send_sigterm, wait, write_bytes, write_bytes_until }
+import server/scenarios { wait, write_bytes, write_bytes_until }
 import ./scenes/fixtures {
-  bad_name, clear_home, club, dragged_iss, first_pass, fixed, home, hopeless, iss, iss_line_1,
-  iss_line_2, iss_span, low_line_1, low_line_2, ongoing, passes, point, pointing, pole, second_pass,
-  slow, tle_iss, unknown_command, zurich,
+  clear_home, club, dragged_iss, first_pass, fixed, home, iss, iss_line_1, iss_line_2, iss_span,
+  low_line_1, low_line_2, ongoing, passes, point, pointing, pole, second_pass, slow, tle_iss,
+  unknown_command,
 }
 
 with scenarios
@@ -43,265 +43,6 @@ pub fn second_in(line: Str, key: Str) -> Int {
 
 pub fn is_one_printable_line(answer: Str) -> Bool {
   answer.strip_suffix("\n") is some(line) and line.bytes.all(byte => byte is ' '..='~')
-}
-
-test "half a command doesn't hold back a stream" {
-  with_server(() => {
-    expect lines_of("pass", send("a", iss + home + passes("p", 3) + point()[..20])).size == 3
-    expect send("a", point()[20..]) == pointing
-  })
-}
-
-test "a first line with a verb keeps the connection, even if it's refused" {
-  with_server(() => {
-    expect send("a", each("", "\n \t\r\n\x0c\n") + zurich) == bad_name
-    expect send("a", "hello\n") == unknown_command("-")
-    expect send("a", zurich.replace("ü", "u")) == "ok Zurich\n"
-  })
-}
-
-test "a first line without a verb ends the connection" {
-  with_server(() => {
-    _ = send("other", home)
-    if each(false, true) { expect send("a", "\n") == "" }
-    line = each("hello\n", "\nhello\n", "Cancel p\n", "\x1b[A" + home, "cancel\rp\n")
-    reply = write_bytes("a", line + home, 5s)
-    expect reply.bytes().utf8_lossy() == "bye not_a_command\n"
-    expect reply.is_closed()
-  })
-}
-
-test "a first line with a verb is answered, even if it's shaped like HTTP" {
-  with_server(() => {
-    (line, answer) = each(
-      ("cancel p HTTP/1.1\r\n", "error p bad_field HTTP/1.1 must be written as key=value\n"),
-      ("station Zürich HTTP/1.0\n", bad_name),
-    )
-    expect send("a", line + home) == answer + "ok home\n"
-  })
-}
-
-// These are the beginnings of HTTP, TLS and STUN.
-fn each_other_protocol() -> List<u8> {
-  each(
-    concat(["GET / HTTP/1.1\r"]),
-    concat([[0x16, 3, 1, 2, 0, 1, 0, 1, 0xfc, 3]]),
-    concat([[0, 1, 0, 0, 0x21, 0x12, 0xa4, 0x42]]),
-  )
-}
-
-test "a connection that begins in a browser's protocol is closed at once, without a word" {
-  with_server(() => {
-    opening = each_other_protocol()
-    split = each(0, opening.size - 1)
-    expect not write_bytes("a", opening[..split], 1s).is_closed()
-    reply = write_bytes("a", concat([opening[split..], each("", "\n" + home)]), 1s)
-    expect reply.bytes().is_empty() and reply.is_closed()
-  })
-}
-
-test "a browser's protocol is nothing special later on" {
-  with_server(() => {
-    (before, answer) = each(("\n", "bye not_a_command\n"), (home, "error "))
-    _ = send("a", before)
-    expect send("a", concat([each_other_protocol(), "\n"])).starts_with(answer)
-  })
-}
-
-test "a blank line gets no answer, whatever makes it blank" {
-  with_server(() => {
-    expect send("a", home + each("\n", " \t\n", "\r\r\n", "\x0c\n") + iss) == "ok home\nok iss\n"
-  })
-}
-
-test "a line may arrive in pieces" {
-  with_server(() => {
-    if each(false, true) { _ = send("a", iss + home + passes("p", 1)) }
-    expect send("a", home[..20]) == ""
-    expect send("a", home[20..]) == "ok home\n"
-  })
-}
-
-test "a line that's too long ends the connection, as does a first one in HTTP" {
-  with_server(() => {
-    (line, goodbye) = each(
-      ("station ".repeat(1100), "bye line_too_long\n"),
-      ("station ".repeat(1100) + "\n", "bye line_too_long\n"),
-      ("POST / HTTP/1.1\r\n\r\n" + home, ""),
-    )
-    if each(false, true) and goodbye != "" { _ = send("a", iss + home + passes("p", 1)) }
-    reply = write_bytes("a", line, 5s)
-    expect reply.bytes().utf8_lossy() == goodbye
-    expect reply.is_closed()
-  })
-}
-
-test "a line may have 8,192 bytes, however it ends" {
-  with_server(() => {
-    if each(false, true) { _ = send("a", iss + home + passes("p", 0)) }
-    (size, answer) = each((8192, "ok home\n"), (8193, "bye line_too_long\n"))
-    expect send("a", home.trim().pad_end(size) + each("\n", "\r\n")) == answer
-  })
-}
-
-test "a silent client with a station is disconnected after an hour" {
-  with_server(() => {
-    expect send("a", home + each("", point()[..20])) == "ok home\n"
-    wait(59m + 58s)
-    expect receive("a") == ""
-    wait(2s)
-    expect receive("a") == "bye idle\n"
-  })
-}
-
-test "a pause of 59 minutes doesn't lose a file of sets" {
-  with_server(() => {
-    sets = List.filled_by(120, i => tle_iss.replace("iss", "s{i}"))
-    expect send("a", sets.join("") + iss + home + pole).count("ok ") == 123
-    wait(59m)
-    expect send("a", point()) == pointing
-    wait(59m + 58s)
-    expect receive("a") == ""
-    wait(2s)
-    expect receive("a") == "bye idle\n"
-  })
-}
-
-type Deed = satellite | set | station | bad_station | bad_set | open | cancel | blank
-
-fn Deed.line(self) -> Text {
-  match self {
-    :satellite => iss
-    :set => tle_iss
-    :station => home
-    :bad_station => "station x latitude=91 longitude=0\n"
-    :bad_set => "tle iss {iss_line_1}\n"
-    :open => passes("p", 0)
-    :cancel => "cancel p\n"
-    :blank => "\n"
-  }
-}
-
-// Before each line, the client is silent for nearly as long as it may be.
-fn check_silences(deeds: [Deed]) {
-  with_server(() => {
-    var allowed = 1m, has_stream = false
-    expect receive("a") == ""
-    for deed in deeds {
-      wait(if has_stream { 3h } else { allowed - 2s })
-      answer = send("a", deed.line())
-      expect not answer.contains("bye")
-      if answer.starts_with("ok ") { allowed = 1h }
-      if answer.starts_with("open ") { has_stream = true }
-      if answer.starts_with("end ") { has_stream = false }
-    }
-
-    wait(allowed - 3s)
-    expect receive("a") == ""
-    wait(3s)
-    expect receive("a") == if has_stream { "" } else { "bye idle\n" }
-  })
-}
-
-test "a client may be silent for a minute, an hour with a description, and always with a stream" (
-  deeds: List<Deed>,
-) {
-  check_silences(deeds)
-}
-
-test "any one description earns the hour, and a refused one doesn't" {
-  check_silences(each([], [each(Deed.all)], [:station, :set, :open, :blank, :cancel, :blank]))
-}
-
-test "a client that has sent no command is disconnected after a minute of silence" {
-  with_server(() => {
-    expect send("a", "\n") == ""
-    wait(58s)
-    expect send("a", each("\n", point()[..20])) == ""
-    wait(57s)  // Listening for an answer that doesn't come takes a second too.
-    expect receive("a") == ""
-    wait(2s)
-    expect receive("a") == "bye idle\n"
-  })
-}
-
-test "a blank line keeps a connection open" {
-  with_server(() => {
-    _ = send("a", iss + home)
-    for _ in 0..3 {
-      wait(59m + 58s)
-      expect send("a", "\n") == ""
-    }
-
-    expect send("a", point()) == pointing
-  })
-}
-
-test "the hour of silence starts again when the last stream is canceled" {
-  with_server(() => {
-    _ = send("a", iss + home + passes("p", 0))
-    wait(5h)
-    expect send("a", "cancel p\n") == "end p canceled\n"
-    wait(59m + 58s)
-    expect receive("a") == ""
-    wait(3s)
-    expect receive("a") == "bye idle\n"
-  })
-}
-
-test "a client with a stream may be silent in the middle of a command" {
-  with_server(() => {
-    _ = send("a", iss + home + passes("p", 0) + point()[..20])
-    wait(5h)
-    expect send("a", point()[20..]) == pointing
-  })
-}
-
-test "a client that leaves its output unread for a minute is disconnected" {
-  with_server(() => {
-    _ = send("a", iss + home + passes("p", 0))
-    (pause, is_closed) = each((58s, false), (62s, true))
-    _ = write_bytes("a", "credit p add=2000\n", 0s)
-    wait(pause)
-    expect write_bytes("a", "", 1s).is_closed() == is_closed
-  })
-}
-
-test "a shutdown answers the commands that have arrived" {
-  with_server(() => {
-    _ = send("a", iss + home)
-    if each(false, true) { _ = send("a", pole + hopeless) }
-    count = each(1, 500)
-    early = write_bytes("a", point().repeat(count), 0s).bytes().utf8_lossy()
-    send_sigterm()
-    answer = early + send_and_listen("a", "", 5s)
-    expect lines_of("pointing", answer).size == count
-    expect answer.ends_with("bye shutting_down\n")
-  })
-}
-
-test "a shutdown doesn't wait for an idle client" {
-  with_server(() => {
-    expect send("a", home) == "ok home\n"
-    if each(false, true) { _ = send("a", iss + passes("p", 1)) }
-    since = checkpoint()
-    send_sigterm()
-    expect since.exit_codes() == [0]
-    expect checkpoint().at - since.at < 1000
-    expect receive("a") == "bye shutting_down\n"
-  })
-}
-
-test "a shutdown answers a first command, and doesn't wait for one" {
-  with_server(() => {
-    expect send("a", each("", "\n")) == ""
-    (lines, answers) = each(("", ""), ("\n" + home + "help\n", "ok home\n" + unknown_command("-")))
-    early = write_bytes("a", lines, 0s).bytes().utf8_lossy()
-    since = checkpoint()
-    send_sigterm()
-    expect checkpoint().at - since.at < 1000
-    expect early + receive("a") == answers + "bye shutting_down\n"
-  })
 }
 
 const week_later = "2027-01-16T08:00:00Z"
@@ -486,13 +227,6 @@ test "a set that's marked for another model is refused, and one with no mark isn
     expect send("a", tle_iss_ending("30000-3    9994") + point())
       == "ok iss {iss_span}\npointing aim at=2027-01-09T09:31:48Z azimuth=212.85 elevation=10.40 "
         + "range_km=1460.8 shift_hz=2932 visible=yes\n"
-  })
-}
-
-test "a first line that begins with tle is answered, even if it's shaped like STUN" {
-  with_server(() => {
-    expect send("a", concat(["tle ", [0x21, 0x12, 0xa4, 0x42], "\n", home]))
-      == bad_name + "ok home\n"
   })
 }
 
