@@ -1,9 +1,38 @@
 // How long a client may go without sending, or without reading.
 import server/scenarios { wait, write_bytes }
-import ../main { receive, send, with_server }
+import ../main { lines_of, receive, send, with_server }
 import ./fixtures { home, iss, iss_line_1, passes, point, pointing, pole, tle_iss }
 
 with scenarios
+
+// Sends each text after nearly as long a silence as is allowed, and then checks that the connection
+// ends within half a second of when it should. Returns the answers to the texts.
+fn check_silences(texts: [Text]) -> Text {
+  var answers = ""
+  with_server(() => {
+    var allowed = 1m, has_stream = false, spoke_at = Clock.monotonic()
+    expect receive("a") == ""
+    for text in texts {
+      wait_until(spoke_at + if has_stream { 5h } else { allowed - 500ms })
+      spoke_at = Clock.monotonic()
+      answer = send("a", text)
+      expect not answer.contains("bye")
+      if not lines_of("ok", answer).is_empty() { allowed = 1h }
+      if not lines_of("open", answer).is_empty() { has_stream = true }
+      if not lines_of("end", answer).is_empty() { has_stream = false }
+      answers += answer
+    }
+
+    // Each of these listens for a second.
+    wait_until(spoke_at + allowed - 1500ms)
+    expect receive("a") == ""
+    expect receive("a") == if has_stream { "" } else { "bye idle\n" }
+  })
+
+  answers
+}
+
+fn wait_until(end: MonotonicTime) { wait(end - Clock.monotonic()) }
 
 type Deed = satellite | set | station | bad_station | bad_set | open | cancel | blank
 
@@ -20,102 +49,37 @@ fn Deed.line(self) -> Text {
   }
 }
 
-// Before each line, the client is silent for nearly as long as it may be.
-fn check_silences(deeds: [Deed]) {
-  with_server(() => {
-    var allowed = 1m, has_stream = false
-    expect receive("a") == ""
-    for deed in deeds {
-      wait(if has_stream { 3h } else { allowed - 2s })
-      answer = send("a", deed.line())
-      expect not answer.contains("bye")
-      if answer.starts_with("ok ") { allowed = 1h }
-      if answer.starts_with("open ") { has_stream = true }
-      if answer.starts_with("end ") { has_stream = false }
-    }
-
-    wait(allowed - 3s)
-    expect receive("a") == ""
-    wait(3s)
-    expect receive("a") == if has_stream { "" } else { "bye idle\n" }
-  })
-}
-
 test "a client may be silent for a minute, an hour with a description, and always with a stream" (
   deeds: List<Deed>,
 ) {
-  check_silences(deeds)
+  _ = check_silences(deeds.map(deed => deed.line()))
 }
 
 test "any one description earns the hour, and a refused one doesn't" {
-  check_silences(each([], [each(Deed.all)], [:station, :set, :open, :blank, :cancel, :blank]))
+  deeds: List<Deed> = each([], [each(Deed.all)], [:station, :set, :open, :blank, :cancel, :blank])
+  _ = check_silences(deeds.map(deed => deed.line()))
 }
 
-test "a client that has sent no command is disconnected after a minute of silence" {
-  with_server(() => {
-    expect send("a", "\n") == ""
-    wait(58s)
-    expect send("a", each("\n", point()[..20])) == ""
-    wait(57s)  // Listening for an answer that doesn't come takes a second too.
-    expect receive("a") == ""
-    wait(2s)
-    expect receive("a") == "bye idle\n"
-  })
+test "a blank line starts the wait again, and gets no answer" {
+  expect check_silences(["\n", "\n"]) == ""
+  expect check_silences([iss + home, "\n", "\n", "\n", point()]) == "ok iss\nok home\n" + pointing
 }
 
-test "a silent client with a station is disconnected after an hour" {
-  with_server(() => {
-    expect send("a", home + each("", point()[..20])) == "ok home\n"
-    wait(59m + 58s)
-    expect receive("a") == ""
-    wait(2s)
-    expect receive("a") == "bye idle\n"
-  })
+test "a client may be silent for just as long in the middle of a command" {
+  (half, rest) = (point()[..20], point()[20..])
+  expect check_silences(["\n", half]) == ""
+  expect check_silences([home + half]) == "ok home\n"
+  expect check_silences([iss + home + passes("p", 0) + half, rest]).ends_with(pointing)
 }
 
-test "a pause of 59 minutes doesn't lose a file of sets" {
-  with_server(() => {
-    sets = List.filled_by(120, i => tle_iss.replace("iss", "s{i}"))
-    expect send("a", sets.join("") + iss + home + pole).count("ok ") == 123
-    wait(59m)
-    expect send("a", point()) == pointing
-    wait(59m + 58s)
-    expect receive("a") == ""
-    wait(2s)
-    expect receive("a") == "bye idle\n"
-  })
-}
-
-test "a blank line keeps a connection open" {
-  with_server(() => {
-    _ = send("a", iss + home)
-    for _ in 0..3 {
-      wait(59m + 58s)
-      expect send("a", "\n") == ""
-    }
-
-    expect send("a", point()) == pointing
-  })
+test "a pause of nearly an hour doesn't lose a file of sets" {
+  sets = List.filled_by(120, i => tle_iss.replace("iss", "s{i}"))
+  answers = check_silences([sets.join("") + iss + home + pole, point()])
+  expect answers.count("ok ") == 123 and answers.ends_with(pointing)
 }
 
 test "the hour of silence starts again when the last stream is canceled" {
-  with_server(() => {
-    _ = send("a", iss + home + passes("p", 0))
-    wait(5h)
-    expect send("a", "cancel p\n") == "end p canceled\n"
-    wait(59m + 58s)
-    expect receive("a") == ""
-    wait(3s)
-    expect receive("a") == "bye idle\n"
-  })
-}
-
-test "a client with a stream may be silent in the middle of a command" {
-  with_server(() => {
-    _ = send("a", iss + home + passes("p", 0) + point()[..20])
-    wait(5h)
-    expect send("a", point()[20..]) == pointing
-  })
+  expect check_silences([iss + home + passes("p", 0), "cancel p\n"]).ends_with("end p canceled\n")
 }
 
 test "a client that leaves its output unread for a minute is disconnected" {
