@@ -32,6 +32,21 @@ test "a stream keeps the satellite that it was opened with, and its name" {
   })
 }
 
+test "a stream keeps the station that it was opened with, and a skyline of one point is flat" {
+  with_server(() => {
+    _ = send("a", iss + home)
+    from = "2027-01-09T09:00:00Z"
+    expect send("a", passes("p", 0, from)) == "open p resume={from}\n"
+    expect send("a", "station home latitude=41.9 longitude=12.5 skyline=123:10\n") == "ok home\n"
+    expect send("a", "credit p add=1\n").lines() == [first_pass]
+    expect send("a", passes("q", 1, from)).lines() == [
+      "open q resume={from}",
+      "pass q rise=2027-01-09T09:33:05Z peak=2027-01-09T09:35:51Z set=2027-01-09T09:38:39Z "
+        + "elevation=23.37 resume=2027-01-09T09:38:40Z",
+    ]
+  })
+}
+
 test "a connection may have 256 stations, and can still replace one" {
   with_server(() => {
     lines = List.filled_by(256, i => "station s{i} latitude=0 longitude=0\n")

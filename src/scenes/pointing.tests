@@ -12,6 +12,23 @@ test "a pointing call gives the direction and the shift" {
   })
 }
 
+test "a time with an offset is answered in UTC" {
+  with_server(() => {
+    _ = send("a", iss + home)
+    call = "point aim satellite=iss station=home hz=145.8e6 at=2027-01-09T10:31:48+01:00\n"
+    expect send("a", call) == pointing
+  })
+}
+
+test "a satellite that's far below the horizon still gets a direction" {
+  with_server(() => {
+    _ = send("a", iss + home)
+    expect send("a", "point aim satellite=iss station=home hz=435000000 at=2027-01-09T12:00:00Z\n")
+      == "pointing aim at=2027-01-09T12:00:00Z azimuth=287.91 elevation=-89.09 range_km=13161.6 "
+        + "shift_hz=151 visible=no\n"
+  })
+}
+
 test "pointing says that the satellite is visible from its rise to its set" {
   with_server(() => {
     // It's above the horizon in all four of these seconds, so it's the trees that hide it.

@@ -15,6 +15,43 @@ test "a refused command leaves the connection open" {
   })
 }
 
+test "a call with several faults gets one refusal, whatever the order of its fields" {
+  with_server(() => {
+    _ = send("a", iss + home)
+    for (call, fields, refusal) in [
+      ("passes p", "credit=-1 from=soon satellite=iss", "p missing_field station is required"),
+      (
+        "passes p",
+        "credit=-1 from=soon satellite=iss station=home",
+        "p bad_field from must be a time such as 2027-01-09T18:30:00Z",
+      ),
+      (
+        "windows w",
+        "ongoing=maybe credit=-1 satellite=iss stations=home,home",
+        "w bad_field credit must be a whole number from 0 to 1000000000",
+      ),
+      (
+        "windows w",
+        "x=1 credit=1 satellite=no stations=a,b",
+        "w unknown_field x isn't a field of this command",
+      ),
+      (
+        "windows w",
+        "credit=1 satellite=no stations=a,b",
+        "w unknown_satellite no hasn't been described on this connection",
+      ),
+      (
+        "windows w",
+        "credit=1 satellite=iss stations=a,b",
+        "w unknown_station a hasn't been described on this connection",
+      ),
+    ] {
+      backward = fields.words().list().reversed().join(" ")
+      expect send("a", "{call} {fields}\n{call} {backward}\n") == "error {refusal}\n".repeat(2)
+    }
+  })
+}
+
 test "a refusal gives a skyline's ranges, and says when a name or key is empty" {
   with_server(() => {
     _ = send("a", iss + home + pole)
@@ -36,6 +73,18 @@ test "a refusal gives a skyline's ranges, and says when a name or key is empty" 
       (point().trim() + " =1", "aim unknown_field a field's key is empty"),
     )
     expect send("a", line + "\n") == "error {refusal}\n"
+  })
+}
+
+test "a repeated azimuth is reported only if every pair is readable and in range" {
+  with_server(() => {
+    _ = send("a", iss + home)
+    expect send("a", "station x latitude=52 longitude=-1 skyline=0:5,0:6,360:5\n")
+      == "error x bad_field skyline must have azimuths from 0 to under 360, "
+        + "with north written as 0\n"
+    expect send("a", "station x latitude=52 longitude=-1 skyline=0:5,0:6\n")
+      == "error x bad_field skyline must be an elevation, or up to 360 pairs such as 0:5,90:20 "
+        + "with different azimuths\n"
   })
 }
 

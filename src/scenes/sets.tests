@@ -73,6 +73,15 @@ test "a damaged set is refused, and leaves the one before it" {
   })
 }
 
+test "what follows a set's name is never read as fields, but a strange byte is reported first" {
+  with_server(() => {
+    _ = send("a", iss + home)
+    expect send("a", "tle iss\n") == "error iss bad_tle line 1 is missing\n"
+    expect send("a", "tle iss a=1 a=1\n") == "error iss bad_tle line 1 must begin with 1\n"
+    expect send("a", "tle iss a=1 é\n") == "error iss bad_field fields must be printable ASCII\n"
+  })
+}
+
 fn tle_iss_ending(columns: Str) -> Text { tle_iss.replace("30000-3 0  9994", columns) }
 
 test "a set that's marked for another model is refused, and one with no mark isn't" {

@@ -87,6 +87,18 @@ test "a window peaks when the lower of the two elevations is highest" {
   })
 }
 
+test "a station shares its own passes with itself" {
+  with_server(() => {
+    _ = send("a", iss + home)
+    call = "windows w satellite=iss stations=home,home from=2027-01-09T00:00:00Z credit=1\n"
+    expect send("a", call).lines() == [
+      "open w resume=2027-01-09T00:00:00Z",
+      "window w start=2027-01-09T09:30:48Z peak=2027-01-09T09:34:41Z end=2027-01-09T09:36:28Z "
+        + "elevation=30.18 resume=2027-01-09T09:36:29Z",
+    ]
+  })
+}
+
 test "a stream ends when the calendar does" {
   with_server(() => {
     answer = send("a", iss + home + passes("p", 99, "9999-12-31T00:00:00Z"))
