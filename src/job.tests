@@ -2,31 +2,12 @@ import cores
 import sim
 import tasks
 import server/mailbox
-import ./samples { epoch, iss, station_at }
+import ./samples { Site, described, open }
 import ./searcher { Inbox }
 
 type Name = a | b | c
-type Site = home | club | pole  // The ISS never rises at the pole.
 type Few = Int where 0 <= it <= 3
 type Order = open(Name, Site, Few) | grant(Name, Few) | cancel(Name)
-
-fn described() -> Session {
-  var session = Session()
-  _ = session.handle(:command("iss", :satellite(iss())))
-  for (name, latitude, longitude) in [
-    ("home", 52.0, -1.0),
-    ("club", 41.9, 12.5),
-    ("pole", 90.0, 0.0),
-  ] {
-    _ = session.handle(:command(name, :station(station_at(latitude, longitude))))
-  }
-
-  session
-}
-
-fn open(edit session: Session, name: Str, site: Site, credit: Int) {
-  _ = session.handle(:command(name, :passes("iss", site.name, epoch, credit, false)))
-}
 
 fn obey(edit session: Session, orders: [Order]) {
   for order in orders {

@@ -1,9 +1,10 @@
-// Satellites and stations that several modules' tests use.
+// Satellites, stations and sessions that several modules' tests use.
 import math { tau }
 import random
 import ./earth
 import ./elements { ElementSet, Elements }
 import ./orbit { Orbit }
+import ./session { Session }
 import ./skyline { Point, Skyline }
 import ./station { Station }
 import ./view { View }
@@ -26,11 +27,46 @@ pub fn orbit_of(inclination: F64, eccentricity: F64, revs_per_day: F64) -> Orbit
   Orbit.of(elements_of(inclination, eccentricity, revs_per_day)) else panic("an impossible orbit")
 }
 
-pub fn iss() -> Orbit { orbit_of(51.64, 0.0005, 15.5) }
+pub fn iss() -> Orbit { Satellite.iss.orbit() }
 
 pub fn station_at(latitude: F64, longitude: F64, outline: [(F64, F64)] = [(0.0, 0.0)]) -> Station {
   points = outline.map(((azimuth, elevation)) => Point { azimuth, elevation })
   Station(latitude, longitude, 100.0, Skyline.through(points) else panic("a bad skyline"))
+}
+
+pub table Satellite | inclination: F64 {
+  iss               | 51.64
+  polar             | 98.0
+}
+
+pub fn Satellite.orbit(self) -> Orbit { orbit_of(@inclination, 0.0005, 15.5) }
+
+// The ISS never rises at the pole.
+pub table Site | latitude: F64 | longitude: F64 {
+  home         | 52.0          | -1.0
+  club         | 41.9          | 12.5
+  pole         | 90.0          | 0.0
+}
+
+pub fn Site.station(self) -> Station { station_at(@latitude, @longitude) }
+
+// Returns a session that has every Satellite and Site, each under its own name.
+pub fn described() -> Session {
+  var session = Session()
+  for satellite in Satellite.all {
+    _ = session.handle(:command(satellite.name, :satellite(satellite.orbit())))
+  }
+
+  for site in Site.all {
+    _ = session.handle(:command(site.name, :station(site.station())))
+  }
+
+  session
+}
+
+// Opens a stream of the ISS's passes.
+pub fn open(edit session: Session, name: Str, site: Site, credit: Int, from: Int = epoch) {
+  _ = session.handle(:command(name, :passes("iss", site.name, from, credit, false)))
 }
 
 // The fastest, slowest and longest orbits that are accepted are among these.

@@ -189,20 +189,26 @@ test "no pass of the wildest sets is left out" {
   expect orbits.sum(orbit => check_span(orbit, 1.0, 30.0)) > 40
 }
 
-// Returns a view over the equator in which the satellite is sinking, and is last seen at `set`.
-fn setting_at(orbit: Orbit, set: Second) -> View {
-  below = orbit.position(F64(set - 60))
-  longitude = below.y.atan2(below.x).to_degrees()
+type Crossing = rise | set
+
+// Returns a view over the equator in which the satellite is first or last seen in this second.
+fn view_with(crossing: Crossing, orbit: Orbit, second: Int) -> View {
+  overhead = orbit.position(F64(if crossing is :rise { second + 60 } else { second - 60 }))
+  longitude = overhead.y.atan2(overhead.x).to_degrees()
   open_sky = View { orbit, station: station_at(0.0, longitude) }
-  elevation = open_sky.clear_elevation(set) else panic("hidden")
+  elevation = open_sky.clear_elevation(second) else panic("hidden")
   View { orbit, station: station_at(0.0, longitude, [(0.0, elevation - 1e-9)]) }
 }
 
+fn equatorial_set() -> Orbit {
+  Orbit.of_set(ElementSet { elements: samples.elements_of(0.0, 0.0, 15.0), drag: 0.0003 })
+}
+
 test "a pass is reported only if the second after it is in the span" {
-  orbit = Orbit.of_set(ElementSet { elements: samples.elements_of(0.0, 0.0, 15.0), drag: 0.0003 })
+  orbit = equatorial_set()
   until = orbit.end()
   set = until - each(0, 1, 2)
-  view = setting_at(orbit, set)
+  view = view_with(:set, orbit, set)
   var search = Search(:one(view), until - 1000)
   search.advance(1_000_000)
   expect search.take_pass()?.set == if set == until - 2 { set } else { none }
@@ -261,23 +267,10 @@ test "a tie for the peak goes to the earlier second, whichever was looked at fir
   expect pass.with_previous(30.0) == Pass { ..pass, rise: 4, peak: 4 }
 }
 
-// Returns a view over the equator in which the satellite is climbing, and is first seen at `rise`.
-fn rising_at(orbit: Orbit, rise: Int) -> View {
-  below = orbit.position(F64(rise + 60))
-  longitude = below.y.atan2(below.x).to_degrees()
-  open_sky = View { orbit, station: station_at(0.0, longitude) }
-  elevation = open_sky.clear_elevation(rise) else panic("hidden")
-  View { orbit, station: station_at(0.0, longitude, [(0.0, elevation - 1e-9)]) }
-}
-
-fn equatorial_set() -> Orbit {
-  Orbit.of_set(ElementSet { elements: samples.elements_of(0.0, 0.0, 15.0), drag: 0.0003 })
-}
-
 test "a pass that's under way is left out if it rose before its span, or before 1970" {
   orbit = each(equatorial_set(), orbit_of(0.0, 0.0, 15.0))
   rise = orbit.start() + each(-20, -1, 0, 1)
-  view = rising_at(orbit, rise)
+  view = view_with(:rise, orbit, rise)
   pass = first_pass(view, orbit.start() + each(0, 1, 2, 60), ongoing: true)
   expect pass == first_pass(view, orbit.start())
   expect if rise >= orbit.start() { pass.rise == rise } else { pass.rise > rise + 3600 }
@@ -286,7 +279,7 @@ test "a pass that's under way is left out if it rose before its span, or before 
 test "a pass that's under way at the end of the span ends as it does for an earlier search" {
   orbit = equatorial_set()
   until = orbit.end()
-  view = setting_at(orbit, until - each(0, 1, 2))
+  view = view_with(:set, orbit, until - each(0, 1, 2))
   effort = each(1, 2, 5000)
   endings = [until - 1000, until - each(2, 3, 60)].map(from => {
     var search = Search(:one(view), from, ongoing: true), passes = List<Pass>()

@@ -1,13 +1,10 @@
-import ./samples { epoch, iss, station_at }
-import ./session { Session }
+import ./samples { described, epoch, open }
 
 with Turns = new_turns(), Deliveries = new_deliveries(), Inbox = mailbox.new()
 
 fn job_on(day: Int) -> Job {
-  var session = Session()
-  _ = session.handle(:command("iss", :satellite(iss())))
-  _ = session.handle(:command("home", :station(station_at(52.0, -1.0))))
-  _ = session.handle(:command("p", :passes("iss", "home", epoch + day * 86_400, 2, false)))
+  var session = described()
+  open(edit session, "p", :home, 2, from: epoch + day * 86_400)
   job.start(edit session, Clock.monotonic()) else panic("no turn")
 }
 

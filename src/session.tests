@@ -1,27 +1,20 @@
 import ./elements { ElementSet }
 import ./job
-import ./samples { epoch, iss, orbit_of, station_at }
+import ./samples { Satellite, Site, described, epoch, station_at }
 import ./utc { Second }
 
 type Name = a | b | c
 type Day = Int where 0 <= it <= 1
 type Few = Int where 0 <= it <= 3
 
-table Satellite | inclination: F64 {
-  tilted        | 51.64
-  polar         | 98.0
-}
-
-table Site | latitude: F64 | longitude: F64 {
-  home     | 52.0          | -1.0
-  club     | 41.9          | 12.5
-}
+// Both satellites pass over these.
+type BusySite = Site where it is not :pole
 
 // What a stream asks for. With a second site, that's windows.
 data Call {
-  satellite: Satellite = :tilted,
-  site: Site = :home,
-  other: Site? = none,
+  satellite: Satellite = :iss,
+  site: BusySite = :home,
+  other: BusySite? = none,
   day: Day = 0,
   ongoing: Bool = false,
 }
@@ -32,11 +25,7 @@ type Step = open(Name, Call, Few) | grant(Name, Few) | cancel(Name) | start | fi
 // What the client may still be sent on a stream.
 data Expected { call: Call, from: Second, credit: Int }
 
-fn Satellite.orbit(self) -> Orbit { orbit_of(@inclination, 0.0005, 15.5) }
-
-fn Site.station(self) -> Station { station_at(@latitude, @longitude) }
-
-// At 09:35 on the first day, the tilted satellite is up at both sites.
+// At 09:35 on the first day, the ISS is up at both sites.
 fn Call.from(self) -> Second { epoch + @day * 86_400 + 9 * 3600 + 35 * 60 }
 
 fn Call.command(self, credit: Few) -> Command {
@@ -50,13 +39,6 @@ fn Call.target(self) -> Target {
   view = View { orbit: @satellite.orbit(), station: @site.station() }
   other = @other else return :one(view)
   :both(view, View { ..view, station: other.station() })
-}
-
-fn described() -> Session {
-  var session = Session()
-  for satellite in Satellite.all { session.satellites[satellite.name] = satellite.orbit() }
-  for site in Site.all { session.stations[site.name] = site.station() }
-  session
 }
 
 fn command(edit session: Session, name: Name, take given: Command) -> Reply? {
@@ -215,7 +197,7 @@ test "a notice can be had at any time, for a stream that has credit and somewher
   var session = described()
   _ = session.handle(:command("all", :station(station_at(52.0, -1.0, [(0.0, -90.0)]))))
   _ = command(edit session, :a, Call {}.command(0))
-  _ = command(edit session, :b, :passes("tilted", "all", utc.last_second, 1, true))
+  _ = command(edit session, :b, :passes("iss", "all", utc.last_second, 1, true))
   expect session.notice() is none
 
   _ = command(edit session, :c, Call { ongoing: true }.command(1))
