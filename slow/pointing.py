@@ -12,18 +12,9 @@ from functools import partial
 from pathlib import Path
 
 sys.path.insert(0, str(Path(__file__).parent.parent / "test"))
-from harness import DESCRIPTIONS, Client, run, time_of
+from harness import CLUB, DESCRIPTIONS, FENCE, TLE_ISS, Client, run, time_of
 
-FENCE = ",".join(f"{azimuth}:{90 * (azimuth % 2)}" for azimuth in range(360))
-PLACES = [
-    "station home latitude=52 longitude=-1 height=100 skyline=0:5,90:20,180:8,270:2",
-    "station club latitude=41.9 longitude=12.5 skyline=10",
-    f"station fence latitude=52 longitude=-1 skyline={FENCE}",  # Passes last a second or two.
-]
-TLE = (
-    "tle iss 1 25544U 98067A   27009.00000000  .00000000  00000-0  30000-3 0  9994"
-    " 2 25544  51.6400 200.0000 0005000  90.0000 270.0000 15.50000000  1005"
-)
+PLACES = [CLUB, FENCE]
 AIM = "point aim satellite=iss station=home hz=145800000 at=2027-01-09T09:31:48Z"
 AIMED = "pointing aim at=2027-01-09T09:31:48Z azimuth={} elevation={} range_km={} shift_hz={}"
 WITHOUT_DRAG = AIMED.format("212.82", "10.68", "1457.9", "2923") + " visible=yes"
@@ -80,7 +71,7 @@ def pointing_is_quick(title, count, calls, _server):
         for _ in range(30):
             waits.append(time_of(lambda: point([], WITHOUT_DRAG)))
             time.sleep(0.1)
-        loading = time_of(lambda: point([TLE] * 120, WITH_DRAG))
+        loading = time_of(lambda: point([TLE_ISS] * 120, WITH_DRAG))
         assert crowd.is_alive()
     finally:
         crowd.kill()

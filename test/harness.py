@@ -2,18 +2,38 @@
 # It takes the program's path from PROGRAM, and a free port from PORT.
 import os
 import resource
+import signal
 import socket
 import statistics
 import subprocess
 import time
+from contextlib import contextmanager
 
 PORT = int(os.environ["PORT"])
-DESCRIPTIONS = [
+
+# These four are README.md's.
+ISS = (
     "satellite iss epoch=2027-01-09T00:00:00Z inclination=51.64 node=200 eccentricity=0.0005"
-    " perigee=90 anomaly=270 revs_per_day=15.5",
-    "station home latitude=52 longitude=-1",
-    "station pole latitude=90 longitude=0",  # The ISS never rises here.
-]
+    " perigee=90 anomaly=270 revs_per_day=15.5"
+)
+TLE_ISS = (
+    "tle iss 1 25544U 98067A   27009.00000000  .00000000  00000-0  30000-3 0  9994"
+    " 2 25544  51.6400 200.0000 0005000  90.0000 270.0000 15.50000000  1005"
+)
+HOME = "station home latitude=52 longitude=-1 height=100 skyline=0:5,90:20,180:8,270:2"
+CLUB = "station club latitude=41.9 longitude=12.5 skyline=10"
+
+FIXED = (  # It never sets at home.
+    "satellite fixed epoch=2027-01-09T00:00:00Z inclination=0 node=108 eccentricity=0"
+    " perigee=0 anomaly=0 revs_per_day=1.0027"
+)
+POLE = "station pole latitude=90 longitude=0"  # The ISS never rises here.
+FENCE = (  # It cuts a flyover into many passes of a second or two.
+    "station fence latitude=52 longitude=-1 skyline="
+    + ",".join(f"{azimuth}:{90 * (azimuth % 2)}" for azimuth in range(360))
+)
+
+DESCRIPTIONS = [ISS, HOME, POLE]  # A client sends these, unless it's given others.
 
 
 class Client:
@@ -37,9 +57,21 @@ class Client:
             assert words[0] != "error", words
         return words
 
+    def stop_sending(self):
+        self.socket.shutdown(socket.SHUT_WR)
+
     def close(self):
         self.lines.close()
         self.socket.close()
+
+
+@contextmanager
+def paused(server):
+    """Whatever is sent inside the block has all arrived before the server sees any of it."""
+    server.send_signal(signal.SIGSTOP)
+    os.waitpid(server.pid, os.WUNTRACED)
+    yield
+    server.send_signal(signal.SIGCONT)
 
 
 def ticks_used(server):
@@ -68,7 +100,10 @@ def median_time(count, action):
 
 
 def run(check, cores=None, cpus=None, files=None, megabytes=None):
-    """`cores` is how many the server is told to use, and `cpus` how many it really has."""
+    """Calls `check` with a new server, which then has to shut down cleanly.
+
+    `cores` is how many the server is told to use, and `cpus` how many it really has.
+    """
     def restrict():
         os.sched_setaffinity(0, allowed)
         if files:
@@ -87,6 +122,9 @@ def run(check, cores=None, cpus=None, files=None, megabytes=None):
     ) as server:
         try:
             assert server.stdout.readline().startswith(b"listening"), "the server didn't start"
+
+            # Python closes a client that nothing refers to. So a check returns any clients that
+            # should still be connected during the shutdown, and this name keeps them open.
             _still_connected = check(server)
             server.terminate()
             assert server.wait(10) == 0, "the server didn't stop cleanly"

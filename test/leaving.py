@@ -3,19 +3,13 @@
 # can't show this, since searching takes no time there.
 import itertools
 import os
-import socket
 import time
 from pathlib import Path
 
-from harness import DESCRIPTIONS, Client, run, ticks_used
+from harness import DESCRIPTIONS, FIXED, Client, run, ticks_used
 
 START = "from=2027-01-09T00:00:00Z"
 HOPELESS = f"satellite=iss station=pole {START} credit=1"
-FIXED = (  # It never sets at home.
-    "satellite fixed epoch=2027-01-09T00:00:00Z inclination=0 node=108 eccentricity=0"
-    " perigee=0 anomaly=0 revs_per_day=1.0027"
-)
-HOME = "station home latitude=52 longitude=-1 height=100 skyline=0:5,90:20,180:8,270:2"
 KINDS = [
     HOPELESS,
     f"satellite=fixed station=home {START} credit=1 ongoing=yes",
@@ -29,7 +23,7 @@ def streams(count, fields):
 
 
 def client_with(calls):
-    client = Client(DESCRIPTIONS + [FIXED, HOME])
+    client = Client(DESCRIPTIONS + [FIXED])
     client.send(*calls)
     for _ in calls:
         client.read_until("open")
@@ -81,7 +75,7 @@ def every_kind_of_client_is_soon_forgotten(server):
         client = client_with(streams(count, kind))
         client.socket.sendall(last_words)
         if stops_sending_first:
-            client.socket.shutdown(socket.SHUT_WR)
+            client.stop_sending()
         crowd.append(client)
 
     time.sleep(1.5)  # By now, the server may have found that they're all still there.
@@ -89,9 +83,9 @@ def every_kind_of_client_is_soon_forgotten(server):
 
 
 def a_client_that_only_stops_sending_loses_nothing(_server):
-    client = Client(DESCRIPTIONS + [HOME])
+    client = Client()
     client.send(*streams(255, HOPELESS), f"passes p satellite=iss station=home {START} credit=2")
-    client.socket.shutdown(socket.SHUT_WR)
+    client.stop_sending()
     assert [client.read()[0] for _ in range(256)] == ["open"] * 256
 
     passes, searched, start = [], {}, time.monotonic()

@@ -1,9 +1,7 @@
 #!/usr/bin/env python3
 # Runs the built server, for what a simulation can't show: real sockets, threads and time.
 import fcntl
-import os
 import select
-import signal
 import socket
 import statistics
 import struct
@@ -11,11 +9,12 @@ import termios
 import time
 from functools import partial
 
-from harness import DESCRIPTIONS, Client, median_time, run, time_of, wait_until_idle
+from harness import FENCE, FIXED, HOME, ISS, Client
+from harness import median_time, paused, run, time_of, wait_until_idle
 
 MEGABYTES = 64  # a limit on the server's memory that a few connections can fill
 POINT = "point aim satellite=iss station=home hz=145800000"
-SET = DESCRIPTIONS[0] + " drag=0.0003"
+SET = ISS + " drag=0.0003"
 FALLING_SET = (  # Its span takes more work to find.
     "tle low 1 99001U 24001A   27009.00000000  .00000000  00000-0  10000-2 0  9997"
     " 2 99001  97.4000  40.0000 0010000 120.0000 240.0000 16.00000000  1003"
@@ -31,8 +30,7 @@ LONG_SEARCHES = [
 LONG_SEARCH_OF_SET = "passes {} satellite=set station=everywhere"
 LONG_LOOK_BACK = "passes {} satellite=fixed station=home ongoing=yes"
 LONG_SEARCH_DESCRIPTIONS = [
-    "satellite fixed epoch=2027-01-09T00:00:00Z inclination=0 node=108 eccentricity=0"
-    " perigee=0 anomaly=0 revs_per_day=1.0027",  # It never sets at home.
+    FIXED,
     "station far latitude=-35 longitude=150",
     SET.replace("iss", "set"),
     "station everywhere latitude=0 longitude=0 skyline=-90",
@@ -46,7 +44,7 @@ def passes(name, station, credit):
 def try_to_join(name="home"):
     """Returns a new client, or None if the server says that it's full and closes the connection."""
     client = Client(descriptions=[])
-    client.send(DESCRIPTIONS[1].replace("home", name))
+    client.send(HOME.replace("home", name))
     answer = client.read()
     if answer == ["ok", name]:
         return client
@@ -71,7 +69,7 @@ def a_client_that_has_finished_sending_gets_what_it_has_credit_for(_server):
     client = Client()
     client.send(passes("p", "home", 50), passes("q", "home", 0))
     client.socket.sendall(b"credit q add=1")  # This line never ends, so it's ignored.
-    client.socket.shutdown(socket.SHUT_WR)
+    client.stop_sending()
     assert [line.split()[0] for line in client.lines] == ["open"] * 2 + ["pass"] * 50
     client.close()
 
@@ -79,7 +77,7 @@ def a_client_that_has_finished_sending_gets_what_it_has_credit_for(_server):
 def a_shutdown_ends_the_stream_of_a_client_that_has_finished_sending(server):
     client = Client()
     client.send(passes("h", "pole", 1))
-    client.socket.shutdown(socket.SHUT_WR)
+    client.stop_sending()
     client.read_until("progress")
     server.terminate()
     assert client.read_until("bye") == ["bye", "shutting_down"]
@@ -92,12 +90,9 @@ def a_shutdown_answers_commands_that_the_server_hasnt_read_yet(server):
     client.send(*(passes(f"h{i}", "pole", 1) for i in range(8)))
     client.read_until("progress")
 
-    # The commands and the signal both arrive while the server is stopped.
-    server.send_signal(signal.SIGSTOP)
-    os.waitpid(server.pid, os.WUNTRACED)
-    client.send(*[POINT] * 100)
-    server.terminate()
-    server.send_signal(signal.SIGCONT)
+    with paused(server):
+        client.send(*[POINT] * 100)
+        server.terminate()
     answers = [line.split()[0] for line in client.lines if not line.startswith("progress")]
     assert answers == ["pointing"] * 100 + ["bye"], answers
     client.close()
@@ -155,10 +150,9 @@ def a_client_that_leaves_takes_its_searches_with_it(server):
 
 def a_client_that_stops_reading_stops_its_search_and_loses_nothing(server):
     # A fence makes many short passes, which fill the system's buffers sooner.
-    fence = ",".join(f"{azimuth}:{90 * (azimuth % 2)}" for azimuth in range(360))
     slow, steady = Client(), Client()
     for client in slow, steady:
-        client.send(f"station fence latitude=52 longitude=-1 skyline={fence}")
+        client.send(FENCE)
 
     slow.send(passes("p", "fence", 1_000_000_000))
     wait_until_idle(server)
@@ -245,12 +239,9 @@ def pointing_stays_quick_while_everyone_loads_sets(server):
     bystander = Client()
 
     def share_of_the_wait():
-        # Everyone's file arrives while the server is stopped.
-        server.send_signal(signal.SIGSTOP)
-        os.waitpid(server.pid, os.WUNTRACED)
-        for client in crowd:
-            client.send(*[FALLING_SET] * 256)
-        server.send_signal(signal.SIGCONT)
+        with paused(server):
+            for client in crowd:
+                client.send(*[FALLING_SET] * 256)
         time.sleep(0.002)
 
         pointing_time = time_of(lambda: (bystander.send(POINT), bystander.read_until("pointing")))
@@ -263,11 +254,9 @@ def pointing_stays_quick_while_everyone_loads_sets(server):
 
 def a_shutdown_answers_a_file_of_sets_that_has_arrived(server):
     client = Client()
-    server.send_signal(signal.SIGSTOP)
-    os.waitpid(server.pid, os.WUNTRACED)
-    client.send(*[FALLING_SET] * 256)
-    server.terminate()
-    server.send_signal(signal.SIGCONT)
+    with paused(server):
+        client.send(*[FALLING_SET] * 256)
+        server.terminate()
     assert [line.split()[0] for line in client.lines] == ["ok"] * 256 + ["bye"]
     client.close()
     server.wait(10)
@@ -318,11 +307,11 @@ def a_full_server_turns_a_newcomer_away_and_drops_nobody(_server):
     time.sleep(6)  # After 5 s, a listener may give away the place of a client that's said nothing.
     assert try_to_join() is None
     for client in crowd + [silent, halfway]:
-        client.send(DESCRIPTIONS[1])
+        client.send(HOME)
         assert client.read() == ["ok", "home"]
 
     leaver = crowd.pop()
-    leaver.socket.shutdown(socket.SHUT_WR)
+    leaver.stop_sending()
     assert leaver.lines.read() == ""
     leaver.close()
     assert try_to_join() is not None
@@ -348,6 +337,6 @@ run(pointing_stays_quick_while_everyone_finds_passes)
 for cpus in 1, None:
     run(pointing_stays_quick_while_everyone_loads_sets, cpus=cpus)
 run(a_shutdown_answers_a_file_of_sets_that_has_arrived)
-for satellite in DESCRIPTIONS[0], SET:
+for satellite in ISS, SET:
     run(partial(the_largest_session_fits_in_what_is_allowed_for_it, satellite), megabytes=MEGABYTES)
 run(a_full_server_turns_a_newcomer_away_and_drops_nobody, files=100)
