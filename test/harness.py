@@ -57,6 +57,10 @@ class Client:
             assert words[0] != "error", words
         return words
 
+    def ask(self, line):
+        self.send(line)
+        return self.read()
+
     def stop_sending(self):
         self.socket.shutdown(socket.SHUT_WR)
 

@@ -1,14 +1,13 @@
 #!/usr/bin/env python3
 # Compares the built server with a separate, plain SGP4, for sets from all over the allowed range.
-# It takes the program's path from PROGRAM, and a free port from PORT. SETS says how many to try.
+# SETS says how many to try.
 import os
 import random
-import socket
-import subprocess
 from datetime import datetime, timezone
 from math import atan2, cos, dist, pi, radians, sin, sqrt
 
-PORT = int(os.environ["PORT"])
+from harness import Client, run
+
 HOUR, MONTH = 3600, 30 * 86400
 RADIUS, J2, J3, J4 = 6378.135, 0.001082616, -0.00000253881, -0.00000165597
 XKE = 60 / sqrt(RADIUS**3 / 398600.8)
@@ -137,12 +136,12 @@ def any_set(rng):
     }
 
 
-def check_set(ask, rng):
+def check_set(client, rng):
     """Returns what became of the set."""
     numbers, epoch = any_set(rng), rng.randrange(31_536_000, 253_370_764_800)
     fields = " ".join(f"{key}={value}" for key, value in numbers.items())
     line = f"satellite s epoch={time_text(epoch)} {fields}"
-    position, answer = sgp4(*numbers.values()), ask(line)
+    position, answer = sgp4(*numbers.values()), client.ask(line)
 
     def breaks_down(seconds):
         return any(position(second) is None for second in seconds)
@@ -164,27 +163,19 @@ def check_set(ask, rng):
     for second in [start, end - 1] + [rng.randrange(start, end) for _ in range(4)]:
         for longitude in 0, 90:
             at = epoch + second
-            words = ask(f"point aim satellite=s station={longitude} at={time_text(at)} hz=1")
+            words = client.ask(f"point aim satellite=s station={longitude} at={time_text(at)} hz=1")
             expected = range_from_equator(position(second), at, longitude)
             assert abs(float(words[5].removeprefix("range_km=")) - expected) < 0.055, (line, words)
 
     return "whole" if (start, end) == (-MONTH, MONTH) else "cut short"
 
 
-command = [os.environ["PROGRAM"], "--listen", f"127.0.0.1:{PORT}"]
-with subprocess.Popen(command, stdout=subprocess.PIPE) as server:
-    try:
-        assert server.stdout.readline().startswith(b"listening"), "the server didn't start"
-        lines = socket.create_connection(("127.0.0.1", PORT), timeout=60).makefile("rw")
+def sets_have_the_plain_spans_refusals_and_ranges(_server):
+    client = Client([f"station {east} latitude=0 longitude={east}" for east in (0, 90)])
+    rng = random.Random(1)
+    outcomes = [check_set(client, rng) for _ in range(int(os.environ.get("SETS", 400)))]
+    assert min(map(outcomes.count, ["refused", "cut short", "whole"])) > 20, outcomes
+    client.close()
 
-        def ask(line):
-            print(line, file=lines, flush=True)
-            return lines.readline().split()
 
-        for longitude in 0, 90:
-            assert ask(f"station {longitude} latitude=0 longitude={longitude}")[0] == "ok"
-        rng = random.Random(1)
-        outcomes = [check_set(ask, rng) for _ in range(int(os.environ.get("SETS", 400)))]
-        assert min(map(outcomes.count, ["refused", "cut short", "whole"])) > 20, outcomes
-    finally:
-        server.kill()
+run(sets_have_the_plain_spans_refusals_and_ranges)

@@ -44,8 +44,7 @@ def passes(name, station, credit):
 def try_to_join(name="home"):
     """Returns a new client, or None if the server says that it's full and closes the connection."""
     client = Client(descriptions=[])
-    client.send(HOME.replace("home", name))
-    answer = client.read()
+    answer = client.ask(HOME.replace("home", name))
     if answer == ["ok", name]:
         return client
 
@@ -162,8 +161,7 @@ def a_client_that_stops_reading_stops_its_search_and_loses_nothing(server):
     while (words := slow.read())[0] != "end":
         assert words == steady.read()
 
-    slow.send(POINT)
-    assert slow.read()[0] == "pointing"
+    assert slow.ask(POINT)[0] == "pointing"
 
 
 def pointing_goes_ahead_of_everyones_searches(_server):
@@ -276,8 +274,8 @@ def open_the_largest_session(client, names, satellite):
     windows = [client.read_until("window")[1] for _ in names * 2]
     assert sorted(windows) == sorted(names * 2)
 
-    client.send(f"passes extra satellite={last} station={last} credit=1")
-    assert client.read()[:3] == ["error", "extra", "too_many"]
+    answer = client.ask(f"passes extra satellite={last} station={last} credit=1")
+    assert answer[:3] == ["error", "extra", "too_many"]
 
 
 def the_largest_session_fits_in_what_is_allowed_for_it(satellite, server):
@@ -307,8 +305,7 @@ def a_full_server_turns_a_newcomer_away_and_drops_nobody(_server):
     time.sleep(6)  # After 5 s, a listener may give away the place of a client that's said nothing.
     assert try_to_join() is None
     for client in crowd + [silent, halfway]:
-        client.send(HOME)
-        assert client.read() == ["ok", "home"]
+        assert client.ask(HOME) == ["ok", "home"]
 
     leaver = crowd.pop()
     leaver.stop_sending()

@@ -1,25 +1,21 @@
 #!/usr/bin/env python3
 # Runs the built server on the largest uses of ongoing=yes, and compares each with a stream that was
-# opened earlier. It takes the program's path from PROGRAM, and a free port from PORT.
-import os
-import socket
-import subprocess
+# opened earlier.
 from datetime import datetime
+from functools import partial
 
-PORT = int(os.environ["PORT"])
+from harness import CLUB, HOME, Client, run
+
 EPOCH = "2027-01-09T00:00:00Z"
-STATIONS = [
-    "station home latitude=52 longitude=-1 height=100 skyline=0:5,90:20,180:8,270:2",
-    "station club latitude=41.9 longitude=12.5 skyline=10",
-]
 
 
 def found_by(lines):
     """Returns each stream's passes or windows, as the fields of their lines."""
-    with socket.create_connection(("127.0.0.1", PORT), timeout=60) as client:
-        client.sendall("".join(line + "\n" for line in STATIONS + lines).encode())
-        client.shutdown(socket.SHUT_WR)
-        answers = [line.split() for line in client.makefile("r")]
+    client = Client([HOME, CLUB])
+    client.send(*lines)
+    client.stop_sending()
+    answers = [line.split() for line in client.lines]
+    client.close()
 
     found = {}
     for kind, name, *fields in answers:
@@ -29,7 +25,7 @@ def found_by(lines):
     return found
 
 
-def a_full_file_of_sets_gives_the_passes_that_are_up(call):
+def a_full_file_of_sets_gives_the_passes_that_are_up(call, _server):
     names = [f"s{i}" for i in range(256)]
     sets = [
         f"satellite {name} epoch={EPOCH} inclination={50 + i % 50} node={i * 37 % 360}"
@@ -51,7 +47,7 @@ def a_full_file_of_sets_gives_the_passes_that_are_up(call):
     assert joined > 10, joined
 
 
-def a_pass_of_a_month_is_the_same_from_its_last_second():
+def a_pass_of_a_month_is_the_same_from_its_last_second(_server):
     drifter = (
         f"satellite slow epoch={EPOCH} inclination=0 node=0 eccentricity=0 perigee=0 anomaly=0"
         " revs_per_day=1.012"
@@ -63,12 +59,6 @@ def a_pass_of_a_month_is_the_same_from_its_last_second():
     assert found_by([drifter, f"{call} from={last} ongoing=yes"]) == whole
 
 
-command = [os.environ["PROGRAM"], "--listen", f"127.0.0.1:{PORT}"]
-with subprocess.Popen(command, stdout=subprocess.PIPE) as server:
-    try:
-        assert server.stdout.readline().startswith(b"listening"), "the server didn't start"
-        a_full_file_of_sets_gives_the_passes_that_are_up("passes {} station=home")
-        a_full_file_of_sets_gives_the_passes_that_are_up("windows {} stations=home,club")
-        a_pass_of_a_month_is_the_same_from_its_last_second()
-    finally:
-        server.kill()
+for call in "passes {} station=home", "windows {} stations=home,club":
+    run(partial(a_full_file_of_sets_gives_the_passes_that_are_up, call))
+run(a_pass_of_a_month_is_the_same_from_its_last_second)
