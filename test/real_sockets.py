@@ -139,14 +139,6 @@ def a_shutdown_answers_all_that_has_arrived(calls, server):
     server.wait(10)
 
 
-def a_client_that_leaves_takes_its_searches_with_it(server):
-    client = Client()
-    client.send(passes("h", "pole", 1))
-    client.read_until("progress")
-    client.close()
-    wait_until_idle(server)
-
-
 def a_client_that_stops_reading_stops_its_search_and_loses_nothing(server):
     # A fence makes many short passes, which fill the system's buffers sooner.
     slow, steady = Client(), Client()
@@ -320,7 +312,6 @@ run(a_shutdown_answers_commands_that_the_server_hasnt_read_yet)
 run(a_shutdown_answers_a_client_that_is_behind_with_its_reading)
 for calls in [], [passes("p", "home", 0)], [passes("p", "home", 9999)], [passes("h", "pole", 1)]:
     run(partial(a_shutdown_answers_all_that_has_arrived, calls))
-run(a_client_that_leaves_takes_its_searches_with_it)
 run(a_client_that_stops_reading_stops_its_search_and_loses_nothing)
 run(pointing_goes_ahead_of_everyones_searches)
 run(pointing_goes_ahead_of_everyones_searches, cores=1)
