@@ -9,7 +9,7 @@ import termios
 import time
 from functools import partial
 
-from harness import FENCE, FIXED, HOME, ISS, Client
+from harness import FENCE, FIXED, HOME, ISS, TLE_ISS, Client
 from harness import median_time, paused, run, time_of, wait_until_idle
 
 MEGABYTES = 64  # a limit on the server's memory that a few connections can fill
@@ -70,6 +70,21 @@ def a_client_that_has_finished_sending_gets_what_it_has_credit_for(_server):
     client.socket.sendall(b"credit q add=1")  # This line never ends, so it's ignored.
     client.stop_sending()
     assert [line.split()[0] for line in client.lines] == ["open"] * 2 + ["pass"] * 50
+    client.close()
+
+
+def a_client_that_has_finished_sending_gets_the_end_of_its_span_and_no_bye(_server):
+    client = Client()
+    client.send(TLE_ISS, "passes p satellite=iss station=home from=2027-02-07T23:00:00Z credit=5")
+    client.stop_sending()
+    assert list(client.lines) == [
+        "ok iss from=2026-12-10T00:00:00Z until=2027-02-08T00:00:00Z\n",
+        "open p resume=2027-02-07T23:00:00Z\n",
+        "pass p rise=2027-02-07T23:33:53Z peak=2027-02-07T23:38:38Z set=2027-02-07T23:40:52Z"
+        " elevation=80.32 resume=2027-02-07T23:40:53Z\n",
+        "progress p searched=2027-02-08T00:00:00Z visible=no resume=2027-02-08T00:00:00Z\n",
+        "end p out_of_span\n",
+    ]
     client.close()
 
 
@@ -307,6 +322,7 @@ def a_full_server_turns_a_newcomer_away_and_drops_nobody(_server):
 
 
 run(a_client_that_has_finished_sending_gets_what_it_has_credit_for)
+run(a_client_that_has_finished_sending_gets_the_end_of_its_span_and_no_bye)
 run(a_shutdown_ends_the_stream_of_a_client_that_has_finished_sending)
 run(a_shutdown_answers_commands_that_the_server_hasnt_read_yet)
 run(a_shutdown_answers_a_client_that_is_behind_with_its_reading)
