@@ -6,9 +6,21 @@ import ./utc { Second }
 // The fields that haven't been read yet.
 pub type Fields { unread: Map<Text, Text> }
 
-pub fn Fields.parse(words: [Str]) -> Fields {
+// Has `reader` take the fields that it knows from the text, which has no strange bytes. Any that's
+// left is refused, so that a misspelled skyline isn't taken for a clear one.
+pub fn read<T: Owned>(text: Str, reader: fn(edit Fields) -> T fails Refusal) -> T {
+  var given = Fields.parse(text)
+  value = reader(edit given)
+  if given.unread.keys().first() is some(key) {
+    fail about_key(:unknown_field, key, "isn't a field of this command")
+  }
+
+  value
+}
+
+fn Fields.parse(text: Str) -> Fields {
   var unread = Map<Text, Text>()
-  for word in words {
+  for word in text.words() {
     (key, rest) = word.cut('=')
     value = rest else fail bad(word, "written as key=value")
     if unread.has(key) { fail about_key(:bad_field, key, "must be given only once") }
@@ -64,11 +76,4 @@ pub fn Fields.moment(edit self, key: Str) -> Moment {
 pub fn Fields.second(edit self, key: Str, now: Moment) -> Second {
   utc.from_moment(if @has(key) { @moment(key) } else { now.round_down(1s) })
     else fail bad(key, "a whole second, from 1970 on")
-}
-
-// Refuses any field that's left, so that a misspelled skyline isn't taken for a clear one.
-pub fn Fields.finish(self) {
-  if @unread.keys().first() is some(key) {
-    fail about_key(:unknown_field, key, "isn't a field of this command")
-  }
 }

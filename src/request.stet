@@ -10,10 +10,10 @@ import ./station { Station }
 import ./stream { Credit, max_credit }
 import ./tle
 import ./utc { Second }
+import ./words { cut_first, printable }
 
 const max_name_size = 64
 const max_hertz = 3e12  // where radio ends
-const separators = ascii_set(" \t")
 const not_in_names = ascii_set("=,")
 
 type Verb = satellite | station | point | passes | windows | credit | cancel | tle
@@ -29,6 +29,9 @@ pub type Command =
 
 pub type Request = command(name: Text, command: Command) | refused(name: Text, refusal: Refusal)
 
+// Returns whether parsing may have looked for a set's span, which is the slow part of loading it.
+// That's also how a breakdown is found, so `impossible_orbit` counts. The other refusals that a
+// downloaded file can get, such as `bad_tle`, come before that work.
 pub fn Request.may_have_loaded_set(self) -> Bool {
   match self {
     :command(_, command) => command is :satellite(orbit) and orbit.span is not none
@@ -36,7 +39,7 @@ pub fn Request.may_have_loaded_set(self) -> Bool {
   }
 }
 
-pub fn begins_with_verb(line: [u8]) -> Bool { verb_in(words_of(line)) is not none }
+pub fn begins_with_verb(line: [u8]) -> Bool { verb_of(cut_first(line).0) is not none }
 
 pub fn parse(line: [u8], now: Moment) -> Request {
   // Whatever the line holds, the name that replies will repeat is one word of printable ASCII.
@@ -50,104 +53,75 @@ pub fn parse(line: [u8], now: Moment) -> Request {
 
   claim never panics
 
-  words = words_of(line)
-  verb = verb_in(words) else {
+  (first, after_verb) = cut_first(line)
+  (second, rest) = cut_first(after_verb)
+  verb = verb_of(first) else {
     detail = "the first word must be one of {Verb.all.map(known => known.name).join(", ")}"
-    return :refused(name_in(words) else "-", Refusal { code: :unknown_command, detail })
+    return :refused(name_of(second) else "-", Refusal { code: :unknown_command, detail })
   }
 
-  name = name_in(words) else {
+  name = name_of(second) else {
     detail = "the second word must be a name of up to {max_name_size} ASCII characters, "
       + "without = or ,"
     return :refused("-", Refusal { code: :bad_name, detail })
   }
 
-  command = parse_command(verb, line, words[2..], now) catch refusal {
-    return :refused(name, refusal)
-  }
+  command = parse_command(verb, rest, now) catch refusal { return :refused(name, refusal) }
 
   :command(name, command)
-}
-
-// std's `words` would split at a carriage return or a form feed too, and those are strange bytes.
-fn words_of(line: [u8]) -> List<[u8]> {
-  claim every word in result { word.size > 0 }
-  claim if are_printable(result) { has_no_strange_byte(line) }
-
-  var words = List<[u8]>(), start = line.skip(0, separators)
-  while start < line.size {
-    invariant start == line.size or not separators.has(line[start])
-
-    end = start + line[start..].find_in_or_end(separators)
-    words.push(line[start..end])
-    start = line.skip(end, separators)
-  }
-
-  words
-}
-
-spec fn are_printable(words: [[u8]]) -> Bool {
-  every word in words {
-    every byte in word { '!' <= byte <= '~' }
-  }
 }
 
 spec fn has_no_strange_byte(line: [u8]) -> Bool {
   every byte in line { ' ' <= byte <= '~' or byte == '\t' }
 }
 
-// Replies repeat the client's words, so this is the only way for one to become text.
-fn printable(word: [u8]) -> Str? {
-  if word.all(byte => byte is '!'..='~') { word.utf8() } else { none }
+fn verb_of(word: [u8]) -> Verb? { Verb.from_name(try printable(word)) }
+
+fn name_of(word: [u8]) -> Text? {
+  name = try printable(word)
+  if 1 <= name.size <= max_name_size and name.find_in(not_in_names) is none { name } else { none }
 }
 
-fn verb_in(words: [[u8]]) -> Verb? { Verb.from_name(try printable(try words.first())) }
-
-// Returns the second word, if it's a good name.
-fn name_in(words: [[u8]]) -> Text? {
-  word = try printable(try words.get(1))
-  if word.size <= max_name_size and word.find_in(not_in_names) is none { word } else { none }
-}
-
-fn after_first_word(text: [u8]) -> [u8] {
-  rest = text[text.skip(0, separators)..]
-  rest[rest.find_in_or_end(separators)..]
-}
-
-// `words` are those of the line that follow its name.
-fn parse_command(verb: Verb, line: [u8], words: [[u8]], now: Moment) -> Command {
-  texts = words.map(word => printable(word) else fail bad("fields", "printable ASCII"))
-  var given = Fields.parse(if verb is :tle { [] } else { texts })
-  command: Command = match verb {
-    :satellite => :satellite(read_orbit(edit given))
-    :station => :station(read_station(edit given))
-    :point => :point(
-      given.word("satellite"),
-      given.word("station"),
-      given.second("at", now),
-      given.number("hz", 0.0, max_hertz),
+// `rest` is what follows the name.
+fn parse_command(verb: Verb, rest: [u8], now: Moment) -> Command {
+  text = printable(rest) else fail bad("fields", "printable ASCII")
+  match verb {
+    :satellite => :satellite(fields.read(text, read_orbit))
+    :tle => :satellite(orbit_of_set(tle.parse(text)))
+    :station => :station(fields.read(text, read_station))
+    :point => fields.read(text, given => read_point(edit given, now))
+    :passes => fields.read(
+      text,
+      given => Command.passes(
+        given.word("satellite"),
+        given.word("station"),
+        given.second("from", now),
+        given.count("credit", max_credit),
+        given.is_yes("ongoing"),
+      ),
     )
-    :passes => :passes(
-      given.word("satellite"),
-      given.word("station"),
-      given.second("from", now),
-      given.count("credit", max_credit),
-      given.is_yes("ongoing"),
+    :windows => fields.read(
+      text,
+      given => Command.windows(
+        given.word("satellite"),
+        read_station_pair(edit given),
+        given.second("from", now),
+        given.count("credit", max_credit),
+        given.is_yes("ongoing"),
+      ),
     )
-    :windows => :windows(
-      given.word("satellite"),
-      read_station_pair(edit given),
-      given.second("from", now),
-      given.count("credit", max_credit),
-      given.is_yes("ongoing"),
-    )
-    :credit => :credit(given.count("add", max_credit))
-    :cancel => :cancel
-    :tle => :satellite(orbit_of_set(tle.parse(after_first_word(after_first_word(line)))))
+    :credit => :credit(fields.read(text, given => given.count("add", max_credit)))
+    :cancel => fields.read(text, _ => Command.cancel)
   }
+}
 
-  given.finish()
-  command
+fn read_point(edit given: Fields, now: Moment) -> Command {
+  :point(
+    given.word("satellite"),
+    given.word("station"),
+    given.second("at", now),
+    given.number("hz", 0.0, max_hertz),
+  )
 }
 
 fn read_station_pair(edit given: Fields) -> (Text, Text) {

@@ -2,9 +2,9 @@
 import time
 import ./elements { ElementSet, Elements, is_set_epoch, max_drag, max_revs_per_day }
 import ./reply { Refusal }
+import ./words { separators }
 
 const line_size = 69
-const separators = ascii_set(" \t")
 const in_decimals = ascii_set("0123456789.+-")
 
 data Line { number: Int, text: [u8] } where text.size == line_size
