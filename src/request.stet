@@ -22,10 +22,20 @@ pub type Command =
   | satellite(Orbit)
   | station(Station)
   | point(satellite: Text, station: Text, at: Second, hertz: F64)
-  | passes(satellite: Text, station: Text, from: Second, credit: Credit, ongoing: Bool)
-  | windows(satellite: Text, stations: (Text, Text), from: Second, credit: Credit, ongoing: Bool)
+  | open(StreamCall)
   | credit(Credit)
   | cancel
+
+// `passes` and `windows` differ only in how many stations they name.
+pub type Stations = one(Text) | both(Text, Text)
+
+pub data StreamCall {
+  satellite: Text,
+  stations: Stations,
+  from: Second,
+  credit: Credit,
+  ongoing: Bool,
+}
 
 pub type Request = command(name: Text, command: Command) | refused(name: Text, refusal: Refusal)
 
@@ -90,26 +100,8 @@ fn parse_command(verb: Verb, rest: [u8], now: Moment) -> Command {
     :tle => :satellite(orbit_of_set(tle.parse(text)))
     :station => :station(fields.read(text, read_station))
     :point => fields.read(text, given => read_point(edit given, now))
-    :passes => fields.read(
-      text,
-      given => Command.passes(
-        given.word("satellite"),
-        given.word("station"),
-        given.second("from", now),
-        given.count("credit", max_credit),
-        given.is_yes("ongoing"),
-      ),
-    )
-    :windows => fields.read(
-      text,
-      given => Command.windows(
-        given.word("satellite"),
-        read_station_pair(edit given),
-        given.second("from", now),
-        given.count("credit", max_credit),
-        given.is_yes("ongoing"),
-      ),
-    )
+    :passes => :open(fields.read(text, given => read_call(edit given, read_one_station, now)))
+    :windows => :open(fields.read(text, given => read_call(edit given, read_two_stations, now)))
     :credit => :credit(fields.read(text, given => given.count("add", max_credit)))
     :cancel => fields.read(text, _ => Command.cancel)
   }
@@ -124,7 +116,24 @@ fn read_point(edit given: Fields, now: Moment) -> Command {
   )
 }
 
-fn read_station_pair(edit given: Fields) -> (Text, Text) {
+// The order in which fields are read decides which of several faults is reported.
+fn read_call(
+  edit given: Fields,
+  read_stations: fn(edit Fields) -> Stations fails Refusal,
+  now: Moment,
+) -> StreamCall {
+  StreamCall {
+    satellite: given.word("satellite"),
+    stations: read_stations(edit given),
+    from: given.second("from", now),
+    credit: given.count("credit", max_credit),
+    ongoing: given.is_yes("ongoing"),
+  }
+}
+
+fn read_one_station(edit given: Fields) -> Stations { :one(given.word("station")) }
+
+fn read_two_stations(edit given: Fields) -> Stations {
   text = given.word("stations")
   names = text.split(',').list()
   [first, other] = names else {
@@ -132,7 +141,7 @@ fn read_station_pair(edit given: Fields) -> (Text, Text) {
     fail bad("stations", "two names, as in home,club{hint}")
   }
 
-  (first, other)
+  :both(first, other)
 }
 
 fn read_orbit(edit given: Fields) -> Orbit {

@@ -1,3 +1,5 @@
+import ./samples { stream_call }
+
 // Returns the code and the first word of the detail, or "accepted".
 fn verdict(line: [u8]) -> Text {
   match parse(line, Moment.epoch()) {
@@ -182,9 +184,9 @@ test "height and skyline default to 0, and a skyline may be below the horizon" {
 test "a stream without a start begins in the current second" {
   now = Moment.from_ms(1_799_452_800_900)
   expect parse("passes p satellite=s station=a credit=2", now)
-    == :command("p", :passes("s", "a", 1_799_452_800, 2, false))
+    == :command("p", stream_call("s", :one("a"), 1_799_452_800, 2))
   expect parse("windows w satellite=s stations=a,b credit=2", now)
-    == :command("w", :windows("s", ("a", "b"), 1_799_452_800, 2, false))
+    == :command("w", stream_call("s", :both("a", "b"), 1_799_452_800, 2))
 }
 
 test "an epoch has to be in 1971 to 9998 only when there's a drag" {

@@ -4,6 +4,7 @@ import random
 import ./earth
 import ./elements { ElementSet, Elements }
 import ./orbit { Orbit }
+import ./request { Command, StreamCall, Stations }
 import ./session { Session }
 import ./skyline { Point, Skyline }
 import ./station { Station }
@@ -64,9 +65,19 @@ pub fn described() -> Session {
   session
 }
 
+pub fn stream_call(
+  satellite: Str,
+  stations: Stations,
+  from: Int,
+  credit: Int,
+  ongoing: Bool = false,
+) -> Command {
+  :open(StreamCall { satellite, stations, from, credit, ongoing })
+}
+
 // Opens a stream of the ISS's passes.
 pub fn open(edit session: Session, name: Str, site: Site, credit: Int, from: Int = epoch) {
-  _ = session.handle(:command(name, :passes("iss", site.name, from, credit, false)))
+  _ = session.handle(:command(name, stream_call("iss", :one(site.name), from, credit)))
 }
 
 // The fastest, slowest and longest orbits that are accepted are among these.

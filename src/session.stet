@@ -3,7 +3,7 @@ part session_terms
 
 import ./orbit { Orbit }
 import ./reply { Refusal, Reply }
-import ./request { Command, Request }
+import ./request { Command, Request, StreamCall }
 import ./search { Search }
 import ./station { Station }
 import ./stream { Credit, Stream }
@@ -111,14 +111,9 @@ fn Session.run(edit self, name: Str, take command: Command) -> Reply? {
       check_span(seen.orbit, at)
       :pointing(name, seen.pointing(at, hertz))
     }
-    :passes(satellite, station, from, credit, ongoing) => {
-      @open(name, :one(@view_of(satellite, station)), from, credit, ongoing)
-      :opened(name, from)
-    }
-    :windows(satellite, (first, other), from, credit, ongoing) => {
-      target: Target = :both(@view_of(satellite, first), @view_of(satellite, other))
-      @open(name, target, from, credit, ongoing)
-      :opened(name, from)
+    :open(call) => {
+      @open(name, call)
+      :opened(name, call.from)
     }
     :credit(more) => {
       edit opened = @streams.get(name) else fail not_open(name)
@@ -136,21 +131,19 @@ fn Session.run(edit self, name: Str, take command: Command) -> Reply? {
   }
 }
 
-fn Session.open(
-  edit self,
-  name: Str,
-  take target: Target,
-  from: Second,
-  credit: Credit,
-  ongoing: Bool,
-) {
+fn Session.open(edit self, name: Str, call: StreamCall) {
+  target: Target = match call.stations {
+    :one(station) => :one(@view_of(call.satellite, station))
+    :both(first, other) => :both(@view_of(call.satellite, first), @view_of(call.satellite, other))
+  }
+
   if @streams.has(name) {
     fail Refusal { code: :name_in_use, detail: "{name} is already open" }
   }
 
   check_quota(@streams, name, "streams")
-  check_span(target.orbit(), from)
-  @streams[name] = Stream(Search(target, from, ongoing), credit)
+  check_span(target.orbit(), call.from)
+  @streams[name] = Stream(Search(target, call.from, call.ongoing), call.credit)
   @line.push_back(name)
 }
 

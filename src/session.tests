@@ -1,6 +1,6 @@
 import ./elements { ElementSet }
 import ./job
-import ./samples { Satellite, Site, described, epoch, station_at }
+import ./samples { Satellite, Site, described, epoch, station_at, stream_call }
 import ./utc { Second }
 
 type Name = a | b | c
@@ -30,8 +30,9 @@ fn Call.from(self) -> Second { epoch + @day * 86_400 + 9 * 3600 + 35 * 60 }
 
 fn Call.command(self, credit: Few) -> Command {
   match @other {
-    some(other) => :windows(@satellite.name, (@site.name, other.name), @from(), credit, @ongoing)
-    none => :passes(@satellite.name, @site.name, @from(), credit, @ongoing)
+    some(other) =>
+      stream_call(@satellite.name, :both(@site.name, other.name), @from(), credit, @ongoing)
+    none => stream_call(@satellite.name, :one(@site.name), @from(), credit, @ongoing)
   }
 }
 
@@ -161,8 +162,8 @@ test "a call is refused outside its satellite's span, and opens no stream" {
   at: Second = each(0, from - 1, from, until - 1, until, utc.last_second)
   call: Command = each(
     Command.point("set", "home", at, 1.0),
-    Command.passes("set", "home", at, 1, each(false, true)),
-    Command.windows("set", ("home", "club"), at, 1, each(false, true)),
+    stream_call("set", :one("home"), at, 1, each(false, true)),
+    stream_call("set", :both("home", "club"), at, 1, each(false, true)),
   )
 
   var session = with_set()
@@ -179,13 +180,14 @@ test "every other refusal goes ahead of one for the span" {
     ("0", "home", reply.Code.name_in_use),
     ("new", "home", reply.Code.too_many),
   )
-  expect code_of(session.handle(:command(name, :passes("set", station, until, 1, false)))) == code
+  call = stream_call("set", :one(station), until, 1)
+  expect code_of(session.handle(:command(name, call))) == code
 }
 
 test "a stream that reaches the end of its span is closed" {
   now = Clock.monotonic()
   var session = with_set()
-  _ = command(edit session, :a, :passes("set", "home", until - 1, 1, false))
+  _ = command(edit session, :a, stream_call("set", :one("home"), until - 1, 1))
   search = session.start_turn(now) else panic("no turn")
   expect session.finish_turn(job.after_turn(search), now)?.line()
     == "progress a searched=2027-02-08T00:00:00Z visible=no resume=2027-02-08T00:00:00Z\n"
@@ -197,7 +199,7 @@ test "a notice can be had at any time, for a stream that has credit and somewher
   var session = described()
   _ = session.handle(:command("all", :station(station_at(52.0, -1.0, [(0.0, -90.0)]))))
   _ = command(edit session, :a, Call {}.command(0))
-  _ = command(edit session, :b, :passes("iss", "all", utc.last_second, 1, true))
+  _ = command(edit session, :b, stream_call("iss", :one("all"), utc.last_second, 1, ongoing: true))
   expect session.notice() is none
 
   _ = command(edit session, :c, Call { ongoing: true }.command(1))

@@ -7,10 +7,10 @@ spec fn Session.can_run(self, name: Text, command: Command) -> Bool {
     :satellite(_) => @satellites.has(name) or @satellites.size < max_names
     :station(_) => @stations.has(name) or @stations.size < max_names
     :point(satellite, station, at, _) => @covers(satellite, at) and @stations.has(station)
-    :passes(satellite, station, from, _, _) =>
-      can_open and @covers(satellite, from) and @stations.has(station)
-    :windows(satellite, (first, other), from, _, _) =>
-      can_open and @covers(satellite, from) and @stations.has(first) and @stations.has(other)
+    :open(call) => can_open and @covers(call.satellite, call.from) and match call.stations {
+      :one(station) => @stations.has(station)
+      :both(first, other) => @stations.has(first) and @stations.has(other)
+    }
     :credit(more) =>
       @streams.get(name) is some(opened) and opened.credit + more <= stream.max_credit
     :cancel => @streams.has(name)
@@ -49,16 +49,12 @@ spec fn is_carried_out(
       and before.stations.get(station) is some(site)
       and identical(pointing, View { orbit, station: site }.pointing(at, hertz))
       and identical(after, before)
-    :passes(satellite, station, from, credit, ongoing) => after.has_opened(
-      name, from, credit, ongoing, answer,
-    )
-      and after.streams[name].search.target is :one(view)
-      and before.describes(satellite, station, view)
-    :windows(satellite, (first, other), from, credit, ongoing) => {
-      after.has_opened(name, from, credit, ongoing, answer)
-        and after.streams[name].search.target is :both(first_view, other_view)
-        and before.describes(satellite, first, first_view)
-        and before.describes(satellite, other, other_view)
+    :open(call) => after.has_opened(name, call, answer) and match call.stations {
+      :one(station) => after.streams[name].search.target is :one(view)
+        and before.describes(call.satellite, station, view)
+      :both(first, other) => after.streams[name].search.target is :both(first_view, other_view)
+        and before.describes(call.satellite, first, first_view)
+        and before.describes(call.satellite, other, other_view)
     }
     :credit(more) => answer is none
       and before.streams.get(name) is some(was)
@@ -70,21 +66,14 @@ spec fn is_carried_out(
   }
 }
 
-spec fn Session.has_opened(
-  self,
-  name: Text,
-  from: Int,
-  credit: Int,
-  ongoing: Bool,
-  answer: Reply?,
-) -> Bool {
+spec fn Session.has_opened(self, name: Text, call: StreamCall, answer: Reply?) -> Bool {
   answer is some(:opened(named, resume))
     and named == name
-    and resume == from
+    and resume == call.from
     and @streams.get(name) is some(opened)
-    and opened.search.from == from
-    and opened.search.ongoing == ongoing
-    and opened.credit == credit
+    and opened.search.from == call.from
+    and opened.search.ongoing == call.ongoing
+    and opened.credit == call.credit
 }
 
 spec fn Session.describes(self, satellite: Text, station: Text, view: View) -> Bool {
