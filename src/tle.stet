@@ -14,13 +14,13 @@ pub fn parse(text: [u8]) -> ElementSet {
   claim if succeeds { has_right_check_digits(text) }
 
   // A set that's marked for another model is never used.
-  claim if succeeds { text.get(text.skip(0, separators) + 62) is some('0' | ' ') }
+  claim if succeeds { column_of_line_1(text, 63) is some('0' | ' ') }
 
   first_start = text.skip(0, separators)
   first = read_line(1, text[first_start..])
   second_start = text.skip(first_start + line_size, separators)
   second = read_line(2, text[second_start..])
-  if first.text[62] is not '0' | ' ' {
+  if first.column(63) is not '0' | ' ' {
     fail bad(1, "must have 0 or a space in column 63, which names its model")
   }
 
@@ -28,7 +28,9 @@ pub fn parse(text: [u8]) -> ElementSet {
     fail bad(2, "must have nothing after it")
   }
 
-  if first.text[2..7] != second.text[2..7] { fail bad(2, "must have line 1's catalog number") }
+  if first.columns(3, 7) != second.columns(3, 7) {
+    fail bad(2, "must have line 1's catalog number")
+  }
 
   elements = Elements {
     epoch: first.epoch(),
@@ -56,11 +58,12 @@ fn read_line(number: Int, text: [u8]) -> Line {
     fail bad(number, "must have {line_size} characters")
   }
 
-  if text[line_size - 1].to_digit(10) != text[..line_size - 1].sum(weight) % 10 {
+  line = Line { number, text: text[..line_size] }
+  if line.column(line_size).to_digit(10) != line.columns(1, line_size - 1).sum(weight) % 10 {
     fail bad(number, "has the wrong check digit")
   }
 
-  Line { number, text: text[..line_size] }
+  line
 }
 
 table weight(byte: u8) -> Int {
@@ -69,14 +72,21 @@ table weight(byte: u8) -> Int {
   else      => 0
 }
 
-// Returns these columns without the spaces that pad them.
+fn Line.column(self, column: Int) -> u8 {
+  proved require 1 <= column <= line_size
+
+  @text[column - 1]
+}
+
 fn Line.columns(self, first: Int, last: Int) -> [u8] {
   proved require 1 <= first <= last <= line_size
 
-  @text[first - 1..last].trim_chars(" ")
+  @text[first - 1..last]
 }
 
-fn decimal(text: [u8]) -> F64? {
+// Reads a number with its own point, so it may be padded on either side.
+fn decimal(padded: [u8]) -> F64? {
+  text = padded.trim_chars(" ")
   if text.all(byte => in_decimals.has(byte)) { text.to_float() } else { none }
 }
 
@@ -92,13 +102,13 @@ fn whole(text: [u8]) -> Int? { Int.of(try text[text.skip(0, " ")..].to_u64()) }
 
 // Its digits follow a decimal point that isn't written.
 fn Line.eccentricity(self) -> F64 {
-  digits = whole(@text[26..33])
+  digits = whole(@columns(27, 33))
     else fail bad(@number, "must have the digits of an eccentricity in columns 27 to 33")
   F64.from_decimal(digits, -7)
 }
 
 fn Line.epoch(self) -> Moment {
-  parse_epoch(@text[18..20], @columns(21, 32))
+  parse_epoch(@columns(19, 20), @columns(21, 32))
     else fail bad(@number, "must have a year and one of its days in columns 19 to 32")
 }
 
@@ -113,22 +123,24 @@ fn parse_epoch(year_text: [u8], day_text: [u8]) -> Moment? {
 }
 
 fn Line.drag(self) -> F64 {
-  if parse_drag(@text[53..61]) is some(drag) and drag.abs() <= max_drag { return drag }
+  if @parse_drag() is some(drag) and drag.abs() <= max_drag { return drag }
   fail bad(@number, "must have a B* from -1 to 1, such as 30000-3, in columns 54 to 61")
 }
 
 // "-11606-4" is -0.11606e-4.
-fn parse_drag(text: [u8]) -> F64? {
-  proved require text.size == 8
-
-  exponent = (try sign(text[6])) * (try text[7].to_digit(10))
-  F64(try sign(text[0])) * F64.from_decimal(try whole(text[1..6]), exponent - 5)
+fn Line.parse_drag(self) -> F64? {
+  exponent = (try sign(@column(60))) * (try @column(61).to_digit(10))
+  F64(try sign(@column(54))) * F64.from_decimal(try whole(@columns(55, 59)), exponent - 5)
 }
 
 table sign(byte: u8) -> Int? {
   ' ' or '+' => 1
   '-'        => -1
   else       => none
+}
+
+spec fn column_of_line_1(text: [u8], column: Int) -> u8? {
+  text.get(text.skip(0, separators) + column - 1)
 }
 
 spec fn has_right_check_digit(line: [u8]) -> Bool {
