@@ -31,9 +31,7 @@ pub fn Job.run(self, time: Duration) -> List<Outcome> {
     after = after_turn(before)
     outcomes.push(Outcome { before, after })
     if outcomes.size == max_turns or Clock.monotonic() - began >= time { return outcomes }
-    if forecast.finish_turn(after, began) is not some(:pass(_, _) | :window(_, _)) {
-      return outcomes
-    }
+    if forecast.finish_turn(after, began) is not [:pass(_, _) | :window(_, _)] { return outcomes }
 
     before = forecast.start_turn(began) else return outcomes
   }
@@ -57,7 +55,7 @@ pub fn finish(
   var replies = List<Reply>()
   for i, outcome in take outcomes {
     if i > 0 and not session.start_turn_of(outcome.before, now) { break }
-    if session.finish_turn(outcome.after, now) is some(reply) { replies.push(reply) }
+    replies.append(session.finish_turn(outcome.after, now))
   }
 
   replies

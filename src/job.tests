@@ -24,7 +24,7 @@ fn single_turns(edit session: Session) -> List<Reply> {
   now = Clock.monotonic()
   var replies = List<Reply>()
   while session.start_turn(now) is some(search) {
-    if session.finish_turn(after_turn(search), now) is some(reply) { replies.push(reply) }
+    replies.append(session.finish_turn(after_turn(search), now))
   }
 
   replies
@@ -39,7 +39,7 @@ fn check_job(earlier: [Order], meanwhile: [Order]) {
 
   var plain = copy session
   first = plain.finish_turn(after_turn(job.search), now)
-  expected = [first].filter_map(reply => reply) + single_turns(edit plain)
+  expected = first + single_turns(edit plain)
 
   outcomes = job.run(forever)
   replies = finish(edit session, outcomes, now)

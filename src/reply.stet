@@ -21,8 +21,10 @@ pub type Code =
 // Why a command was refused. The code is for programs, and the detail is for people.
 pub data Refusal { code: Code, detail: Text }
 
-pub type Ending = canceled | out_of_time
+// Why a stream ended. It's `out_of_time` only at the end of the calendar.
+pub type Ending = canceled | out_of_time | out_of_span
 
+// One line about one of the client's names.
 pub type Reply =
   | defined(name: Text, span: Span?)
   | pointing(name: Text, pointing: Pointing)
@@ -31,7 +33,6 @@ pub type Reply =
   | window(name: Text, window: Pass)
   | progress(name: Text, progress: Progress)
   | ended(name: Text, ending: Ending)
-  | expired(name: Text, last: Progress)  // This is two lines: a stream's last notice, and its end.
   | refused(name: Text, refusal: Refusal)
 
 pub fn Reply.line(self) -> Text {
@@ -50,10 +51,7 @@ pub fn Reply.line(self) -> Text {
       == "progress {name} searched={utc.format(progress.searched)} "
         + "visible={if progress.is_visible { "yes" } else { "no" }} "
         + "resume={utc.format(progress.resume)}\n"
-    :expired(name, last) => result
-      == "progress {name} searched={utc.format(last.searched)} "
-        + "visible={if last.is_visible { "yes" } else { "no" }} "
-        + "resume={utc.format(last.resume)}\nend {name} out_of_span\n"
+    :ended(name, :out_of_span) => result == "end {name} out_of_span\n"
     else => true
   }
 
@@ -66,7 +64,6 @@ pub fn Reply.line(self) -> Text {
     :window(name, window) => "window {name} {pass_fields(window, "start", "end")}\n"
     :progress(name, progress) => "progress {name} {progress_fields(progress)}\n"
     :ended(name, ending) => "end {name} {ending.name}\n"
-    :expired(name, last) => "progress {name} {progress_fields(last)}\nend {name} out_of_span\n"
     :refused(name, refusal) => "error {name} {refusal.code.name} {refusal.detail}\n"
   }
 }

@@ -194,14 +194,15 @@ pub fn Search.progress(self) -> Progress {
   require @next <= last_second
   claim result.resume == @resume_point() and result.searched == @next
   claim result.is_visible == @target.sees(@next - 1) or @target.overlooks(@next - 1)
-  claim if @target.orbit().span is not none and @is_out_of_time() {
+  claim if @target.orbit().span is not none and @is_at_end() {
     is_last_notice(@target, @from, @ongoing, result)
   }
 
   Progress { searched: @next, is_visible: @phase is not :hidden, resume: @resume_point() }
 }
 
-pub fn Search.is_out_of_time(self) -> Bool {
+// Returns whether it has got to the end of the span, or without one, of the calendar.
+pub fn Search.is_at_end(self) -> Bool {
   claim if result { has_no_pass_left(@target, @from, @ongoing) }
 
   // A span's last notice gives the rise of the pass that's left unfinished.
@@ -222,7 +223,7 @@ spec fn Search.has_gone_beyond(self, other: Search) -> Bool {
   @next > other.next or @left_behind() < other.left_behind()
 }
 
-fn Search.is_done(self) -> Bool { @phase is :found(_) or @is_out_of_time() }
+fn Search.is_done(self) -> Bool { @phase is :found(_) or @is_at_end() }
 
 // Searches until it finds the pass, or has worked out about `effort` positions of the satellite.
 pub fn Search.advance(edit self, effort: Size) {

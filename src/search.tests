@@ -119,7 +119,7 @@ test "a pass that hasn't set by the end of 9999 isn't reported" {
   var search = Search(:one(view), last_second - 2000)
   search.advance(100_000)
   expect search.resume_point() < last_second
-  expect search.is_out_of_time() and search.take_pass() is none
+  expect search.is_at_end() and search.take_pass() is none
 }
 
 test "a search may start in the first second of 1970" {
@@ -134,7 +134,7 @@ test "a search stops at the end of the year 9999" {
     _ = search.take_pass()
   }
 
-  expect search.is_out_of_time()
+  expect search.is_at_end()
 }
 
 // The overlaps of two stations' passes, as pairs of a first and a last second.
@@ -215,7 +215,7 @@ test "a pass is reported only if the second after it is in the span" {
 
   search.advance(1_000_000)
   last = search.progress()
-  expect search.is_out_of_time() and last.searched == until
+  expect search.is_at_end() and last.searched == until
   if set == until - 2 {
     expect not last.is_visible and last.resume == until
   } else {
@@ -283,7 +283,7 @@ test "a pass that's under way at the end of the span ends as it does for an earl
   effort = each(1, 2, 5000)
   endings = [until - 1000, until - each(2, 3, 60)].map(from => {
     var search = Search(:one(view), from, ongoing: true), passes = List<Pass>()
-    while not search.is_out_of_time() {
+    while not search.is_at_end() {
       search.advance(effort)
       if search.take_pass() is some(pass) { passes.push(pass) }
     }
@@ -298,5 +298,5 @@ test "a search that runs out of calendar doesn't wait for the rise of a pass tha
   always_up = View { orbit: iss(), station: station_at(0.0, 0.0, [(0.0, -90.0)]) }
   var search = Search(:one(always_up), last_second - each(0, 1, 1000), ongoing: true)
   search.advance(5000)
-  expect search.is_out_of_time() and search.take_pass() is none
+  expect search.is_at_end() and search.take_pass() is none
 }

@@ -59,7 +59,7 @@ pub fn Session.handle(edit self, take request: Request) -> Reply? {
 
   // No command touches a stream of another name, or answers with a pass.
   claim if old request is :command(name, _) { differ_only_at(name, @streams, old @streams) }
-  claim result is not some(:pass(_, _) | :window(_, _) | :progress(_, _) | :expired(_, _))
+  claim result is not some(:pass(_, _) | :window(_, _) | :progress(_, _) | :ended(_, :out_of_span))
 
   // No pointing is outside its satellite's span.
   claim if result is some(:pointing(_, pointing)) {
@@ -244,7 +244,8 @@ pub fn Session.time_to_turn(self, now: MonotonicTime) -> Duration {
   @streams.map((_, waiting) => waiting.time_to_turn(now)).min() else forever
 }
 
-pub fn Session.finish_turn(edit self, take advanced: Search, now: MonotonicTime) -> Reply? {
+// Returns the lines for the client, of which there are two at the end of a span.
+pub fn Session.finish_turn(edit self, take advanced: Search, now: MonotonicTime) -> List<Reply> {
   claim @turn is :free
 
   // Only the stream whose turn it was is spoken of or changed, and it's open.
@@ -254,26 +255,27 @@ pub fn Session.finish_turn(edit self, take advanced: Search, now: MonotonicTime)
       and is_told_truly(name, old advanced.target, (old @streams)[name], @streams.get(name), result)
       and differ_only_at(name, @streams, old @streams)
   } else {
-    result is none and identical(@streams, old @streams)
+    result.is_empty() and identical(@streams, old @streams)
   }
 
-  :taken(name) = replace(edit @turn, :free) else return none
+  :taken(name) = replace(edit @turn, :free) else return []
   edit holder = @streams.get(name) else panic("closing a stream abandons its turn")
 
   // allow(slow-guard): comparing two skylines costs far less than the turn did
-  match try holder.report(advanced, now) {
+  report = holder.report(advanced, now) else return []
+  match report {
     :found(pass) => match holder.search.target {
-      :one(_) => :pass(name, pass)
-      :both(_, _) => :window(name, pass)
+      :one(_) => [:pass(name, pass)]
+      :both(_, _) => [:window(name, pass)]
     }
-    :progress(progress) => :progress(name, progress)
+    :progress(progress) => [:progress(name, progress)]
     :out_of_time => {
       @close(name)
-      :ended(name, :out_of_time)
+      [:ended(name, :out_of_time)]
     }
     :out_of_span(last) => {
       @close(name)
-      :expired(name, last)
+      [:progress(name, last), :ended(name, :out_of_span)]
     }
   }
 }
@@ -288,11 +290,11 @@ pub fn Session.notice(self) -> Reply? {
         opened.search.target, opened.search.from, opened.search.ongoing, progress.resume,
       )
     some(_) => false
-    none => every _, opened in @streams { opened.credit == 0 or opened.search.is_out_of_time() }
+    none => every _, opened in @streams { opened.credit == 0 or opened.search.is_at_end() }
   }
 
   for name, opened in @streams {
-    if opened.credit > 0 and not opened.search.is_out_of_time() {
+    if opened.credit > 0 and not opened.search.is_at_end() {
       return :progress(name, opened.search.progress())
     }
   }

@@ -46,9 +46,8 @@ fn command(edit session: Session, name: Name, take given: Command) -> Reply? {
   session.handle(:command(name.name, given))
 }
 
-// Checks a turn's reply against what the client asked for.
-fn check(edit model: Map<Text, Expected>, answer: Reply?) {
-  reply = answer else return
+// Checks a reply against what the client asked for.
+fn check(edit model: Map<Text, Expected>, reply: Reply) {
   (name, pass, is_window) = match reply {
     :pass(named, found) => (named, found, false)
     :window(named, found) => (named, found, true)
@@ -89,7 +88,7 @@ fn play(steps: [Step]) {
         running = search
       }
       :finish => if running.take() is some(search) {
-        check(edit model, session.finish_turn(job.after_turn(search), now))
+        for reply in session.finish_turn(job.after_turn(search), now) { check(edit model, reply) }
       }
     }
   }
@@ -189,9 +188,10 @@ test "a stream that reaches the end of its span is closed" {
   var session = with_set()
   _ = command(edit session, :a, stream_call("set", :one("home"), until - 1, 1))
   search = session.start_turn(now) else panic("no turn")
-  expect session.finish_turn(job.after_turn(search), now)?.line()
-    == "progress a searched=2027-02-08T00:00:00Z visible=no resume=2027-02-08T00:00:00Z\n"
-      + "end a out_of_span\n"
+  expect session.finish_turn(job.after_turn(search), now).map(reply => reply.line()) == [
+    "progress a searched=2027-02-08T00:00:00Z visible=no resume=2027-02-08T00:00:00Z\n",
+    "end a out_of_span\n",
+  ]
   expect not session.has_streams()
 }
 
@@ -212,7 +212,7 @@ test "a notice that comes straight after a pass says that the satellite has set"
   var session = described()
   _ = command(edit session, :a, Call { ongoing: true }.command(2))
   search = session.start_turn(now) else panic("no turn")
-  some(:pass(_, pass)) = session.finish_turn(job.after_turn(search), now) else panic("no pass")
+  [:pass(_, pass)] = session.finish_turn(job.after_turn(search), now) else panic("no pass")
   expect session.notice() is some(:progress(_, notice))
     and not notice.is_visible
     and notice.resume > pass.set

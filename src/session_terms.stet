@@ -92,14 +92,14 @@ spec fn is_told_truly(
   target: Target,
   before: Stream,
   after: Stream?,
-  answer: Reply?,
+  replies: [Reply],
 ) -> Bool {
   (from, ongoing) = (before.search.from, before.search.ongoing)
-  kept = after else return has_ended_truly(name, target, from, ongoing, answer)
-  identical(kept.search.target, target) and match answer {
+  kept = after else return has_ended_truly(name, target, from, ongoing, replies)
+  identical(kept.search.target, target) and match replies {
     // It's the stream's next pass, and it costs one credit.
-    some(:pass(named, pass) | :window(named, pass)) => named == name
-      and (answer is some(:window(_, _))) == (target is :both(_, _))
+    [:pass(named, pass) | :window(named, pass)] => named == name
+      and (replies is [:window(_, _)]) == (target is :both(_, _))
       and search.is_next_pass(target, from, ongoing, pass)
       and search.is_inside_span(target, pass)
       and kept.search.from == pass.set + 1
@@ -107,14 +107,14 @@ spec fn is_told_truly(
       and kept.credit == before.credit - 1
 
     // Resuming from a notice neither repeats a pass nor skips one.
-    some(:progress(named, progress)) => named == name
+    [:progress(named, progress)] => named == name
       and search.is_resume_point(target, from, ongoing, progress.resume)
       and kept.search.from == from
       and kept.search.ongoing == ongoing
       and kept.credit == before.credit
 
     // A turn that sends nothing counts toward the stream's limit on silence.
-    none => kept.silent_turns == before.silent_turns + 1
+    [] => kept.silent_turns == before.silent_turns + 1
       and kept.search.from == from
       and kept.search.ongoing == ongoing
       and kept.credit == before.credit
@@ -128,12 +128,12 @@ spec fn has_ended_truly(
   target: Target,
   from: Second,
   ongoing: Bool,
-  answer: Reply?,
+  replies: [Reply],
 ) -> Bool {
-  search.has_no_pass_left(target, from, ongoing) and match answer {
-    some(:ended(named, :out_of_time)) => named == name and target.orbit().span is none
-    some(:expired(named, last)) =>
-      named == name and search.is_last_notice(target, from, ongoing, last)
+  search.has_no_pass_left(target, from, ongoing) and match replies {
+    [:ended(named, :out_of_time)] => named == name and target.orbit().span is none
+    [:progress(named, last), :ended(ended, :out_of_span)] =>
+      named == name and ended == name and search.is_last_notice(target, from, ongoing, last)
     else => false
   }
 }

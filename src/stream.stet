@@ -10,7 +10,7 @@ const rest_after_notice = 250ms
 
 pub type Credit = Int where 0 <= it <= max_credit
 
-// What a stream has to tell its client.
+// What a stream has to tell its client. The last two are the `reply.Ending`s of the same names.
 pub type Report = found(Pass) | progress(Progress) | out_of_time | out_of_span(last: Progress)
 
 spec data History { granted: Int, sent: List<Pass> }
@@ -106,7 +106,7 @@ pub fn Stream.report(edit self, take advanced: Search, now: MonotonicTime) -> Re
     return :found(pass)
   }
 
-  if @search.is_out_of_time() {
+  if @search.is_at_end() {
     if @search.target.orbit().span is none { return :out_of_time }
     return :out_of_span(@search.progress())
   }
