@@ -68,6 +68,11 @@ pub fn Reply.line(self) -> Text {
   }
 }
 
+// Why the server is closing a connection.
+pub type Goodbye = not_a_command | line_too_long | idle | full | shutting_down
+
+pub fn Goodbye.line(self) -> Text { "bye {@name}\n" }
+
 pub fn span_fields(span: Span) -> Text {
   "from={utc.format(span.from)} until={utc.format(span.until)}"
 }

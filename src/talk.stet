@@ -5,7 +5,7 @@ import tasks
 import server/listener
 import ./job
 import ./other_protocols
-import ./reply { Reply }
+import ./reply { Goodbye, Reply }
 import ./request
 import ./search
 import ./searcher { Desk, Handoff }
@@ -43,7 +43,7 @@ pub fn handle_connection(edit connection: listener.Connection) {
       () => serve(edit connection, changed),
       () => searcher.run(changed),
     ) catch NotACommand(_) {
-      connection.send("bye not_a_command\n")
+      connection.send(Goodbye.not_a_command.line())
     }
   }
 }
@@ -183,13 +183,13 @@ fn send(edit connection: listener.Connection, answer: Reply?) {
 
 // The listener calls this whenever a connection ends, unless handle_connection returned normally.
 pub fn send_goodbye(socket: net.Conn, reason: listener.EndReason) {
-  word = match reason {
-    :full => "full"
-    :idle => "idle"
-    :draining => "shutting_down"
-    :too_long => "line_too_long"
+  goodbye: Goodbye = match reason {
+    :full => :full
+    :idle => :idle
+    :draining => :shutting_down
+    :too_long => :line_too_long
     :stopped(_) | :closed | :aborted => return
   }
 
-  _ = Net.write(socket, "bye {word}\n")
+  _ = Net.write(socket, goodbye.line())
 }
