@@ -1,8 +1,8 @@
 // Some of a connection's turns, which are taken together. A pass can take less time to find than a
 // search takes to reach another thread, so sending turns there one by one would slow a stream down.
 import ./reply { Reply }
+import ./schedule { Schedule }
 import ./search { Search }
-import ./session { Session }
 
 // A turn takes about a millisecond at most, so searches share the threads finely, and little work
 // is wasted by a cancel.
@@ -12,15 +12,15 @@ const effort_per_turn = 5000
 const max_turns = 32
 
 // `search` is that of the turn which has been started. The turns after it are only a forecast.
-pub type Job { search: Search, forecast: Session }
+pub type Job { search: Search, forecast: Schedule }
 
 // What one turn made of a search.
 pub type Outcome { before: Search, after: Search }
 
-// Starts the session's next turn, if one is due. Hand the job's outcomes to `finish`.
-pub fn start(edit session: Session, now: MonotonicTime) -> Job? {
-  search = try session.start_turn(now)
-  Job { search, forecast: session.with_next_streams(max_turns - 1, now) }
+// Starts the schedule's next turn, if one is due. Hand the job's outcomes to `finish`.
+pub fn start(edit schedule: Schedule, now: MonotonicTime) -> Job? {
+  search = try schedule.start_turn(now)
+  Job { search, forecast: schedule.with_next_streams(max_turns - 1, now) }
 }
 
 // Takes the first turn, and then more for as long as each finds a pass and `time` isn't up.
@@ -46,16 +46,17 @@ pub fn after_turn(search: Search) -> Search {
 }
 
 // Commands may have changed the streams since the job began. So an outcome after the first is used
-// only if its search is the very one that's next in line, and the rest are dropped if it isn't.
+// only if its search is the very one that's next in the queue, and the rest are dropped if it
+// isn't.
 pub fn finish(
-  edit session: Session,
+  edit schedule: Schedule,
   take outcomes: List<Outcome>,
   now: MonotonicTime,
 ) -> List<Reply> {
   var replies = List<Reply>()
   for i, outcome in take outcomes {
-    if i > 0 and not session.start_turn_of(outcome.before, now) { break }
-    replies.append(session.finish_turn(outcome.after, now))
+    if i > 0 and not schedule.start_turn_of(outcome.before, now) { break }
+    replies.append(schedule.finish_turn(outcome.after, now))
   }
 
   replies

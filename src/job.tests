@@ -4,6 +4,7 @@ import tasks
 import server/mailbox
 import ./samples { Site, described, open }
 import ./searcher { Inbox }
+import ./session { Session }
 
 type Name = a | b | c
 type Few = Int where 0 <= it <= 3
@@ -23,8 +24,8 @@ fn obey(edit session: Session, orders: [Order]) {
 fn single_turns(edit session: Session) -> List<Reply> {
   now = Clock.monotonic()
   var replies = List<Reply>()
-  while session.start_turn(now) is some(search) {
-    replies.append(session.finish_turn(after_turn(search), now))
+  while session.schedule.start_turn(now) is some(search) {
+    replies.append(session.schedule.finish_turn(after_turn(search), now))
   }
 
   replies
@@ -34,15 +35,15 @@ fn check_job(earlier: [Order], meanwhile: [Order]) {
   now = Clock.monotonic()
   var session = described()
   obey(edit session, earlier)
-  job = start(edit session, now) else return
+  job = start(edit session.schedule, now) else return
   obey(edit session, meanwhile)
 
   var plain = copy session
-  first = plain.finish_turn(after_turn(job.search), now)
+  first = plain.schedule.finish_turn(after_turn(job.search), now)
   expected = first + single_turns(edit plain)
 
   outcomes = job.run(forever)
-  replies = finish(edit session, outcomes, now)
+  replies = finish(edit session.schedule, outcomes, now)
   if meanwhile.is_empty() { expect replies.size >= outcomes.size - 1 }
   expect replies + single_turns(edit session) == expected
 }
@@ -78,8 +79,9 @@ test "a job goes on while it finds passes, within its credit, its time and its s
   now = Clock.monotonic()
   var session = described()
   for i in 0..streams { open(edit session, "{i}", site, credit) }
-  outcomes = (start(edit session, now) else panic("no turn")).run(time)
-  expect outcomes.size == max(count, 1) and finish(edit session, outcomes, now).size == count
+  outcomes = (start(edit session.schedule, now) else panic("no turn")).run(time)
+  expect outcomes.size == max(count, 1)
+    and finish(edit session.schedule, outcomes, now).size == count
 }
 
 test "a panic on a helper ends only the task that sent the job" with Inbox = mailbox.new() {
@@ -88,7 +90,7 @@ test "a panic on a helper ends only the task that sent the job" with Inbox = mai
   open(edit sessions[1], "a", :club, 2)
   jobs = sessions.map(session => {
     var started = session
-    start(edit started, Clock.monotonic()) else panic("no turn")
+    start(edit started.schedule, Clock.monotonic()) else panic("no turn")
   })
 
   // A stream panics if it's given another's search.

@@ -5,7 +5,7 @@ with Turns = new_turns(), Deliveries = new_deliveries(), Inbox = mailbox.new()
 fn job_on(day: Int) -> Job {
   var session = described()
   open(edit session, "p", :home, 2, from: epoch + day * 86_400)
-  job.start(edit session, Clock.monotonic()) else panic("no turn")
+  job.start(edit session.schedule, Clock.monotonic()) else panic("no turn")
 }
 
 test "helpers leave a core free for commands" {

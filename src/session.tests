@@ -1,6 +1,6 @@
 import ./elements { ElementSet }
 import ./job
-import ./samples { Satellite, Site, described, epoch, station_at, stream_call }
+import ./samples { Satellite, Site, described, epoch, stream_call }
 import ./utc { Second }
 
 type Name = a | b | c
@@ -83,12 +83,14 @@ fn play(steps: [Step]) {
         was_open = model.swap_remove(name.name) is not none
         expect (command(edit session, name, :cancel) == :ended(name.name, :canceled)) == was_open
       }
-      :start => if session.start_turn(now) is some(search) {
+      :start => if session.schedule.start_turn(now) is some(search) {
         expect running is none
         running = search
       }
       :finish => if running.take() is some(search) {
-        for reply in session.finish_turn(job.after_turn(search), now) { check(edit model, reply) }
+        for reply in session.schedule.finish_turn(job.after_turn(search), now) {
+          check(edit model, reply)
+        }
       }
     }
   }
@@ -127,22 +129,6 @@ test "a canceled stream's turn doesn't go to a new stream of the same name" {
   ])
 }
 
-test "streams take turns in order, past one without credit and one that's canceled" {
-  now = Clock.monotonic()
-  var session = described(), order = ""
-  for name in ["a", "b", "c", "d", "e"] {
-    _ = session.handle(:command(name, Call {}.command(if name == "c" { 0 } else { 3 })))
-  }
-
-  _ = session.handle(:command("a", :cancel))
-  while session.start_turn(now) is some(search) {
-    if session.turn is :taken(name) { order += name }
-    _ = session.finish_turn(job.after_turn(search), now)
-  }
-
-  expect order == "bdebdebde"
-}
-
 const until = epoch + 30 * 86_400
 
 fn with_set() -> Session {
@@ -168,12 +154,12 @@ test "a call is refused outside its satellite's span, and opens no stream" {
   var session = with_set()
   is_inside = at == from or at == until - 1
   expect code_of(command(edit session, :a, call)) == if is_inside { none } else { :out_of_span }
-  expect is_inside or not session.has_streams()
+  expect is_inside or not session.schedule.has_streams()
 }
 
 test "every other refusal goes ahead of one for the span" {
   var session = with_set()
-  for i in 0..max_names { _ = session.handle(:command("{i}", Call {}.command(0))) }
+  for i in 0..max_streams { _ = session.handle(:command("{i}", Call {}.command(0))) }
   (name, station, code) = each(
     ("new", "nowhere", reply.Code.unknown_station),
     ("0", "home", reply.Code.name_in_use),
@@ -187,33 +173,10 @@ test "a stream that reaches the end of its span is closed" {
   now = Clock.monotonic()
   var session = with_set()
   _ = command(edit session, :a, stream_call("set", :one("home"), until - 1, 1))
-  search = session.start_turn(now) else panic("no turn")
-  expect session.finish_turn(job.after_turn(search), now).map(reply => reply.line()) == [
+  search = session.schedule.start_turn(now) else panic("no turn")
+  expect session.schedule.finish_turn(job.after_turn(search), now).map(reply => reply.line()) == [
     "progress a searched=2027-02-08T00:00:00Z visible=no resume=2027-02-08T00:00:00Z\n",
     "end a out_of_span\n",
   ]
-  expect not session.has_streams()
-}
-
-test "a notice can be had at any time, for a stream that has credit and somewhere to go" {
-  var session = described()
-  _ = session.handle(:command("all", :station(station_at(52.0, -1.0, [(0.0, -90.0)]))))
-  _ = command(edit session, :a, Call {}.command(0))
-  _ = command(edit session, :b, stream_call("iss", :one("all"), utc.last_second, 1, ongoing: true))
-  expect session.notice() is none
-
-  _ = command(edit session, :c, Call { ongoing: true }.command(1))
-  expect session.notice()?.line()
-    == "progress c searched=2027-01-09T09:35:01Z visible=yes resume=2027-01-09T09:35:00Z\n"
-}
-
-test "a notice that comes straight after a pass says that the satellite has set" {
-  now = Clock.monotonic()
-  var session = described()
-  _ = command(edit session, :a, Call { ongoing: true }.command(2))
-  search = session.start_turn(now) else panic("no turn")
-  [:pass(_, pass)] = session.finish_turn(job.after_turn(search), now) else panic("no pass")
-  expect session.notice() is some(:progress(_, notice))
-    and not notice.is_visible
-    and notice.resume > pass.set
+  expect not session.schedule.has_streams()
 }

@@ -7,6 +7,7 @@ import ./job
 import ./other_protocols
 import ./reply { Goodbye, Reply }
 import ./request
+import ./schedule { Schedule }
 import ./search
 import ./searcher { Desk, Handoff }
 import ./session { Session }
@@ -60,7 +61,7 @@ fn serve(edit connection: listener.Connection, changed: tasks.Notify) {
     carry_out(edit connection, edit client, read_first_command(edit connection, changed))
     answer_commands(edit connection, edit client, changed)
   } catch listener.EndReason.closed {
-    use_up_credit(edit connection, edit client, changed)
+    use_up_credit(edit connection, edit client.schedule, changed)
   }
 }
 
@@ -95,9 +96,9 @@ fn answer_commands(
       // Streams are open-ended, so a shutdown starts no more jobs. The read ends the connection
       // once all that has arrived is answered.
       answer_line(edit connection, edit client)
-    } else if client.has_streams() {
+    } else if client.schedule.has_streams() {
       // There's no idle timeout here, since a client may wait hours before it wants another pass.
-      timeout = start_job(edit client)
+      timeout = start_job(edit client.schedule)
       _ = connection.wait_for_more_input_or(changed, timeout, () => Handoff.is_finished())
     } else if client.has_descriptions() {
       wait_for_input(edit connection, changed, max_silence_with_descriptions)
@@ -107,7 +108,7 @@ fn answer_commands(
 
     // The commands that have arrived go ahead of the job's results.
     while has_line(connection.buffered()) { answer_line(edit connection, edit client) }
-    _ = finish_job(edit connection, edit client)
+    _ = finish_job(edit connection, edit client.schedule)
   }
 }
 
@@ -116,35 +117,35 @@ fn answer_commands(
 // streams may have nothing to say for minutes, so notices fill the gaps.
 fn use_up_credit(
   edit connection: listener.Connection,
-  edit client: Session,
+  edit schedule: Schedule,
   changed: tasks.Notify,
 ) {
   var notice_due = Clock.monotonic() + max_gap
-  while client.has_credit() and not tasks.is_canceled() {
+  while schedule.has_credit() and not tasks.is_canceled() {
     connection.flush()
-    timeout = min(start_job(edit client), max(notice_due - Clock.monotonic(), 0s))
+    timeout = min(start_job(edit schedule), max(notice_due - Clock.monotonic(), 0s))
     _ = changed.wait_until(timeout, () => Handoff.is_finished())
     if listener.is_draining() { fail listener.EndReason.draining }
 
-    has_sent = finish_job(edit connection, edit client)
+    has_sent = finish_job(edit connection, edit schedule)
     if has_sent or Clock.monotonic() >= notice_due {
-      if not has_sent { send(edit connection, client.notice()) }
+      if not has_sent { send(edit connection, schedule.notice()) }
       notice_due = Clock.monotonic() + max_gap
     }
   }
 }
 
 // Starts a job if a turn is due, and returns how long to wait before trying again.
-fn start_job(edit client: Session) -> Duration {
+fn start_job(edit schedule: Schedule) -> Duration {
   now = Clock.monotonic()
-  if job.start(edit client, now) is some(work) { Handoff.submit(work) }
-  client.time_to_turn(now)
+  if job.start(edit schedule, now) is some(work) { Handoff.submit(work) }
+  schedule.time_to_turn(now)
 }
 
 // Sends the job's results, if they're ready. Returns whether there was anything to send.
-fn finish_job(edit connection: listener.Connection, edit client: Session) -> Bool {
+fn finish_job(edit connection: listener.Connection, edit schedule: Schedule) -> Bool {
   outcomes = Handoff.take_finished() else return false
-  replies = job.finish(edit client, outcomes, Clock.monotonic())
+  replies = job.finish(edit schedule, outcomes, Clock.monotonic())
   connection.send(replies.map(reply => reply.line()).join(""))
   connection.mark_idle()
   not replies.is_empty()
