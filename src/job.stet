@@ -20,7 +20,7 @@ pub type Outcome { before: Search, after: Search }
 // Starts the schedule's next turn, if one is due. Hand the job's outcomes to `finish`.
 pub fn start(edit schedule: Schedule, now: MonotonicTime) -> Job? {
   search = try schedule.start_turn(now)
-  Job { search, forecast: schedule.with_next_streams(max_turns - 1, now) }
+  Job { search, forecast: schedule.forecast(max_turns - 1, now) }
 }
 
 // Takes the first turn, and then more for as long as each finds a pass and `time` isn't up.

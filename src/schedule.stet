@@ -62,8 +62,7 @@ pub fn Schedule.start_turn(edit self, now: MonotonicTime) -> Search? {
     none => @turn == old @turn
   }
 
-  // The turn goes to the first stream in the queue that wants one, and that stream goes to the
-  // back.
+  // The turn goes to the first stream in the queue that wants one, which then goes to the back.
   claim if old @turn is :free {
     match @turn {
       :taken(name) => any at in 0..old @queue.size {
@@ -75,22 +74,10 @@ pub fn Schedule.start_turn(edit self, now: MonotonicTime) -> Search? {
     }
   }
 
-  if @turn is not :free { return none }
-  spec before = @queue.items()
-  for passed in 0..@queue.size {
-    invariant @queue.items() == before[passed..] + before[..passed]
-    invariant every earlier in 0..passed { not @wants_turn(before[earlier], now) }
-
-    name = @queue.pop_front() else panic("the queue keeps its size")
-    @queue.push_back(name)
-    waiting = @streams.get(name) else panic("only open streams are in the queue")
-    if waiting.time_to_turn(now) == 0s {
-      @turn = :taken(name)
-      return waiting.search
-    }
-  }
-
-  none
+  at = try @find_next(now)
+  search = @streams[@queue[at]].search
+  @give_turn(at)
+  search
 }
 
 // Starts the next turn only if it would be given exactly this search. Returns whether it did.
@@ -98,20 +85,39 @@ pub fn Schedule.start_turn_of(edit self, search: Search, now: MonotonicTime) -> 
   claim identical(@streams, old @streams)
   claim if result { @turn is :taken(name) and @streams[name].search == search }
 
-  for passed, name in @queue {
-    invariant every earlier in 0..passed { not @wants_turn(@queue.items()[earlier], now) }
-
-    if @streams[name].time_to_turn(now) == 0s {
-      return @streams[name].search == search and @start_turn(now) is not none
-    }
-  }
-
-  false
+  at = @find_next(now) else return false
+  if @streams[@queue[at]].search != search { return false }
+  @give_turn(at)
+  true
 }
 
-// Returns a copy with only the stream whose turn it is and the next
-// `count` that are ready for one. If no turn has been started, it's empty.
-pub fn Schedule.with_next_streams(self, count: Size, now: MonotonicTime) -> Schedule {
+// Returns the place in the queue of the stream that gets the next turn, if one can start now.
+fn Schedule.find_next(self, now: MonotonicTime) -> Size? {
+  if @turn is not :free { return none }
+  for at, name in @queue {
+    if @streams[name].is_ready(now) { return at }
+  }
+
+  none
+}
+
+// The stream goes to the back of the queue, behind those that were passed over.
+fn Schedule.give_turn(edit self, at: Size) {
+  proved require at < @queue.size and @streams[@queue[at]].credit > 0
+
+  @turn = :taken(@queue[at])
+  spec before = @queue.items()
+  for moved in 0..at + 1 {
+    invariant @queue.items() == before[moved..] + before[..moved]
+
+    @queue.push_back(@queue.pop_front() else panic("the queue keeps its size"))
+  }
+}
+
+// A job takes several turns on another thread, where it can't ask this schedule whose turn is next.
+// So it takes this small copy along, which has only the stream whose turn it is and the next
+// `count` that are ready. If no turn has been started, it's empty.
+pub fn Schedule.forecast(self, count: Size, now: MonotonicTime) -> Schedule {
   proved require count < max_streams
 
   :taken(holder) = @turn else return Schedule()
@@ -120,7 +126,7 @@ pub fn Schedule.with_next_streams(self, count: Size, now: MonotonicTime) -> Sche
     invariant streams.size <= queue.size <= count
 
     if queue.size == count { break }
-    if name != holder and @streams[name].time_to_turn(now) == 0s {
+    if name != holder and @streams[name].is_ready(now) {
       streams[name] = @streams[name]
       queue.push_back(name)
     }

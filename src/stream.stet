@@ -59,6 +59,8 @@ pub fn Stream.time_to_turn(self, now: MonotonicTime) -> Duration {
   if @rests_until is some(end) and now < end { end - now } else { 0s }
 }
 
+pub fn Stream.is_ready(self, now: MonotonicTime) -> Bool { @time_to_turn(now) == 0s }
+
 // Takes back a copy of this stream's search, which has been advanced. The copy comes from another
 // task, where no proof can follow it, so every call checks that it's the right one.
 pub fn Stream.report(edit self, take advanced: Search, now: MonotonicTime) -> Report? {

@@ -11,7 +11,7 @@ fn iss_stream(credit: Credit) -> Stream {
 fn drain(edit stream: Stream) -> Int {
   now = Clock.monotonic()
   var count = 0
-  while stream.time_to_turn(now) == 0s {
+  while stream.is_ready(now) {
     var advanced = stream.search
     advanced.advance(500)
     if stream.report(advanced, now) is some(:found(_)) { count += 1 }
