@@ -1,5 +1,6 @@
 // Some of a connection's turns, which are taken together. A pass can take less time to find than a
 // search takes to reach another thread, so sending turns there one by one would slow a stream down.
+// The top of searcher.stet follows a job there and back.
 import ./reply { Reply }
 import ./schedule { Schedule }
 import ./search { Search }
@@ -17,7 +18,7 @@ pub type Job { search: Search, forecast: Schedule }
 // What one turn made of a search.
 pub type Outcome { before: Search, after: Search }
 
-// Starts the schedule's next turn, if one is due. Hand the job's outcomes to `finish`.
+// Starts the schedule's next turn, if one is due. Hand the job's outcomes to `apply`.
 pub fn start(edit schedule: Schedule, now: MonotonicTime) -> Job? {
   search = try schedule.start_turn(now)
   Job { search, forecast: schedule.forecast(max_turns - 1, now) }
@@ -45,10 +46,10 @@ pub fn after_turn(search: Search) -> Search {
   advanced
 }
 
-// Commands may have changed the streams since the job began. So an outcome after the first is used
-// only if its search is the very one that's next in the queue, and the rest are dropped if it
-// isn't.
-pub fn finish(
+// Takes the job's turns again in the real schedule, with their searching already done. Commands may
+// have changed the streams since the job began. So an outcome after the first is used only if its
+// search is the very one that's next in the queue, and the rest are dropped if it isn't.
+pub fn apply(
   edit schedule: Schedule,
   take outcomes: List<Outcome>,
   now: MonotonicTime,

@@ -3,7 +3,7 @@ import sim
 import tasks
 import server/mailbox
 import ./samples { Site, described, open }
-import ./searcher { Inbox }
+import ./searcher { HelperInbox }
 import ./session { Session }
 
 type Name = a | b | c
@@ -43,7 +43,7 @@ fn check_job(earlier: [Order], meanwhile: [Order]) {
   expected = first + single_turns(edit plain)
 
   outcomes = job.run(forever)
-  replies = finish(edit session.schedule, outcomes, now)
+  replies = apply(edit session.schedule, outcomes, now)
   if meanwhile.is_empty() { expect replies.size >= outcomes.size - 1 }
   expect replies + single_turns(edit session) == expected
 }
@@ -81,10 +81,10 @@ test "a job goes on while it finds passes, within its credit, its time and its s
   for i in 0..streams { open(edit session, "{i}", site, credit) }
   outcomes = (start(edit session.schedule, now) else panic("no turn")).run(time)
   expect outcomes.size == max(count, 1)
-    and finish(edit session.schedule, outcomes, now).size == count
+    and apply(edit session.schedule, outcomes, now).size == count
 }
 
-test "a panic on a helper ends only the task that sent the job" with Inbox = mailbox.new() {
+test "a panic on a helper ends only the task that sent the job" with HelperInbox = mailbox.new() {
   var sessions = [described(), described()]
   open(edit sessions[0], "a", :home, 2)
   open(edit sessions[1], "a", :club, 2)

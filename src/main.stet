@@ -7,7 +7,7 @@ import net
 import tasks
 import server/listener
 import server/mailbox
-import ./searcher { Deliveries, Inbox, Turns }
+import ./searcher { ReturnPermit, HelperInbox, JobPermits }
 import ./talk
 
 data Options is cli.Cli {
@@ -17,7 +17,9 @@ data Options is cli.Cli {
 // The exit code is 2 for a bad option, and 1 for any other failure.
 fn main() {
   Options { listen: address } = cli.read<Options>("pass-streams")
-  with Turns = searcher.new_turns(), Deliveries = searcher.new_deliveries(), Inbox = mailbox.new() {
+  with JobPermits = searcher.new_job_permits(),
+      ReturnPermit = searcher.new_return_permit(),
+      HelperInbox = mailbox.new() {
     searcher.with_helpers(() => serve(address))
   }
 }

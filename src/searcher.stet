@@ -1,6 +1,17 @@
 // Does every connection's searching on helper threads, a little at a time. The thread that reads
 // and answers commands doesn't search, which is how pointing calls get ahead of every search.
 // `cores.compute` can't be used for this, since it runs short work on the calling thread.
+//
+// A connection has two tasks on the main thread: one that talks to the client (talk.stet), and a
+// courier. It has at most one job away at a time, and this is that job's trip:
+// 1. The talking task has `job.start` copy the next stream's search out of its Schedule, and puts
+//    the job on the connection's `CourierTray`. Then it goes back to answering commands.
+// 2. The courier takes the job, and waits for one of the `JobPermits`.
+// 3. It sends the job to the `HelperInbox`. A helper calls `Job.run`, and replies with the outcome
+//    of each turn that it took. With only one core there are no helpers, so the courier runs it.
+// 4. The courier waits for the `ReturnPermit`, and puts the outcomes on the tray.
+// 5. The talking task takes them, has `job.apply` hand each search back to its stream, and sends
+//    the client whatever the streams report.
 import cores
 import semaphore { Semaphore }
 import tasks
@@ -15,18 +26,18 @@ const time_among_others = 100us
 // This keeps the helpers supplied with work while the main thread is busy with something else.
 const permits_per_helper = 8
 
-// All connections wait in one line for the right to send work to the helpers.
-pub shared port Turns = Semaphore
+// All the couriers wait in one queue for these. A job keeps its permit until it's back on its tray.
+pub shared port JobPermits = Semaphore
 
-pub fn new_turns() -> Semaphore { Semaphore.new(max(permits_per_helper * helper_count(), 1)) }
+pub fn new_job_permits() -> Semaphore { Semaphore.new(max(permits_per_helper * helper_count(), 1)) }
 
-// Results go back to their connections one at a time, however many helpers there are.
-pub shared port Deliveries = Semaphore
+// Outcomes go back to their connections one at a time, however many helpers there are.
+pub shared port ReturnPermit = Semaphore
 
-pub fn new_deliveries() -> Semaphore { Semaphore.new(1) }
+pub fn new_return_permit() -> Semaphore { Semaphore.new(1) }
 
 // A request is a job and its time. The reply is none if the job panicked.
-pub locked port Inbox = Mailbox<(Job, Duration), List<Outcome>?>
+pub locked port HelperInbox = Mailbox<(Job, Duration), List<Outcome>?>
 
 locked port Helpers = cores.Crew<Int>
 
@@ -35,7 +46,7 @@ fn helper_count() -> Int { cores.count() - 1 }
 
 pub fn has_one_core() -> Bool { cores.count() == 1 }
 
-// Has the helpers do what's sent to `Inbox`, for as long as `body` runs.
+// Has the helpers do what's sent to `HelperInbox`, for as long as `body` runs.
 pub fn with_helpers(body: concurrent fn()) {
   with Helpers = cores.Crew<Int>.new() {
     cores.with_threads(
@@ -46,7 +57,7 @@ pub fn with_helpers(body: concurrent fn()) {
         }
 
         body()
-        Inbox.close()
+        HelperInbox.close()
       },
       _ => help(),
     )
@@ -54,40 +65,40 @@ pub fn with_helpers(body: concurrent fn()) {
 }
 
 fn help() {
-  while mailbox.receive(Inbox) is some((ticket, (work, time))) {
-    Inbox.reply(ticket, tasks.isolated(() => work.run(time)) catch _ { none })
+  while mailbox.receive(HelperInbox) is some((ticket, (work, time))) {
+    HelperInbox.reply(ticket, tasks.isolated(() => work.run(time)) catch _ { none })
   }
 }
 
-// Each connection has its own, through which its two tasks pass one job back and forth.
-pub shared port Handoff = Desk { submit, take_submitted, finish, is_finished, take_finished }
+// Each connection has its own. A job goes out through it, and its outcomes come back.
+pub shared port CourierTray = Tray { put_job, take_job, put_outcomes, has_outcomes, take_outcomes }
 
-// `changed` is woken when a job is submitted or finished.
-pub type Desk { changed: tasks.Notify, submitted: Job? = none, finished: List<Outcome>? = none }
+// `changed` is woken when either is put on the tray.
+pub type Tray { changed: tasks.Notify, outgoing: Job? = none, returned: List<Outcome>? = none }
 
-pub fn Desk.new(changed: tasks.Notify) -> Desk { Desk { changed } }
+pub fn Tray.new(changed: tasks.Notify) -> Tray { Tray { changed } }
 
-pub fn Desk.submit(edit self, take work: Job) {
-  @submitted = work
+pub fn Tray.put_job(edit self, take work: Job) {
+  @outgoing = work
   @changed.wake_all()
 }
 
-pub fn Desk.take_submitted(edit self) -> Job? { @submitted.take() }
+pub fn Tray.take_job(edit self) -> Job? { @outgoing.take() }
 
-pub fn Desk.finish(edit self, take outcomes: List<Outcome>) {
-  @finished = outcomes
+pub fn Tray.put_outcomes(edit self, take outcomes: List<Outcome>) {
+  @returned = outcomes
   @changed.wake_all()
 }
 
-pub fn Desk.is_finished(self) -> Bool { @finished is not none }
+pub fn Tray.has_outcomes(self) -> Bool { @returned is not none }
 
-pub fn Desk.take_finished(edit self) -> List<Outcome>? { @finished.take() }
+pub fn Tray.take_outcomes(edit self) -> List<Outcome>? { @returned.take() }
 
-// Has each submitted job done, until the connection ends.
-pub fn run(changed: tasks.Notify) {
-  while changed.wait_for_item(() => Handoff.take_submitted()) is :ok(work) {
-    time = if Turns.is_idle() { time_when_alone } else { time_among_others }
-    semaphore.with_permit(Turns, () => deliver(get_done(work, time))) catch _ {
+// Takes each job on its trip, until the connection ends.
+pub fn run_courier(changed: tasks.Notify) {
+  while changed.wait_for_item(() => CourierTray.take_job()) is :ok(work) {
+    time = if JobPermits.is_idle() { time_when_alone } else { time_among_others }
+    semaphore.with_permit(JobPermits, () => bring_back(get_done(work, time))) catch _ {
       return  // It fails only if this task is canceled, or the helpers have stopped.
     }
   }
@@ -96,12 +107,12 @@ pub fn run(changed: tasks.Notify) {
 pub fn get_done(work: Job, time: Duration) -> List<Outcome> {
   // A helper would have to share that core, and the system would let it run for longer than this.
   if has_one_core() { return work.run(time_among_others) }
-  mailbox.call(Inbox, (work, time), is_read_only: true) else panic("a search panicked")
+  mailbox.call(HelperInbox, (work, time), is_read_only: true) else panic("a search panicked")
 }
 
-fn deliver(outcomes: List<Outcome>) {
-  semaphore.with_permit(Deliveries, () => {
-    Handoff.finish(outcomes)
+fn bring_back(outcomes: List<Outcome>) {
+  semaphore.with_permit(ReturnPermit, () => {
+    CourierTray.put_outcomes(outcomes)
 
     // Commands are read during this wait. Without it, one result could follow another while they
     // sat unread. A sleep of 0s isn't enough, as it lets only a few connections go first.

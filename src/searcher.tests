@@ -1,6 +1,6 @@
 import ./samples { described, epoch, open }
 
-with Turns = new_turns(), Deliveries = new_deliveries(), Inbox = mailbox.new()
+with JobPermits = new_job_permits(), ReturnPermit = new_return_permit(), HelperInbox = mailbox.new()
 
 fn job_on(day: Int) -> Job {
   var session = described()

@@ -9,7 +9,7 @@ import ./reply { Goodbye, Reply }
 import ./request
 import ./schedule { Schedule }
 import ./search
-import ./searcher { Desk, Handoff }
+import ./searcher { Tray, CourierTray }
 import ./session { Session }
 
 const max_line_size = 8192  // A skyline of 360 points fits, with six decimals in each number.
@@ -39,10 +39,10 @@ pub fn handle_connection(edit connection: listener.Connection) {
   claim before search.Search.advance { searcher.has_one_core returned true }
 
   changed = tasks.Notify.new()
-  with Handoff = Desk(changed) {
+  with CourierTray = Tray(changed) {
     tasks.cancel_when(
       () => serve(edit connection, changed),
-      () => searcher.run(changed),
+      () => searcher.run_courier(changed),
     ) catch NotACommand(_) {
       connection.send(Goodbye.not_a_command.line())
     }
@@ -54,7 +54,7 @@ pub fn handle_connection(edit connection: listener.Connection) {
 fn serve(edit connection: listener.Connection, changed: tasks.Notify) {
   // The task that answers commands never searches, or waits for the right to.
   claim search.Search.advance never called
-  claim never uses searcher.Turns
+  claim never uses searcher.JobPermits
 
   var client = Session()
   {
@@ -99,7 +99,7 @@ fn answer_commands(
     } else if client.schedule.has_streams() {
       // There's no idle timeout here, since a client may wait hours before it wants another pass.
       timeout = start_job(edit client.schedule)
-      _ = connection.wait_for_more_input_or(changed, timeout, () => Handoff.is_finished())
+      _ = connection.wait_for_more_input_or(changed, timeout, () => CourierTray.has_outcomes())
     } else if client.has_descriptions() {
       wait_for_input(edit connection, changed, max_silence_with_descriptions)
     } else {
@@ -108,7 +108,7 @@ fn answer_commands(
 
     // The commands that have arrived go ahead of the job's results.
     while has_line(connection.buffered()) { answer_line(edit connection, edit client) }
-    _ = finish_job(edit connection, edit client.schedule)
+    _ = send_results(edit connection, edit client.schedule)
   }
 }
 
@@ -124,10 +124,10 @@ fn use_up_credit(
   while schedule.has_credit() and not tasks.is_canceled() {
     connection.flush()
     timeout = min(start_job(edit schedule), max(notice_due - Clock.monotonic(), 0s))
-    _ = changed.wait_until(timeout, () => Handoff.is_finished())
+    _ = changed.wait_until(timeout, () => CourierTray.has_outcomes())
     if listener.is_draining() { fail listener.EndReason.draining }
 
-    has_sent = finish_job(edit connection, edit schedule)
+    has_sent = send_results(edit connection, edit schedule)
     if has_sent or Clock.monotonic() >= notice_due {
       if not has_sent { send(edit connection, schedule.notice()) }
       notice_due = Clock.monotonic() + max_gap
@@ -138,14 +138,14 @@ fn use_up_credit(
 // Starts a job if a turn is due, and returns how long to wait before trying again.
 fn start_job(edit schedule: Schedule) -> Duration {
   now = Clock.monotonic()
-  if job.start(edit schedule, now) is some(work) { Handoff.submit(work) }
+  if job.start(edit schedule, now) is some(work) { CourierTray.put_job(work) }
   schedule.time_to_turn(now)
 }
 
 // Sends the job's results, if they're ready. Returns whether there was anything to send.
-fn finish_job(edit connection: listener.Connection, edit schedule: Schedule) -> Bool {
-  outcomes = Handoff.take_finished() else return false
-  replies = job.finish(edit schedule, outcomes, Clock.monotonic())
+fn send_results(edit connection: listener.Connection, edit schedule: Schedule) -> Bool {
+  outcomes = CourierTray.take_outcomes() else return false
+  replies = job.apply(edit schedule, outcomes, Clock.monotonic())
   connection.send(replies.map(reply => reply.line()).join(""))
   connection.mark_idle()
   not replies.is_empty()
