@@ -99,7 +99,7 @@ test "a panic on a helper ends only the task that sent the job" with HelperInbox
   cores.at_most(2)
   searcher.with_helpers(() => {
     expect [broken, jobs[0]].map(
-      job => tasks.isolated(() => searcher.get_done(job, forever).size) catch _ { 0 }
+      job => tasks.isolated(() => searcher.run_job(job, forever).size) catch _ { 0 }
     ) == [0, 2]
   })
 }

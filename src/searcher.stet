@@ -97,16 +97,21 @@ pub fn Tray.take_outcomes(edit self) -> List<Outcome>? { @returned.take() }
 // Takes each job on its trip, until the connection ends.
 pub fn run_courier(changed: tasks.Notify) {
   while changed.wait_for_item(() => CourierTray.take_job()) is :ok(work) {
-    time = if JobPermits.is_idle() { time_when_alone } else { time_among_others }
-    semaphore.with_permit(JobPermits, () => bring_back(get_done(work, time))) catch _ {
+    time = time_for_job()
+    semaphore.with_permit(JobPermits, () => bring_back(run_job(work, time))) catch _ {
       return  // It fails only if this task is canceled, or the helpers have stopped.
     }
   }
 }
 
-pub fn get_done(work: Job, time: Duration) -> List<Outcome> {
+// On one core, a job keeps commands waiting even when it's the only one.
+fn time_for_job() -> Duration {
+  if JobPermits.is_idle() and not has_one_core() { time_when_alone } else { time_among_others }
+}
+
+pub fn run_job(work: Job, time: Duration) -> List<Outcome> {
   // A helper would have to share that core, and the system would let it run for longer than this.
-  if has_one_core() { return work.run(time_among_others) }
+  if has_one_core() { return work.run(time) }
   mailbox.call(HelperInbox, (work, time), is_read_only: true) else panic("a search panicked")
 }
 
