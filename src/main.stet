@@ -7,7 +7,7 @@ import net
 import tasks
 import server/listener
 import server/mailbox
-import ./searcher { ReturnPermit, HelperInbox, JobPermits }
+import ./searcher { HelperInbox, JobPermits, ReturnPermit }
 import ./talk
 
 data Options is cli.Cli {

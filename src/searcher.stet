@@ -71,12 +71,21 @@ fn help() {
 }
 
 // Each connection has its own. A job goes out through it, and its outcomes come back.
-pub shared port CourierTray = Tray { put_job, take_job, put_outcomes, has_outcomes, take_outcomes }
+pub shared port CourierTray = Tray {
+  signal,
+  put_job,
+  take_job,
+  put_outcomes,
+  has_outcomes,
+  take_outcomes,
+}
 
-// `changed` is woken when either is put on the tray.
 pub type Tray { changed: tasks.Notify, outgoing: Job? = none, returned: List<Outcome>? = none }
 
-pub fn Tray.new(changed: tasks.Notify) -> Tray { Tray { changed } }
+pub fn Tray.new() -> Tray { Tray { changed: tasks.Notify.new() } }
+
+// Returns what to wait on for a job or its outcomes.
+pub fn Tray.signal(self) -> tasks.Notify { @changed }
 
 pub fn Tray.put_job(edit self, take work: Job) {
   @outgoing = work
@@ -95,8 +104,8 @@ pub fn Tray.has_outcomes(self) -> Bool { @returned is not none }
 pub fn Tray.take_outcomes(edit self) -> List<Outcome>? { @returned.take() }
 
 // Takes each job on its trip, until the connection ends.
-pub fn run_courier(changed: tasks.Notify) {
-  while changed.wait_for_item(() => CourierTray.take_job()) is :ok(work) {
+pub fn run_courier() {
+  while CourierTray.signal().wait_for_item(() => CourierTray.take_job()) is :ok(work) {
     time = time_for_job()
     semaphore.with_permit(JobPermits, () => bring_back(run_job(work, time))) catch _ {
       return  // It fails only if this task is canceled, or the helpers have stopped.

@@ -9,7 +9,7 @@ import ./reply { Goodbye, Reply }
 import ./request
 import ./schedule { Schedule }
 import ./search
-import ./searcher { Tray, CourierTray }
+import ./searcher { CourierTray, Tray }
 import ./session { Session }
 
 const max_line_size = 8192  // A skyline of 360 points fits, with six decimals in each number.
@@ -38,12 +38,8 @@ pub fn handle_connection(edit connection: listener.Connection) {
   // the thread that answers commands.
   claim before search.Search.advance { searcher.has_one_core returned true }
 
-  changed = tasks.Notify.new()
-  with CourierTray = Tray(changed) {
-    tasks.cancel_when(
-      () => serve(edit connection, changed),
-      () => searcher.run_courier(changed),
-    ) catch NotACommand(_) {
+  with CourierTray = Tray() {
+    tasks.cancel_when(() => serve(edit connection), searcher.run_courier) catch NotACommand(_) {
       connection.send(Goodbye.not_a_command.line())
     }
   }
@@ -51,27 +47,27 @@ pub fn handle_connection(edit connection: listener.Connection) {
 
 // Only this task writes to the client, and it starts a job only after it has sent the last one's
 // results. So a client that stops reading also stops its searches.
-fn serve(edit connection: listener.Connection, changed: tasks.Notify) {
+fn serve(edit connection: listener.Connection) {
   // The task that answers commands never searches, or waits for the right to.
   claim search.Search.advance never called
   claim never uses searcher.JobPermits
 
   var client = Session()
   {
-    carry_out(edit connection, edit client, read_first_command(edit connection, changed))
-    answer_commands(edit connection, edit client, changed)
+    carry_out(edit connection, edit client, read_first_command(edit connection))
+    answer_commands(edit connection, edit client)
   } catch listener.EndReason.closed {
-    use_up_credit(edit connection, edit client.schedule, changed)
+    use_up_credit(edit connection, edit client.schedule)
   }
 }
 
 // Returns the first line that isn't blank, which has to show that the client speaks this protocol.
-fn read_first_command(edit connection: listener.Connection, changed: tasks.Notify) -> List<u8> {
+fn read_first_command(edit connection: listener.Connection) -> List<u8> {
   var is_at_start = true
   loop {
     connection.mark_idle()
     while not has_line(connection.buffered()) and not listener.is_draining() {
-      wait_for_input(edit connection, changed, max_silence)
+      wait_for_input(edit connection, max_silence)
       if is_at_start and other_protocols.is_opening(connection.buffered()) {
         fail listener.EndReason.closed
       }
@@ -85,11 +81,8 @@ fn read_first_command(edit connection: listener.Connection, changed: tasks.Notif
 }
 
 // NotACommand isn't among its failures, since from here on a bad line is only refused.
-fn answer_commands(
-  edit connection: listener.Connection,
-  edit client: Session,
-  changed: tasks.Notify,
-) fails listener.EndReason {
+fn answer_commands(edit connection: listener.Connection, edit client: Session)
+    fails listener.EndReason {
   loop {
     connection.mark_idle()  // A shutdown doesn't wait for a connection that is between requests.
     if listener.is_draining() {
@@ -99,11 +92,12 @@ fn answer_commands(
     } else if client.schedule.has_streams() {
       // There's no idle timeout here, since a client may wait hours before it wants another pass.
       timeout = start_job(edit client.schedule)
-      _ = connection.wait_for_more_input_or(changed, timeout, () => CourierTray.has_outcomes())
+      signal = CourierTray.signal()
+      _ = connection.wait_for_more_input_or(signal, timeout, () => CourierTray.has_outcomes())
     } else if client.has_descriptions() {
-      wait_for_input(edit connection, changed, max_silence_with_descriptions)
+      wait_for_input(edit connection, max_silence_with_descriptions)
     } else {
-      wait_for_input(edit connection, changed, max_silence)
+      wait_for_input(edit connection, max_silence)
     }
 
     // The commands that have arrived go ahead of the job's results.
@@ -115,16 +109,12 @@ fn answer_commands(
 // A client that has closed its sending side, as one in a shell pipeline does, may still be reading.
 // Only writing can tell, and it's the second write to a client that has gone that fails. The
 // streams may have nothing to say for minutes, so notices fill the gaps.
-fn use_up_credit(
-  edit connection: listener.Connection,
-  edit schedule: Schedule,
-  changed: tasks.Notify,
-) {
+fn use_up_credit(edit connection: listener.Connection, edit schedule: Schedule) {
   var notice_due = Clock.monotonic() + max_gap
   while schedule.has_credit() and not tasks.is_canceled() {
     connection.flush()
     timeout = min(start_job(edit schedule), max(notice_due - Clock.monotonic(), 0s))
-    _ = changed.wait_until(timeout, () => CourierTray.has_outcomes())
+    _ = CourierTray.signal().wait_until(timeout, () => CourierTray.has_outcomes())
     if listener.is_draining() { fail listener.EndReason.draining }
 
     has_sent = send_results(edit connection, edit schedule)
@@ -151,8 +141,9 @@ fn send_results(edit connection: listener.Connection, edit schedule: Schedule) -
   not replies.is_empty()
 }
 
-fn wait_for_input(edit connection: listener.Connection, changed: tasks.Notify, timeout: Duration) {
-  if connection.wait_for_more_input_or(changed, timeout, () => false) is :timed_out {
+// Only input ends this wait, so it's given a Notify that nothing else has.
+fn wait_for_input(edit connection: listener.Connection, timeout: Duration) {
+  if connection.wait_for_more_input_or(tasks.Notify.new(), timeout, () => false) is :timed_out {
     fail listener.EndReason.idle
   }
 }
