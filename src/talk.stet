@@ -5,7 +5,7 @@ import tasks
 import server/listener
 import ./job
 import ./other_protocols
-import ./reply { Goodbye, Reply }
+import ./reply { Goodbye }
 import ./request
 import ./schedule { Schedule }
 import ./search
@@ -65,7 +65,7 @@ fn serve(edit connection: listener.Connection) {
 fn read_first_command(edit connection: listener.Connection) -> List<u8> {
   var is_at_start = true
   loop {
-    connection.mark_idle()
+    connection.mark_idle()  // A shutdown doesn't wait for a client's first command.
     while not has_line(connection.buffered()) and not listener.is_draining() {
       wait_for_input(edit connection, max_silence)
       if is_at_start and other_protocols.is_opening(connection.buffered()) {
@@ -84,7 +84,7 @@ fn read_first_command(edit connection: listener.Connection) -> List<u8> {
 fn answer_commands(edit connection: listener.Connection, edit client: Session)
     fails listener.EndReason {
   loop {
-    connection.mark_idle()  // A shutdown doesn't wait for a connection that is between requests.
+    connection.mark_idle()  // A shutdown doesn't wait here, even after a blank line.
     if listener.is_draining() {
       // Streams are open-ended, so a shutdown starts no more jobs. The read ends the connection
       // once all that has arrived is answered.
@@ -119,7 +119,7 @@ fn use_up_credit(edit connection: listener.Connection, edit schedule: Schedule) 
 
     has_sent = send_results(edit connection, edit schedule)
     if has_sent or Clock.monotonic() >= notice_due {
-      if not has_sent { send(edit connection, schedule.notice()) }
+      if not has_sent { send(edit connection, schedule.notice()?.line() else "") }
       notice_due = Clock.monotonic() + max_gap
     }
   }
@@ -136,8 +136,7 @@ fn start_job(edit schedule: Schedule) -> Duration {
 fn send_results(edit connection: listener.Connection, edit schedule: Schedule) -> Bool {
   outcomes = CourierTray.take_outcomes() else return false
   replies = job.apply(edit schedule, outcomes, Clock.monotonic())
-  connection.send(replies.map(reply => reply.line()).join(""))
-  connection.mark_idle()
+  send(edit connection, replies.map(reply => reply.line()).join(""))
   not replies.is_empty()
 }
 
@@ -161,15 +160,17 @@ fn answer_line(edit connection: listener.Connection, edit client: Session) {
 fn carry_out(edit connection: listener.Connection, edit client: Session, line: [u8]) {
   parsed = request.parse(line, Clock.now())
   gives_way = parsed.may_have_loaded_set()
-  send(edit connection, client.handle(parsed))
+  send(edit connection, client.handle(parsed)?.line() else "")
 
   // Sets come by the file, and finding a span can take as long as dozens of pointing calls. Without
   // this, each connection that's loading would keep the others waiting for a millisecond.
   if gives_way { _ = tasks.sleep(0s) }
 }
 
-fn send(edit connection: listener.Connection, answer: Reply?) {
-  if answer is some(reply) { connection.send(reply.line()) }
+// Sends whole lines, if there are any, and marks the connection as between requests. Otherwise a
+// shutdown would take it to be partway through a reply, and reset it without a `bye`.
+fn send(edit connection: listener.Connection, lines: Str) {
+  if not lines.is_empty() { connection.send(lines) }
   connection.mark_idle()
 }
 
